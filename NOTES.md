@@ -1,0 +1,41 @@
+# Notes
+
+## Open question
+**What does it mean to end at "none"?** The brief's rules can't leave anyone with no theory. An example is only asked if some survivors accept it and others reject it, so either answer leaves at least one. Ruling out the last would take a further question, which the rule about stopping forbids.
+
+The app keeps the rules, and counts someone under "None" when they finish at no *single* theory: several still fit, and no example tells them apart. If "none" should mean "contradicts every theory", the owner has to allow a few checking questions after one theory is left.
+
+## Rules that always hold
+Who may see and do what:
+- Only a researcher or an admin can create a study.
+- Only a study's owner can change it, or see its theories, verdicts and results. That shuts out admins and other researchers too.
+- Participants never see the theories' verdicts.
+- Nobody takes part in their own study, since they know its verdicts.
+- Nobody can answer or withdraw for someone else.
+- Only an admin can see the list of accounts, or give out roles.
+
+Studies:
+- Once anyone starts a study, its theories, examples and verdicts never change.
+- An open study has a verdict from every theory on every example, and at least one example that theories disagree on.
+- Nobody starts or answers a study that isn't open.
+
+Questioning:
+- A theory survives only if it matches every answer that the person gave.
+- The next example is the one that most evenly splits the surviving theories.
+- Nobody is asked the same example twice in a study.
+- Questioning stops when no example can separate the survivors, and not before.
+- An answer can't be changed, and nobody takes a study twice.
+- Everyone who has finished is counted once, at one theory or at none.
+
+## Other rules
+- If several examples split the survivors equally well, the one that was added first is asked.
+- Participants aren't shown the theories' names, the examples' labels or where they ended, since those would give verdicts away.
+- The owner sees participants by number, in the order that they started, and not by name.
+- Every open study is listed for everyone who is signed in.
+- An open study can be edited until someone starts, but an edit that would leave it unready is refused.
+- A study's title and introduction can be edited at any time.
+- A closed study can be reopened, and people go on from where they were. Until they finish, they count as in progress.
+- A participant can withdraw at any time, even from a closed study. Their answers leave the results, they can't start again, and the study stays frozen.
+- A study that anyone has started can't be deleted. To revise it, its owner makes a copy, which has no participants.
+- Someone who stops being a researcher keeps their studies, but can't create or copy one.
+- A study has up to 20 theories and 100 examples, and an example has up to 2,000 characters. No two of its theories share a name, and no two of its examples share a label.
