@@ -7,7 +7,7 @@ import ./state { State, Study }
 
 // ## Researchers
 
-pub fn may_create_studies(user: User) -> Bool { user.role >= Role.staff.rank() }
+pub fn may_create_studies(user: User) -> Bool { user.role >= Role.researcher.rank() }
 
 pub fn check_may_create_studies(user: User) {
   if not may_create_studies(user) {

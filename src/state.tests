@@ -12,10 +12,10 @@ fn is_allowed(user_id: Str, role: Int = 0, make_edit: fn(edit State)) -> Bool {
   tx.broken_rule is none  // It's an Error, whose text() is the rule's message, or else its name.
 }
 
-test "only staff can set someone else's name" {
+test "only an admin can set someone else's name" {
   expect is_allowed("ann", current => current.names.put("ann", "Ann"))
-  expect not is_allowed("bo", current => current.names.put("ann", "Ann"))
-  expect is_allowed("bo", Role.staff.rank(), current => current.names.put("ann", "Ann"))
+  expect not is_allowed("bo", Role.researcher.rank(), current => current.names.put("ann", "Ann"))
+  expect is_allowed("bo", Role.admin.rank(), current => current.names.put("ann", "Ann"))
 }
 
 fn study_of(owner_id: Str) -> Study {
@@ -23,7 +23,7 @@ fn study_of(owner_id: Str) -> Study {
 }
 
 test "only a researcher creates a study, and in their own name" {
-  rank = Role.staff.rank()
+  rank = Role.researcher.rank()
   expect is_allowed("ida", rank, db => db.studies.put("new", study_of("ida")))
   expect not is_allowed("ida", db => db.studies.put("new", study_of("ida")))
   expect not is_allowed("bo", rank, db => db.studies.put("new", study_of("ida")))

@@ -4,7 +4,7 @@ import ./account { joined }
 import ./main { play }
 import ./people { invited }
 
-pub fn researcher(name: Str) -> TestClient { invited(name, :staff).0 }
+pub fn researcher(name: Str) -> TestClient { invited(name, :researcher).0 }
 
 test "a researcher's studies are listed newest first, and only for her" with scenarios, test_tabs {
   play(() => {
