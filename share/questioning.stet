@@ -1,0 +1,74 @@
+// Which theories still fit a person, and what to ask them next. The server uses this for
+// participants, and the page for a researcher's rehearsal.
+import ./design { Design, Example, Theory, Verdict }
+
+pub type Reason = Text where it.char_count() <= 500, "Keep your reason to 500 characters."
+
+pub data Answer { example_id: Text, verdict: Verdict, reason: Reason = "" }
+
+pub fn survivors(design: Design, answers: [Answer]) -> List<Theory> {
+  // A theory survives if it matches every answer, and only then.
+  claim every theory in result { design.theories.has(theory) and matches_all(theory, answers) }
+  claim every theory in design.theories {
+    if matches_all(theory, answers) { result.has(theory) }
+  }
+
+  design.theories.filter(theory => answers.all(it => theory.says(it.example_id, it.verdict)))
+}
+
+// How many of these theories are in the minority on an example. It's 0 if the example doesn't
+// separate them, and higher the more evenly it splits them.
+pub fn smaller_side(theories: [Theory], example: Example) -> Int {
+  claim result == min(saying(theories, example, :allowed), saying(theories, example, :rejected))
+
+  allowing = theories.count(theory => theory.says(example.id, :allowed))
+  rejecting = theories.count(theory => theory.says(example.id, :rejected))
+  min(allowing, rejecting)
+}
+
+// Returns none when questioning is over. Of examples that are equally good, this picks the first.
+pub fn next_example(design: Design, answers: [Answer]) -> Example? {
+  spec left = survivors(design, answers)
+
+  // Questioning stops when no example separates the survivors, and not before.
+  claim (result is none) == (every example in design.examples { not separates(left, example) })
+  claim if result is some(asked) { design.examples.has(asked) and separates(left, asked) }
+
+  // No example splits the survivors more evenly.
+  claim if result is some(asked) {
+    every other in design.examples { smaller_side(left, other) <= smaller_side(left, asked) }
+  }
+
+  // No example is repeated. That needs no code, since the survivors agree on what's been answered.
+  claim if result is some(asked) {
+    every answer in answers { answer.example_id != asked.id }
+  }
+
+  theories = survivors(design, answers)
+  best = try design.examples.max_by(example => smaller_side(theories, example))
+  if smaller_side(theories, best) > 0 { best } else { none }
+}
+
+// ## What the claims mean
+
+spec fn matches_all(theory: Theory, answers: [Answer]) -> Bool {
+  every answer in answers { theory.verdicts.get(answer.example_id) == answer.verdict }
+}
+
+spec fn saying(theories: [Theory], example: Example, verdict: Verdict) -> Int {
+  theories.count(theory => theory.verdicts.get(example.id) == verdict)
+}
+
+spec fn separates(theories: [Theory], example: Example) -> Bool {
+  saying(theories, example, :allowed) > 0 and saying(theories, example, :rejected) > 0
+}
+
+// Nobody's time is wasted, and nobody is led to a dead end. Whichever way they answer, some
+// survivor is ruled out and some survivor stays.
+pub proof fn every_question_matters(design: Design, answers: [Answer], verdict: Verdict) {
+  spec left = survivors(design, answers)
+  claim if next_example(design, answers) is some(asked) {
+    (any theory in left { theory.verdicts.get(asked.id) == verdict })
+      and (any theory in left { theory.verdicts.get(asked.id) != verdict })
+  }
+}
