@@ -1,4 +1,5 @@
 // A study's design is its theories, its examples, and each theory's verdict on each example.
+import json { Json }
 
 pub const max_theories = 20
 pub const max_examples = 100
@@ -28,6 +29,9 @@ pub data Theory {
 pub data Example { key id: Text, label: Name, code: Code }
 
 pub data Design { theories: List<Theory> = [], examples: List<Example> = [] }
+
+// A study's owner is sent the whole of it.
+pub Design is Json
 
 pub fn Theory.says(self, example_id: Str, verdict: Verdict) -> Bool {
   @verdicts.get(example_id) == verdict

@@ -1,8 +1,10 @@
 // What the server saves, and the rules that it follows. Rows are held in memory, and each change is
 // synced to a log on disk before the reply is sent.
 import server/members
+import server/private_rows { Private }
 import server/saved_state
 import server/store
+import ../share/design { Design }
 import ./roles { Role }
 
 // A form shows the message that follows each `where`.
@@ -29,6 +31,7 @@ pub StudyIndexes is store.Indexes<Text, Study> {
 pub type State {
   pub names: store.Table<Text, UserName> = store.Table(),  // by user id
   pub studies: store.Table<Text, Study, store.InMemory, StudyIndexes> = store.Table(),  // by id
+  pub designs: store.Table<Text, Private<Design>> = store.Table(),  // by study id
 }
 
 pub State is store.Tables
@@ -54,7 +57,7 @@ pub State is saved_state.Stored {
   // This runs after every change, whichever mutation, job or sign-up made it. If a rule is broken,
   // nothing is saved. Each `proved require` has `stet prove` show that no mutation breaks its rule.
   fn rules(before: State, after: State, edit tx: saved_state.Tx) {
-    State { names, studies } = after
+    State { names, studies, designs } = after
 
     only_own_name = names.all_changes(before.names, (member_id, _, _) => member_id == tx.user_id)
     tx.guard_rule(
@@ -70,6 +73,8 @@ pub State is saved_state.Stored {
     tx.guard_rule("only a researcher creates a study, and in their own name", by_researchers)
 
     by_owner = studies.all_old_rows(before.studies, study => study.owner_id == tx.user_id)
+      and designs.all_old_rows(before.designs, stored => stored.owner == tx.user_id)
+      and designs.all_new_values(before.designs, stored => stored.owner, id => id == tx.user_id)
     kept_by_owner = tx.keeps_rule("only its owner changes a study", by_owner)
     proved require kept_by_owner
   }

@@ -6,6 +6,7 @@
 fn is_allowed(user_id: Str, role: Int = 0, make_edit: fn(edit State)) -> Bool {
   var before = State {}
   before.studies.insert("draft", study_of("ida"))
+  before.designs.insert("draft", Private("ida", Design {}))
   var after = copy before, tx = saved_state.fake_tx(user_id, Moment.epoch(), role)
   make_edit(edit after)
   saved_state.run_rules(before, after, edit tx)
@@ -34,4 +35,6 @@ test "only its owner changes a study" {
   expect is_allowed("ida", db => db.studies.remove("draft"))
   expect not is_allowed("bo", rank, db => db.studies.remove("draft"))
   expect not is_allowed("bo", rank, db => db.studies.put("draft", study_of("bo")))
+  expect not is_allowed("bo", rank, db => db.designs.put("draft", Private("bo", Design {})))
+  expect not is_allowed("ida", db => db.designs.put("draft", Private("bo", Design {})))
 }

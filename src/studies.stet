@@ -1,5 +1,7 @@
 // What a researcher does with a study as a whole.
 import server/backend { Tx, User }
+import server/private_rows { Private }
+import ../share/design { Design }
 import ./access
 import ./state { State, Study }
 
@@ -26,5 +28,6 @@ export mutation create(user: User, edit db: State, edit tx: Tx, title: Title) ->
   id = tx.new_id()
   details = Details { title, introduction: default_introduction }
   db.studies.insert(id, Study { owner_id: user.id, details })
+  db.designs.insert(id, Private(user.id, Design {}))
   id
 }

@@ -1,0 +1,102 @@
+import server/scenarios { TestClient }
+import ../share/design { design_of }
+import ./main { play }
+import ./studies { researcher }
+
+// Enters a study as its owner would, and returns its id. `design_of` says what the rows mean.
+pub fn entered_study(owner: TestClient, rows: [Text], title: Str = "Numbers") -> Text {
+  (study_id, wanted) = (owner.send(Server.studies.create(title)), design_of(rows))
+  for theory in wanted.theories {
+    owner.send(Server.designing.add_theory(study_id, TheoryText { name: theory.name }))
+  }
+
+  for example in wanted.examples {
+    text = ExampleText { label: example.label, code: example.code }
+    owner.send(Server.designing.add_example(study_id, text))
+  }
+
+  for i, theory in wanted.theories {
+    for j, example in wanted.examples {
+      verdict = theory.verdicts.get(example.id) else continue
+      owner.send(Server.designing.set_verdict(cell_at(owner, study_id, i, j), verdict))
+    }
+  }
+
+  study_id
+}
+
+pub fn cell_at(owner: TestClient, study_id: Str, theory: Size, example: Size) -> Cell {
+  saved = owner.send(Server.designing.get(study_id))
+  Cell { study_id, theory_id: saved.theories[theory].id, example_id: saved.examples[example].id }
+}
+
+test "a removed example takes its verdicts with it, and can't be given more" with scenarios {
+  play(() => {
+    ida = researcher("ida")
+    id = entered_study(ida, ["AR", "RR"])
+    (before, cell) = (ida.send(Server.designing.get(id)), cell_at(ida, id, 0, 0))
+    ida.send(Server.designing.remove_example(id, Seen.of(before.examples[0])))
+    after = ida.send(Server.designing.get(id))
+    expect after.examples == [before.examples[1]]
+    expect after.theories.all(theory => theory.verdicts.keys() == [before.examples[1].id])
+    expect ida.send(Server.designing.set_verdict(cell, :allowed)) fails e
+      and e.message == "That example has been removed."
+  })
+}
+
+test "a name, a label or some code can't be used twice in a study" with scenarios {
+  play(() => {
+    ida = researcher("ida")
+    id = entered_study(ida, ["..", ".."])
+    saved = ida.send(Server.designing.get(id))
+
+    same_name = TheoryText { name: " T0" }
+    expect ida.send(Server.designing.add_theory(id, same_name)) fails e
+      and e.message == "Another theory has that name."
+    renaming = Edit.of(TheoryText { name: "t1" }, same_name)
+    expect ida.send(Server.designing.edit_theory(id, saved.theories[1].id, renaming)) fails e
+      and e.message == "Another theory has that name."
+
+    same_label = ExampleText { label: "E0", code: "new" }
+    expect ida.send(Server.designing.add_example(id, same_label)) fails e
+      and e.message == "Another example has that label."
+    same_code = Edit.of(
+      ExampleText { label: "e1", code: "code 1" },
+      ExampleText { label: "e1", code: "code 0\n" },
+    )
+    expect ida.send(Server.designing.edit_example(id, saved.examples[1].id, same_code)) fails e
+      and e.message == "Another example has the same code."
+    expect ida.send(Server.designing.get(id)) == saved
+  })
+}
+
+test "a theory isn't edited or removed from a screen that's out of date" with scenarios {
+  play(() => {
+    ida = researcher("ida")
+    id = entered_study(ida, ["A"])
+    seen = copy ida.send(Server.designing.get(id)).theories[0]
+    first = TheoryText { name: "t0" }
+    _ = ida.send(Server.designing.edit_theory(id, seen.id, Edit.of(first, TheoryText {
+      name: "Strict",
+    })))
+
+    late_edit = Edit.of(first, TheoryText { name: "Loose" })
+    expect ida.send(Server.designing.edit_theory(id, seen.id, late_edit)) fails e
+      and e.code == "changed_elsewhere"
+    expect ida.send(Server.designing.remove_theory(id, Seen.of(seen))) fails e
+      and e.code == "changed_elsewhere"
+  })
+}
+
+test "a full study takes no more theories or examples" with scenarios {
+  play(() => {
+    ida = researcher("ida")
+    id = entered_study(ida, List.filled(20, ".".repeat(100)))
+    expect ida.send(Server.designing.add_theory(id, TheoryText { name: "More" })) fails e
+      and e.message == "A study can have up to 20 theories."
+    expect ida.send(Server.designing.add_example(id, ExampleText {
+      label: "More",
+      code: "1",
+    })) fails e and e.message == "A study can have up to 100 examples."
+  })
+}
