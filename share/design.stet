@@ -13,9 +13,7 @@ pub type Name = Text where not it.is_blank() and it.char_count() <= 60, "Enter u
 
 pub type Description = Text where it.char_count() <= 300, "Keep this to 300 characters."
 
-pub type Code = Text
-  where not it.is_blank() and it.char_count() <= 2_000,
-    "Enter an example of up to 2,000 characters."
+pub type Code = Text where not it.is_blank() and it.char_count() <= 2_000
 
 // `verdicts` is by example id, and has no entry for one that hasn't been recorded yet.
 pub data Theory {

@@ -5,6 +5,8 @@
 :root {
   --font-heading: Charter, "Bitstream Charter", "Iowan Old Style", Georgia, serif;
   --font-size: 15px;
+  --allowed: light-dark(#116650, #74d8b5);
+  --rejected: light-dark(#a63a17, #ffa585);
 }
 
 h1, h2, h3 { overflow-wrap: anywhere }
@@ -20,6 +22,48 @@ h1, h2, h3 { overflow-wrap: anywhere }
   padding: 0;
   list-style: none;
 }
+
+.tight { --gap: 0.4rem }
+.title-row { display: flex; align-items: center; gap: 0.15rem }
+.title-row > :first-child { flex: 1; min-width: 0 }
+dialog.editor { width: 36rem }
+
+/* Verdicts and examples */
+.verdict-allowed { --verdict: var(--allowed) }
+.verdict-rejected { --verdict: var(--rejected) }
+.verdict-allowed, .verdict-rejected {
+  --verdict-tint: color-mix(in srgb, var(--verdict) 13%, var(--card));
+}
+
+.example-code { border: 1px solid var(--border); border-radius: var(--radius); overflow: hidden }
+
+/* Designing */
+.theories { grid-template-columns: repeat(auto-fill, minmax(min(13rem, 100%), 1fr)); gap: 0.75rem }
+.theories > li { padding: 0.75rem 1rem; overflow-wrap: anywhere }
+.theories > li > p { margin-top: 0.25rem; font-size: 0.9em }
+.verdict-table th { white-space: normal }
+.example-cell { display: grid; gap: 0.3rem; min-width: min(20rem, 70vw); padding-block: 0.5rem }
+
+.verdict-picker {
+  display: inline-flex;
+  padding: 2px;
+  border: 1px solid var(--border);
+  border-radius: 2rem;
+}
+
+.verdict-picker.missing { border: 1px dashed var(--muted-foreground) }
+
+.verdict-picker button {
+  display: grid;
+  place-items: center;
+  width: 2.1rem;
+  height: 1.9rem;
+  border-radius: 2rem;
+  color: var(--muted-foreground);
+}
+
+.verdict-picker button:hover { background: var(--verdict-tint) }
+.verdict-picker button[aria-pressed=true] { background: var(--verdict); color: var(--card) }
 
 /* Signing in */
 .sign-in { width: 100%; max-width: 24rem; margin-inline: auto }

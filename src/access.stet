@@ -25,6 +25,11 @@ pub fn own_studies(db: State, user: User) -> Map<Text, Study> {
   db.studies.all_with_key(it => it.owner, user.id).reversed().to_map()
 }
 
+pub fn own_study(db: State, user: User, id: Str) -> Study {
+  if db.studies.get(id) is some(study) and study.owner_id == user.id { return study }
+  fail no_such_study()
+}
+
 pub fn own_design(db: State, user: User, study_id: Str) -> Design {
   claim succeeds == (db.designs.row(study_id)?.owner == user.id)
 

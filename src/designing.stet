@@ -10,7 +10,9 @@ import ./access
 import ./state { State }
 
 pub data TheoryText { name: Name, description: Description = "" }
-pub data ExampleText { label: Name, code: Code }
+
+// The page's code field can only edit plain Text, so `checked_code` tests it.
+pub data ExampleText { label: Name, code: Text }
 
 // Where one verdict goes.
 pub data Cell { study_id: Text, theory_id: Text, example_id: Text }
@@ -99,7 +101,12 @@ export mutation add_example(
     fail calls.invalid("A study can have up to {max_examples} examples.")
   }
 
-  edited.examples.push(Example { id: tx.new_id(), label: text.label, code: text.code })
+  edited.examples.push(Example {
+    id: tx.new_id(),
+    label: text.label,
+    code: checked_code(text.code),
+  })
+
   check_example_is_unique(edited, text)
   save(edit db, user, study_id, edited)
 }
@@ -115,7 +122,7 @@ export mutation edit_example(
   edit example = edited.examples[example_position(edited, id)]
   text = change.over(ExampleText { label: example.label, code: example.code })
   example.label = text.label
-  example.code = text.code
+  example.code = checked_code(text.code)
   check_example_is_unique(edited, text)
   save(edit db, user, study_id, edited)
   text
@@ -127,6 +134,10 @@ export mutation remove_example(user: User, edit db: State, study_id: Text, seen:
   seen.check_unchanged(removed)
   for edit theory in edited.theories { theory.verdicts.retain((id, _) => id != removed.id) }
   save(edit db, user, study_id, edited)
+}
+
+fn checked_code(code: Str) -> Code {
+  Code.of(code) else fail calls.invalid("Enter an example of up to 2,000 characters.")
 }
 
 fn example_position(within: Design, id: Str) -> Size {

@@ -1,3 +1,4 @@
+import test_tabs { BrowserTab, css }
 import server/scenarios { TestClient }
 import ../share/design { design_of }
 import ./main { play }
@@ -98,5 +99,59 @@ test "a full study takes no more theories or examples" with scenarios {
       label: "More",
       code: "1",
     })) fails e and e.message == "A study can have up to 100 examples."
+  })
+}
+
+// ## Through the page
+// These run in Chromium, which is slow.
+
+fn fill_dialog(tab: BrowserTab, button: Str, entries: [(Str, Str)]) {
+  tab.click(button)
+  for (label, text) in entries { tab.type(label, text) }
+  tab.click("Save")
+}
+
+test "a researcher enters theories, an example and a verdict" with scenarios, test_tabs {
+  set_time_limit(3m)
+  play(() => {
+    ida = researcher("ida")
+    id = entered_study(ida, [])
+    tab = ida.open_tab("/studies/{id}")
+    fill_dialog(tab, "Add theory", [("Name", "Strict"), ("What it says", "Nothing converts.")])
+    fill_dialog(tab, "Add theory", [("Name", "Loose")])
+    fill_dialog(tab, "Add example", [("Label", "Sum"), ("Code", "if a <b> c:\n  1 + 2.5")])
+    tab.click("Sum is allowed by Loose")
+
+    expect tab.texts(css(".theories h3")) == ["Strict", "Loose"]
+    expect tab.attribute(css("[aria-pressed=true]"), "aria-label") == "Sum is allowed by Loose"
+    saved = ida.send(Server.designing.get(id))
+    expect saved.examples[0].code == "if a <b> c:\n  1 + 2.5"
+    expect saved.theories.map(it => it.description) == ["Nothing converts.", ""]
+    expect saved.theories[0].verdicts.is_empty()
+      and saved.theories[1].verdicts.values() == [:allowed]
+  })
+}
+
+test "a researcher edits and removes, and a mistake is explained" with scenarios, test_tabs {
+  set_time_limit(3m)
+  play(() => {
+    ida = researcher("ida")
+    tab = ida.open_tab("/studies/{entered_study(ida, ["AR", "RR"])}")
+    fill_dialog(tab, "Edit t1", [("Name", "t0")])
+    expect tab.is_visible("Another theory has that name.")
+    tab.type("Name", "Strict")
+    tab.click("Save")
+    fill_dialog(tab, "Edit e1", [("Code", each(" ", "x").repeat(2_001))])
+    expect tab.is_visible("Enter an example of up to 2,000 characters.")
+    tab.type("Code", "1 + true")
+    tab.click("Save")
+    for name in ["t0", "e0"] {
+      tab.click("Remove {name}")
+      tab.click("Remove")
+    }
+
+    expect tab.texts(css(".theories h3")) == ["Strict"]
+    expect tab.texts(css(".example-code")) == ["1 + true"]
+    expect tab.attribute(css("[aria-pressed=true]"), "aria-label") == "e1 is rejected by Strict"
   })
 }

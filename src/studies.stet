@@ -22,6 +22,10 @@ export query mine(user: User, db: State) -> List<OwnStudy> {
   access.own_studies(db, user).map((id, study) => OwnStudy { id, details: study.details })
 }
 
+export query one(user: User, db: State, id: Text) -> OwnStudy {
+  OwnStudy { id, details: access.own_study(db, user, id).details }
+}
+
 // Returns the new study's id.
 export mutation create(user: User, edit db: State, edit tx: Tx, title: Title) -> Text {
   access.check_may_create_studies(user)

@@ -1,4 +1,5 @@
 // The first screen lists a researcher's own studies.
+import router
 import ../../src/studies { OwnStudy }
 import ./layout { Shell }
 
@@ -27,8 +28,8 @@ view NewStudyForm() {
   <form
     class="row"
     on.submit={
-      _ = await Server.studies.create(form)
-      form.reset()
+      id = await Server.studies.create(form)
+      router.push("/studies/{id}")
     }
   >
     <div>
@@ -44,5 +45,5 @@ view NewStudyForm() {
 }
 
 view OwnStudyTile(study: OwnStudy) {
-  <li class="card stack"><h3>{study.details.title}</h3></li>
+  <li class="card stack"><h3><a href="/studies/{study.id}">{study.details.title}</a></h3></li>
 }

@@ -1,0 +1,82 @@
+// The dialogs that add or edit a theory or an example, and the buttons that lead to them.
+import editing { Draft }
+import icons { Icon }
+import extra/code_view
+import widgets/dialog { Dialog }
+import ../../share/design { Example, Theory }
+import ../../src/designing { ExampleText, TheoryText }
+import ./layout { Field }
+
+pub view EditButtons(name: Str, on.edit, on.remove) {
+  <button class="ghost icon small" aria-label="Edit {name}" on.click={on.edit()}>
+    <Icon name={icons.pencil}/>
+  </button>
+  <button class="ghost icon small" aria-label="Remove {name}" on.click={on.remove()}>
+    <Icon name={icons.trash_2}/>
+  </button>
+}
+
+pub view SaveOrCancel(on.close) {
+  <footer>
+    <button type="button" on.click={on.close()}>"Cancel"</button>
+    <button class="primary">"Save"</button>
+  </footer>
+}
+
+// With no `theory`, this adds one.
+pub view TheoryDialog(study_id: Text, theory: Theory? = none, on.close) {
+  live heading = if theory is none { "New theory" } else { "Edit theory" }
+  var draft = Draft.of(theory.map(it => TheoryText { name: it.name, description: it.description }))
+
+  <Dialog class="editor" aria-label={@heading} on.close={on.close()}>
+    <form
+      edits={edit @draft}
+      key={theory?.id else study_id}
+      on.submit={
+        if theory is some(saved) {
+          await Server.designing.edit_theory(study_id, saved.id, form)
+        } else {
+          await Server.designing.add_theory(study_id, form)
+        }
+        on.close()
+      }
+    >
+      <h2>{@heading}</h2>
+      <Field label="Name" value={edit @draft.name} required autofocus autocomplete="off"/>
+      <div>
+        <label>"What it says" <textarea rows="3" value={edit @draft.description}></textarea></label>
+      </div>
+      <SaveOrCancel on.close={on.close()}/>
+    </form>
+  </Dialog>
+}
+
+// With no `example`, this adds one.
+pub view ExampleDialog(study_id: Text, example: Example? = none, on.close) {
+  live heading = if example is none { "New example" } else { "Edit example" }
+  var draft = Draft.of(example.map(it => ExampleText { label: it.label, code: it.code }))
+
+  <Dialog class="editor" aria-label={@heading} on.close={on.close()}>
+    <form
+      edits={edit @draft}
+      key={example?.id else study_id}
+      on.submit={
+        if example is some(saved) {
+          await Server.designing.edit_example(study_id, saved.id, form)
+        } else {
+          await Server.designing.add_example(study_id, form)
+        }
+        on.close()
+      }
+    >
+      <h2>{@heading}</h2>
+      <Field label="Label" value={edit @draft.label} required autofocus autocomplete="off"/>
+      <div class="stack tight">
+        <label for="example-code">"Code"</label>
+        <code_view.DraftCodeField id="example-code" value={edit @draft.code} required/>
+      </div>
+      <p class="muted">"Participants see the code exactly as you type it, and never the label."</p>
+      <SaveOrCancel on.close={on.close()}/>
+    </form>
+  </Dialog>
+}

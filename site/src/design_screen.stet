@@ -1,0 +1,89 @@
+// Where a researcher enters a study's theories, examples and verdicts.
+import calls
+import icons { Icon }
+import widgets/dialog
+import ../../share/design { Design, Theory }
+import ../../src/designing
+import ./design_forms { EditButtons, ExampleDialog, TheoryDialog }
+import ./study_layout { StudyLayout }
+import ./verdict_table { VerdictTable }
+
+view DesignScreen(id: Text) at "/studies/{id}" in StudyLayout {
+  live design = await Server.designing.get(id)
+
+  <Theories study_id={id} theories={@design.theories}/>
+  <Examples study_id={id} design={@design}/>
+}
+
+view Theories(study_id: Text, theories: [Theory]) {
+  var is_adding = false
+
+  <section>
+    <header>
+      <hgroup><h2>"Theories"</h2><p>"The rules that a programmer might be following."</p></hgroup>
+      <button on.click={@is_adding = true}><Icon name={icons.plus}/>"Add theory"</button>
+    </header>
+    if theories.is_empty() {
+      <p class="empty">"Add at least two theories to tell apart."</p>
+    } else {
+      <ul class="tiles theories" tabindex="-1">
+        for theory in theories { <TheoryTile study_id={study_id} theory={theory}/> }
+      </ul>
+    }
+    if @is_adding {
+      <TheoryDialog study_id={study_id} on.close={@is_adding = false}/>
+    }
+  </section>
+}
+
+view TheoryTile(study_id: Text, theory: Theory) {
+  live decision = calls.deciding_on(theory)
+  var is_editing = false
+
+  action remove() {
+    skip if running
+
+    detail = "Its verdicts will go too."
+    if await dialog.confirm(
+      "Remove {theory.name}?",
+      detail: detail,
+      accept: "Remove",
+      is_destructive: true,
+    ) {
+      await Server.designing.remove_theory(study_id, @decision.seen)
+    }
+  }
+
+  <li class="card">
+    <div class="title-row">
+      <h3>{theory.name}</h3>
+      <EditButtons name={theory.name} on.edit={@is_editing = true} on.remove={remove()}/>
+    </div>
+    <p class="muted">{theory.description}</p>
+    if @is_editing {
+      <TheoryDialog study_id={study_id} theory={theory} on.close={@is_editing = false}/>
+    }
+  </li>
+}
+
+view Examples(study_id: Text, design: Design) {
+  var is_adding = false
+
+  <section>
+    <header>
+      <hgroup>
+        <h2>"Examples and verdicts"</h2>
+        <p>"Whether each theory allows each example. Participants see only the code."</p>
+      </hgroup>
+      <button on.click={@is_adding = true}><Icon name={icons.plus}/>"Add example"</button>
+    </header>
+    if design.examples.is_empty() {
+      <p class="empty">"Add some short programs that your theories disagree on."</p>
+    } else {
+      <VerdictTable study_id={study_id} design={design}/>
+    }
+    if @is_adding {
+      <ExampleDialog study_id={study_id} on.close={@is_adding = false}/>
+    }
+  </section>
+}

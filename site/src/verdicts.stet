@@ -1,0 +1,12 @@
+// How verdicts and examples look, on every screen.
+import icons { Icon }
+import extra/code_view
+import ../../share/design { Verdict }
+
+pub view VerdictIcon(verdict: Verdict) {
+  <Icon name={if verdict is :allowed { icons.check } else { icons.x }}/>
+}
+
+pub view ExampleCode(code: Str) {
+  <div class="example-code"><code_view.Lines text={code} line_numbers={false} wrap/></div>
+}
