@@ -6,6 +6,7 @@ import server/private_rows { Private }
 import ../share/design {
   Code, Description, Design, Example, Name, Theory, Verdict, max_examples, max_theories,
 }
+import ../share/readiness
 import ./access
 import ./state { State }
 
@@ -30,6 +31,10 @@ export mutation set_verdict(user: User, edit db: State, cell: Cell, verdict: Ver
 }
 
 fn save(edit db: State, user: User, study_id: Str, take edited: Design) {
+  if access.own_study(db, user, study_id).is_open and readiness.obstacle(edited) is not none {
+    fail calls.invalid("That would leave an open study unready for participants. Close it first.")
+  }
+
   db.designs.put(study_id, Private(user.id, edited))
 }
 

@@ -17,8 +17,8 @@ import ./people
 import ./routes
 import ./state { database }
 
-// Only these functions can look inside a private row. Each has a claim about what it gives out.
-claim never uses private_rows.read_as except [access.own_design]
+// Only these functions can look inside a private row.
+claim never uses private_rows.read_as except [access.own_design, state.State.rules]
 
 fn main() {
   system.private_file_modes()  // so that this machine's other users can't read what it saves

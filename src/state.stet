@@ -5,6 +5,7 @@ import server/private_rows { Private }
 import server/saved_state
 import server/store
 import ../share/design { Design }
+import ../share/readiness
 import ./roles { Role }
 
 // A form shows the message that follows each `where`.
@@ -20,7 +21,7 @@ pub type Introduction = Text
 // What people read before they decide to take part.
 pub data Details { title: Title, introduction: Introduction }
 
-pub data Study { owner_id: Text, details: Details }
+pub data Study { owner_id: Text, details: Details, is_open: Bool = false }
 
 pub data StudyIndexes { owner: store.Index<Text> }
 
@@ -77,5 +78,19 @@ pub State is saved_state.Stored {
       and designs.all_new_values(before.designs, stored => stored.owner, id => id == tx.user_id)
     kept_by_owner = tx.keeps_rule("only its owner changes a study", by_owner)
     proved require kept_by_owner
+
+    ready_if_open = studies.all_changes(before.studies, (id, _, _) => after.is_ready_if_open(id))
+      and designs.all_changes(before.designs, (id, _, _) => after.is_ready_if_open(id))
+    tx.guard_rule("an open study is ready for participants", ready_if_open)
   }
+}
+
+fn State.is_ready_if_open(self, study_id: Str) -> Bool {
+  if @studies.get(study_id)?.is_open != true { return true }
+  @designs.get(study_id) is some(stored) and readiness.obstacle(unwrap(stored)) is none
+}
+
+// This is private to the rules, which have to see every row and can't show one to anybody.
+fn unwrap<T: Copy>(stored: Private<T>) -> T {
+  stored.read(private_rows.read_as(stored.owner)) else panic("a row's owner can read it")
 }

@@ -1,12 +1,15 @@
 // These tests break each rule in `State.rules` on purpose. The mutations never do, so nothing else
 // would notice if a rule were weakened or removed.
+import ../share/design { design_of }
 
 // Returns whether the rules let `user_id` make this edit, starting from a State in which Ida has
-// one study.
+// an empty draft and an open study.
 fn is_allowed(user_id: Str, role: Int = 0, make_edit: fn(edit State)) -> Bool {
   var before = State {}
   before.studies.insert("draft", study_of("ida"))
   before.designs.insert("draft", Private("ida", Design {}))
+  before.studies.insert("open", Study { ..study_of("ida"), is_open: true })
+  before.designs.insert("open", Private("ida", design_of(["A", "R"])))
   var after = copy before, tx = saved_state.fake_tx(user_id, Moment.epoch(), role)
   make_edit(edit after)
   saved_state.run_rules(before, after, edit tx)
@@ -37,4 +40,14 @@ test "only its owner changes a study" {
   expect not is_allowed("bo", rank, db => db.studies.put("draft", study_of("bo")))
   expect not is_allowed("bo", rank, db => db.designs.put("draft", Private("bo", Design {})))
   expect not is_allowed("ida", db => db.designs.put("draft", Private("bo", Design {})))
+}
+
+test "an open study is ready for participants" {
+  expect not is_allowed("ida", db => db.studies.put("draft", Study {
+    ..study_of("ida"),
+    is_open: true,
+  }))
+
+  expect is_allowed("ida", db => db.designs.put("open", Private("ida", design_of(["R", "A"]))))
+  expect not is_allowed("ida", db => db.designs.put("open", Private("ida", design_of(["A", "."]))))
 }

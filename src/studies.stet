@@ -1,14 +1,22 @@
 // What a researcher does with a study as a whole.
+import calls
 import server/backend { Tx, User }
 import server/private_rows { Private }
 import ../share/design { Design }
+import ../share/readiness
 import ./access
 import ./state { State, Study }
 
 pub type Title = state.Title
 pub type Details = state.Details
 
-pub data OwnStudy { key id: Text, details: Details }
+pub type Status = draft | open | closed
+
+pub data OwnStudy { key id: Text, details: Details, status: Status }
+
+fn shown(id: Str, study: Study) -> OwnStudy {
+  OwnStudy { id, details: study.details, status: if study.is_open { :open } else { :draft } }
+}
 
 const default_introduction = """
   You'll see a few short programs. For each one, say whether you think a language should allow it, or reject it as a mistake before it runs.
@@ -19,11 +27,11 @@ const default_introduction = """
 export query may_create(user: User) -> Bool { access.may_create_studies(user) }
 
 export query mine(user: User, db: State) -> List<OwnStudy> {
-  access.own_studies(db, user).map((id, study) => OwnStudy { id, details: study.details })
+  access.own_studies(db, user).map((id, study) => shown(id, study))
 }
 
 export query one(user: User, db: State, id: Text) -> OwnStudy {
-  OwnStudy { id, details: access.own_study(db, user, id).details }
+  shown(id, access.own_study(db, user, id))
 }
 
 // Returns the new study's id.
@@ -34,4 +42,17 @@ export mutation create(user: User, edit db: State, edit tx: Tx, title: Title) ->
   db.studies.insert(id, Study { owner_id: user.id, details })
   db.designs.insert(id, Private(user.id, Design {}))
   id
+}
+
+export mutation open(user: User, edit db: State, id: Text) {
+  study = access.own_study(db, user, id)
+  if readiness.obstacle(access.own_design(db, user, id)) is some(obstacle) {
+    fail calls.invalid("This study can't open yet. {obstacle}")
+  }
+
+  db.studies.put(id, Study { ..study, is_open: true })
+}
+
+export mutation close(user: User, edit db: State, id: Text) {
+  db.studies.put(id, Study { ..access.own_study(db, user, id), is_open: false })
 }

@@ -3,6 +3,7 @@ import calls
 import icons { Icon }
 import widgets/dialog
 import ../../share/design { Design, Theory }
+import ../../share/readiness
 import ../../src/designing
 import ./design_forms { EditButtons, ExampleDialog, TheoryDialog }
 import ./study_layout { StudyLayout }
@@ -11,8 +12,23 @@ import ./verdict_table { VerdictTable }
 view DesignScreen(id: Text) at "/studies/{id}" in StudyLayout {
   live design = await Server.designing.get(id)
 
+  <Advice design={@design}/>
   <Theories study_id={id} theories={@design.theories}/>
   <Examples study_id={id} design={@design}/>
+}
+
+view Advice(design: Design) {
+  if readiness.obstacle(design) is some(obstacle) {
+    <p class="alert">"This study isn't ready to open. {obstacle}"</p>
+  } else {
+    <p class="alert success">"Every verdict is in. They'll freeze as soon as someone starts."</p>
+    for i, group in readiness.twins(design) key i {
+      names = group.map(it => it.name).join(" and ")
+      <p class="alert warning">
+        "No example separates {names}, so anyone who fits them ends at none."
+      </p>
+    }
+  }
 }
 
 view Theories(study_id: Text, theories: [Theory]) {

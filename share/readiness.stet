@@ -1,0 +1,29 @@
+// Whether a design can be put to participants, and what its owner should know before it is.
+import ./design { Design, Theory, Verdict }
+import ./questioning { smaller_side }
+
+// Returns what's still to be done, or none if the design is ready.
+pub fn obstacle(design: Design) -> Text? {
+  if design.theories.size < 2 { return "It needs at least two theories." }
+  missing =
+    design.theories.sum(theory => design.examples.count(it => not theory.verdicts.has(it.id)))
+  if missing > 0 {
+    return "It needs {missing.with_noun("more verdict", "more verdicts")}."
+  }
+
+  if design.examples.all(example => smaller_side(design.theories, example) == 0) {
+    return "It needs an example that the theories disagree on."
+  }
+
+  none
+}
+
+// The groups of theories that agree on every example, so that nobody can end at just one of them.
+pub fn twins(design: Design) -> List<List<Theory>> {
+  var groups = Map<List<Verdict?>, List<Theory>>()
+  for theory in design.theories {
+    groups.get_or_insert(design.examples.map(it => theory.verdicts.get(it.id)), []).push(theory)
+  }
+
+  groups.values().filter(group => group.size > 1)
+}
