@@ -4,8 +4,9 @@ import calls
 import server/backend { User }
 import server/private_rows
 import ../share/design { Design }
+import ../share/questioning
 import ./roles { Role }
-import ./state { State, Study }
+import ./state { Sitting, State, Study }
 
 // A study that's hidden from someone gets the same refusal as one that doesn't exist.
 fn no_such_study() -> calls.CallError { calls.not_found("That study isn't available.") }
@@ -38,5 +39,50 @@ pub fn own_design(db: State, user: User, study_id: Str) -> Design {
 }
 
 pub fn design_to_edit(db: State, user: User, study_id: Str) -> Design {
-  own_design(db, user, study_id)
+  saved = own_design(db, user, study_id)
+  if db.is_started(study_id) {
+    fail calls.forbidden("Someone has started this study, so its theories, examples and verdicts are frozen.")
+  }
+
+  saved
+}
+
+// ## Participants
+
+fn is_offered(db: State, user: User, id: Str, study: Study) -> Bool {
+  study.owner_id != user.id and (study.is_open or db.sittings.has((id, user.id)))
+}
+
+// The studies that the user may start or has started, by id and newest first.
+pub fn offered_studies(db: State, user: User) -> Map<Text, Study> {
+  var studies = db.studies.all().reversed().to_map()
+  studies.retain((id, study) => is_offered(db, user, id, study))
+  studies
+}
+
+pub fn offered_study(db: State, user: User, id: Str) -> Study {
+  study = db.studies.get(id) else fail no_such_study()
+  if study.owner_id == user.id {
+    fail calls.forbidden("You can't take part in your own study, since you know its verdicts.")
+  }
+
+  if not is_offered(db, user, id, study) { fail no_such_study() }
+  study
+}
+
+pub fn own_sitting(db: State, user: User, study_id: Str) -> Sitting? {
+  claim if result is not none { db.sittings.row((study_id, user.id))?.owner == user.id }
+
+  stored = try db.sittings.get((study_id, user.id))
+  stored.read(private_rows.read_as(user.id))
+}
+
+pub data NextQuestion { example_id: Text, code: Text }
+
+// This is all that comes out of a design for anyone but its owner.
+pub fn next_question(db: State, study_id: Str, sitting: Sitting) -> NextQuestion? {
+  stored = db.designs.get(study_id) else panic("a study that has been started keeps its design")
+  frozen = stored.read(private_rows.read_as(stored.owner)) else panic("a row's owner can read it")
+  example = try questioning.next_example(frozen, sitting.answers)
+  NextQuestion { example_id: example.id, code: example.code }
 }

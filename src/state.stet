@@ -5,6 +5,7 @@ import server/private_rows { Private }
 import server/saved_state
 import server/store
 import ../share/design { Design }
+import ../share/questioning { Answer }
 import ../share/readiness
 import ./roles { Role }
 
@@ -29,10 +30,16 @@ pub StudyIndexes is store.Indexes<Text, Study> {
   fn add_keys(edit self, _id: Text, study: Study) { @owner.add(study.owner_id) }
 }
 
+// One person's go at a study. Its owner knows them only by `number`.
+pub data Sitting { number: Int, answers: List<Answer> = [], has_withdrawn: Bool = false }
+
 pub type State {
   pub names: store.Table<Text, UserName> = store.Table(),  // by user id
   pub studies: store.Table<Text, Study, store.InMemory, StudyIndexes> = store.Table(),  // by id
   pub designs: store.Table<Text, Private<Design>> = store.Table(),  // by study id
+
+  // By study id, and then participant id.
+  pub sittings: store.Table<(Text, Text), Private<Sitting>> = store.Table(),
 }
 
 pub State is store.Tables
@@ -58,7 +65,7 @@ pub State is saved_state.Stored {
   // This runs after every change, whichever mutation, job or sign-up made it. If a rule is broken,
   // nothing is saved. Each `proved require` has `stet prove` show that no mutation breaks its rule.
   fn rules(before: State, after: State, edit tx: saved_state.Tx) {
-    State { names, studies, designs } = after
+    State { names, studies, designs, sittings } = after
 
     only_own_name = names.all_changes(before.names, (member_id, _, _) => member_id == tx.user_id)
     tx.guard_rule(
@@ -82,8 +89,15 @@ pub State is saved_state.Stored {
     ready_if_open = studies.all_changes(before.studies, (id, _, _) => after.is_ready_if_open(id))
       and designs.all_changes(before.designs, (id, _, _) => after.is_ready_if_open(id))
     tx.guard_rule("an open study is ready for participants", ready_if_open)
+
+    is_frozen = designs.all_changes(before.designs, (id, _, _) => not after.is_started(id))
+      and sittings.all_changes(before.sittings, (_, _, sitting) => sitting is not none)
+    kept_frozen = tx.keeps_rule("a design never changes once anyone has started", is_frozen)
+    proved require kept_frozen
   }
 }
+
+pub fn State.is_started(self, study_id: Str) -> Bool { @sittings.count_under(study_id) > 0 }
 
 fn State.is_ready_if_open(self, study_id: Str) -> Bool {
   if @studies.get(study_id)?.is_open != true { return true }

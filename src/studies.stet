@@ -12,10 +12,21 @@ pub type Details = state.Details
 
 pub type Status = draft | open | closed
 
-pub data OwnStudy { key id: Text, details: Details, status: Status }
+pub data OwnStudy { key id: Text, details: Details, status: Status, participant_count: Int }
 
-fn shown(id: Str, study: Study) -> OwnStudy {
-  OwnStudy { id, details: study.details, status: if study.is_open { :open } else { :draft } }
+fn shown(db: State, id: Str, study: Study) -> OwnStudy {
+  OwnStudy {
+    id,
+    details: study.details,
+    status: status_of(study.is_open, db.is_started(id)),
+    participant_count: db.sittings.count_under(id),
+  }
+}
+
+table status_of(is_open: Bool, is_started: Bool) -> Status {
+  true | _ => :open
+  false | true => :closed
+  false | false => :draft
 }
 
 const default_introduction = """
@@ -27,11 +38,11 @@ const default_introduction = """
 export query may_create(user: User) -> Bool { access.may_create_studies(user) }
 
 export query mine(user: User, db: State) -> List<OwnStudy> {
-  access.own_studies(db, user).map((id, study) => shown(id, study))
+  access.own_studies(db, user).map((id, study) => shown(db, id, study))
 }
 
 export query one(user: User, db: State, id: Text) -> OwnStudy {
-  shown(id, access.own_study(db, user, id))
+  shown(db, id, access.own_study(db, user, id))
 }
 
 // Returns the new study's id.

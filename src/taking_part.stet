@@ -1,0 +1,86 @@
+// What a participant does. Nothing here can read a design, except through `access.next_question`.
+import calls { Seen }
+import server/backend { User }
+import server/private_rows { Private }
+import ../share/design { Verdict }
+import ../share/questioning { Answer, Reason }
+import ./access
+import ./account
+import ./state { Details, Sitting, State, Study }
+
+// Questions are numbered from 1 for each person.
+pub data Question { number: Int, code: Text }
+
+pub type Progress = not_started | asked(Question) | paused | finished | withdrawn
+
+pub data Questionnaire { key id: Text, details: Details, researcher: Text, progress: Progress }
+
+// Gives the open studies and any that the user has started, newest first.
+export query list(user: User, db: State) -> List<Questionnaire> {
+  access.offered_studies(db, user).map((id, study) => shown(db, user, id, study))
+}
+
+export query one(user: User, db: State, study_id: Text) -> Questionnaire {
+  shown(db, user, study_id, access.offered_study(db, user, study_id))
+}
+
+fn shown(db: State, user: User, id: Str, study: Study) -> Questionnaire {
+  researcher = account.name_of(db, study.owner_id)
+  Questionnaire { id, details: study.details, researcher, progress: progress(db, user, id, study) }
+}
+
+fn progress(db: State, user: User, study_id: Str, study: Study) -> Progress {
+  sitting = access.own_sitting(db, user, study_id) else return :not_started
+  if sitting.has_withdrawn { return :withdrawn }
+  next = access.next_question(db, study_id, sitting) else return :finished
+  if not study.is_open { return :paused }
+  :asked(Question { number: sitting.answers.size + 1, code: next.code })
+}
+
+// `seen` is the introduction that the person has agreed to.
+export mutation start(user: User, edit db: State, study_id: Text, seen: Seen<Details>) {
+  study = access.offered_study(db, user, study_id)
+  if db.sittings.has((study_id, user.id)) { return }
+  seen.check_unchanged(study.details)
+  sitting = Sitting { number: db.sittings.count_under(study_id) + 1 }
+  db.sittings.insert((study_id, user.id), Private(user.id, sitting))
+}
+
+// `number` is the question that was on the screen, so a tab that's behind can't answer another.
+export mutation answer(
+  user: User,
+  edit db: State,
+  study_id: Text,
+  number: Int,
+  verdict: Verdict,
+  reason: Reason,
+) {
+  study = access.offered_study(db, user, study_id)
+  var sitting = started_sitting(db, user, study_id)
+  if sitting.has_withdrawn { fail calls.invalid("You've withdrawn from this study.") }
+  if not study.is_open {
+    fail calls.invalid("This study has closed, so your answer wasn't saved.")
+  }
+
+  if number <= sitting.answers.size {
+    fail calls.invalid("You've already answered that question, and your first answer stands.")
+  }
+
+  next = access.next_question(db, study_id, sitting)
+    else fail calls.invalid("You've finished this study.")
+  if number != sitting.answers.size + 1 { fail calls.invalid("You haven't been asked that yet.") }
+
+  sitting.answers.push(Answer { example_id: next.example_id, verdict, reason })
+  db.sittings.put((study_id, user.id), Private(user.id, sitting))
+}
+
+// The sitting stays, so that the study stays frozen and the person can't start it again.
+export mutation withdraw(user: User, edit db: State, study_id: Text) {
+  emptied = Sitting { number: started_sitting(db, user, study_id).number, has_withdrawn: true }
+  db.sittings.put((study_id, user.id), Private(user.id, emptied))
+}
+
+fn started_sitting(db: State, user: User, study_id: Str) -> Sitting {
+  access.own_sitting(db, user, study_id)
+    else fail calls.not_found("You haven't started that study.")
+}

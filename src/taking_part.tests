@@ -1,0 +1,142 @@
+import calls { Edit }
+import tasks
+import server/scenarios { TestClient, anonymous }
+import ./account { joined }
+import ./designing { ExampleText, TheoryText, cell_at, entered_study }
+import ./main { play }
+import ./studies { researcher }
+
+// e2 is asked first. Allowing it leads to e1, and rejecting it leads to e3.
+pub const four_theories: List<Text> = ["AAAA", "ARAA", "ARRA", "ARRR"]
+
+pub fn opened_study(owner: TestClient, rows: [Text], title: Str = "Numbers") -> Text {
+  id = entered_study(owner, rows, title: title)
+  owner.send(Server.studies.open(id))
+  id
+}
+
+// Has someone start a study and give these answers, such as "AR".
+pub fn take_part(person: TestClient, id: Str, answers: Str, reason: Reason = "") {
+  details = person.send(Server.taking_part.one(id)).details
+  person.send(Server.taking_part.start(id, Seen.of(details)))
+  for i, letter in answers.bytes {
+    verdict: Verdict = if letter == 'A' { :allowed } else { :rejected }
+    person.send(Server.taking_part.answer(id, i + 1, verdict, reason))
+  }
+}
+
+fn progress_of(person: TestClient, id: Str) -> Progress {
+  person.send(Server.taking_part.one(id)).progress
+}
+
+fn refusal_of_answer(person: TestClient, id: Str, number: Int) -> Text? {
+  person.send(Server.taking_part.answer(id, number, :allowed, "")) catch e { return e.message }
+  none
+}
+
+test "only the question that's being asked can be answered" with scenarios {
+  play(() => {
+    (id, ann) = (opened_study(researcher("ida"), four_theories), joined("ann"))
+    expect refusal_of_answer(ann, id, 1) == "You haven't started that study."
+    take_part(ann, id, "R")
+    take_part(ann, id, "")
+    expect progress_of(ann, id) == :asked(Question { number: 2, code: "code 3" })
+    expect refusal_of_answer(ann, id, 1)
+      == "You've already answered that question, and your first answer stands."
+    expect refusal_of_answer(ann, id, 3) == "You haven't been asked that yet."
+    expect refusal_of_answer(ann, id, 2) is none
+    expect refusal_of_answer(ann, id, 3) == "You've finished this study."
+  })
+}
+
+test "nobody starts a draft or their own study, or starts without signing in" with scenarios {
+  play(() => {
+    (ida, ann) = (researcher("ida"), joined("ann"))
+    id = entered_study(ida, four_theories)
+    starting = Server.taking_part.start(id, Seen.of(ida.send(Server.studies.one(id)).details))
+    expect ann.send(Server.taking_part.list()).is_empty()
+    expect ann.send(starting) fails e and e.kind is :not_found
+    ida.send(Server.studies.open(id))
+    expect ida.send(Server.taking_part.list()).is_empty()
+    expect ida.send(starting) fails e and e.kind is :forbidden
+    expect anonymous().send(starting) fails e and e.kind is :signed_out
+  })
+}
+
+test "a start freezes the whole design, even after a withdrawal and a close" with scenarios {
+  play(() => {
+    (ida, ann) = (researcher("ida"), joined("ann"))
+    id = opened_study(ida, four_theories)
+    saved = ida.send(Server.designing.get(id))
+    take_part(ann, id, "")
+    if each(false, true) {
+      ann.send(Server.taking_part.withdraw(id))
+      take_part(ann, id, "")
+      expect refusal_of_answer(ann, id, 1) == "You've withdrawn from this study."
+      ida.send(Server.studies.close(id))
+    }
+
+    (theory, example) = (TheoryText { name: "t0" }, ExampleText { label: "e0", code: "code 0" })
+    replies = [
+      ida.post_call(Server.designing.set_verdict(cell_at(ida, id, 0, 0), :rejected)),
+      ida.post_call(Server.designing.add_theory(id, theory)),
+      ida.post_call(
+        Server.designing.edit_theory(id, saved.theories[0].id, Edit.of(theory, theory))
+      ),
+      ida.post_call(Server.designing.remove_theory(id, Seen.of(saved.theories[0]))),
+      ida.post_call(Server.designing.add_example(id, example)),
+      ida.post_call(
+        Server.designing.edit_example(id, saved.examples[0].id, Edit.of(example, example))
+      ),
+      ida.post_call(Server.designing.remove_example(id, Seen.of(saved.examples[0]))),
+    ]
+    expect replies.all(reply => reply.contains("are frozen"))
+    expect ida.send(Server.designing.get(id)) == saved
+  })
+}
+
+test "an edit that races with a start either comes first or is refused" with scenarios {
+  play(() => {
+    (ida, ann) = (researcher("ida"), joined("ann"))
+    id = opened_study(ida, ["AA", "AR"])
+    editing = Server.designing.set_verdict(cell_at(ida, id, 1, 0), :rejected)
+    starting = Server.taking_part.start(id, Seen.of(ida.send(Server.studies.one(id)).details))
+    simulate(only: [], () => {
+      seen = tasks.map_index(2, i => {
+        _ = if i == 0 { ida.post_call(editing) } else { ann.post_call(starting) }
+        progress_of(ann, id)
+      })
+
+      // The edit would change the first question, so it mustn't land after Ann has been shown one.
+      expect seen[1] is :asked(_) and seen[1] == progress_of(ann, id)
+    })
+  })
+}
+
+test "of two answers to one question that are sent at once, one counts" with scenarios {
+  play(() => {
+    (id, ann) = (opened_study(researcher("ida"), four_theories), joined("ann"))
+    take_part(ann, id, "")
+    simulate(only: [], () => {
+      saved = tasks.map_index(2, i => {
+        ann.post_call(Server.taking_part.answer(id, 1, Verdict.all[i], "")).status() < 300
+      })
+
+      expect saved[0] != saved[1]
+      code: Text = if saved[0] { "code 1" } else { "code 3" }
+      expect progress_of(ann, id) == :asked(Question { number: 2, code })
+    })
+  })
+}
+
+test "an answer is saved once, even if the server crashes or its disk fails" with scenarios {
+  play(() => {
+    (id, ann) = (opened_study(researcher("ida"), four_theories), joined("ann"))
+    take_part(ann, id, "")
+    same_call = ann.with_header("idempotency-key", "first-answer")
+    answering = Server.taking_part.answer(id, 1, :rejected, "")
+    _ = simulate(() => same_call.post_call(answering))
+    same_call.send(answering)
+    expect progress_of(ann, id) == :asked(Question { number: 2, code: "code 3" })
+  })
+}
