@@ -94,7 +94,41 @@ pub State is saved_state.Stored {
       and sittings.all_changes(before.sittings, (_, _, sitting) => sitting is not none)
     kept_frozen = tx.keeps_rule("a design never changes once anyone has started", is_frozen)
     proved require kept_frozen
+
+    by_participant = sittings.all_changes(before.sittings, (key, _, sitting) => {
+      key.1 == tx.user_id and sitting?.owner == tx.user_id
+    })
+
+    kept_by_participant = tx.keeps_rule("nobody takes part for someone else", by_participant)
+    proved require kept_by_participant
+
+    in_order = sittings.all_changes(before.sittings, (key, old_sitting, new_sitting) => {
+      later = unwrap(new_sitting else return true)
+      earlier = unwrap(old_sitting else return before.is_fair_start(key.0, key.1, later))
+      later.is_withdrawal() or before.is_fair_answer(key.0, earlier, later)
+    })
+
+    tx.guard_rule(
+      "a sitting only starts, gains the answer that was asked for, or is withdrawn",
+      in_order,
+    )
   }
+}
+
+fn Sitting.is_withdrawal(self) -> Bool { @has_withdrawn and @answers.is_empty() }
+
+fn State.is_fair_start(self, study_id: Str, user_id: Str, sitting: Sitting) -> Bool {
+  study = @studies.get(study_id) else return false
+  study.is_open and study.owner_id != user_id and sitting.answers.is_empty()
+}
+
+fn State.is_fair_answer(self, study_id: Str, earlier: Sitting, later: Sitting) -> Bool {
+  frozen = unwrap(@designs.get(study_id) else return false)
+  added = later.answers.last() else return false
+  @studies.get(study_id)?.is_open == true
+    and not earlier.has_withdrawn
+    and later.answers[..later.answers.size - 1] == earlier.answers
+    and questioning.next_example(frozen, earlier.answers)?.id == added.example_id
 }
 
 pub fn State.is_started(self, study_id: Str) -> Bool { @sittings.count_under(study_id) > 0 }

@@ -1,15 +1,22 @@
 // These tests break each rule in `State.rules` on purpose. The mutations never do, so nothing else
 // would notice if a rule were weakened or removed.
-import ../share/design { design_of }
+import ../share/design { Verdict, design_of }
 
 // Returns whether the rules let `user_id` make this edit, starting from a State in which Ida has
-// an empty draft and an open study.
+// an empty draft, an open study, and two in which Ann has given one answer.
 fn is_allowed(user_id: Str, role: Int = 0, make_edit: fn(edit State)) -> Bool {
   var before = State {}
   before.studies.insert("draft", study_of("ida"))
   before.designs.insert("draft", Private("ida", Design {}))
   before.studies.insert("open", Study { ..study_of("ida"), is_open: true })
   before.designs.insert("open", Private("ida", design_of(["A", "R"])))
+  for id in ["started", "closed"] {
+    before.studies.insert(id, Study { ..study_of("ida"), is_open: id == "started" })
+    before.designs.insert(id, Private("ida", design_of(["AAA", "ARR", "RAA"])))
+    before.sittings.insert((id, "ann"), Private("ann", having_said([("e0", :allowed)])))
+    before.sittings.insert((id, "gone"), Private("gone", withdrawn))
+  }
+
   var after = copy before, tx = saved_state.fake_tx(user_id, Moment.epoch(), role)
   make_edit(edit after)
   saved_state.run_rules(before, after, edit tx)
@@ -50,4 +57,48 @@ test "an open study is ready for participants" {
 
   expect is_allowed("ida", db => db.designs.put("open", Private("ida", design_of(["R", "A"]))))
   expect not is_allowed("ida", db => db.designs.put("open", Private("ida", design_of(["A", "."]))))
+}
+
+const withdrawn = Sitting { number: 1, has_withdrawn: true }
+
+fn having_said(said: [(Str, Verdict)]) -> Sitting {
+  Sitting {
+    number: 1,
+    answers: said.map(((example_id, verdict)) => Answer { example_id, verdict }),
+  }
+}
+
+fn may_save(user_id: Str, study_id: Str, sitting: Sitting) -> Bool {
+  is_allowed(user_id, db => db.sittings.put((study_id, user_id), Private(user_id, sitting)))
+}
+
+test "a design never changes once anyone has started" {
+  id = each("started", "closed")
+  expect not is_allowed("ida", db => db.designs.put(id, Private("ida", design_of(["A", "R"]))))
+  expect not is_allowed("ida", db => db.designs.remove(id))
+  expect not is_allowed(each("ida", "ann"), db => db.sittings.remove((id, "ann")))
+}
+
+test "nobody takes part for someone else" {
+  stored = Private(each("ann", "bo"), withdrawn)
+  expect not is_allowed("bo", db => db.sittings.put(("started", "ann"), stored))
+}
+
+test "a sitting starts empty, in someone else's open study" {
+  expect may_save("bo", "open", having_said([]))
+  expect not may_save("bo", "open", having_said([("e0", :allowed)]))
+  expect not may_save("bo", each("draft", "closed", "missing"), having_said([]))
+  expect not may_save("ida", "open", having_said([]))
+}
+
+test "a sitting only gains the answer that was asked for, or is withdrawn" {
+  next = having_said([("e0", :allowed), ("e1", :rejected)])
+  expect may_save("ann", "started", next) and not may_save("ann", "closed", next)
+  expect not may_save("ann", "started", having_said([
+    ("e0", :allowed), (each("e0", "e2"), :allowed),
+  ]))
+  expect not may_save("ann", "started", having_said([("e0", :rejected), ("e1", :rejected)]))
+  expect not may_save("ann", "started", having_said([]))
+  expect may_save("ann", each("started", "closed"), withdrawn)
+  expect not may_save("gone", "started", having_said([("e0", :allowed)]))
 }
