@@ -49,6 +49,7 @@ export query one(user: User, db: State, id: Text) -> OwnStudy {
 export mutation create(user: User, edit db: State, edit tx: Tx, title: Title) -> Text {
   access.check_may_create_studies(user)
   id = tx.new_id()
+  if db.is_started(id) { panic("a new id has never been used") }
   details = Details { title, introduction: default_introduction }
   db.studies.insert(id, Study { owner_id: user.id, details })
   db.designs.insert(id, Private(user.id, Design {}))

@@ -77,7 +77,7 @@ view TheoryTile(study_id: Text, theory: Theory) {
     </div>
     <p class="muted">{theory.description}</p>
     if @is_editing {
-      <TheoryDialog study_id={study_id} theory={theory} on.close={@is_editing = false}/>
+      <TheoryDialog study_id={study_id} theory={copy theory} on.close={@is_editing = false}/>
     }
   </li>
 }
