@@ -65,6 +65,35 @@ dialog.editor { width: 36rem }
 .verdict-picker button:hover { background: var(--verdict-tint) }
 .verdict-picker button[aria-pressed=true] { background: var(--verdict); color: var(--card) }
 
+/* The list of studies */
+.study-tile { position: relative; display: grid; grid-template: 1fr auto / 1fr auto; gap: 1.25rem 0.5rem }
+.study-tile:hover { border-color: var(--primary) }
+.study-tile h3 { grid-column: 1 / -1; font-size: 1.25rem }
+.study-tile a { color: inherit; text-decoration: none }
+.study-tile a::after { content: ""; position: absolute; inset: 0 }
+
+/* Taking part */
+.questionnaire { width: 100%; max-width: 42rem; margin-inline: auto }
+.questionnaire > .card { padding: clamp(1rem, 4vw, 2rem) }
+.questionnaire, .question, .question hgroup { outline: none }
+.question h2 { font-size: 1.6rem }
+.written { white-space: pre-line; overflow-wrap: anywhere }
+.terms { display: grid; gap: 0.5rem; padding: 1rem 0 0; border-top: 1px solid var(--border) }
+.terms li { display: flex; gap: 0.6rem; align-items: center }
+.eyebrow { color: var(--primary-text); font-size: 0.8rem; font-weight: 600; letter-spacing: 0.05em }
+.choices { display: grid; grid-template-columns: 1fr 1fr; gap: 0.75rem }
+.choices > button { height: 3.5rem; color: var(--verdict); font-size: 1.1rem }
+
+.choices > button[aria-pressed=true] {
+  border-color: var(--verdict);
+  background: var(--verdict-tint);
+  box-shadow: inset 0 0 0 2px var(--verdict);
+}
+
+.ending { justify-items: center; align-items: center; text-align: center }
+.ending > svg { width: 2.5rem; height: 2.5rem; color: var(--primary-text) }
+.withdraw { margin-inline: auto; color: var(--muted-foreground) }
+
 /* Signing in */
 .sign-in { width: 100%; max-width: 24rem; margin-inline: auto }
 .signed-out { visibility: hidden }

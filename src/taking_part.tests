@@ -1,7 +1,8 @@
 import calls { Edit }
 import tasks
-import server/scenarios { TestClient, anonymous }
-import ./account { joined }
+import test_tabs { BrowserTab, css, open_tab }
+import server/scenarios { TestClient, anonymous, becomes_true, wait }
+import ./account { join_by_form, joined }
 import ./designing { ExampleText, TheoryText, cell_at, entered_study }
 import ./main { play }
 import ./studies { researcher }
@@ -138,5 +139,83 @@ test "an answer is saved once, even if the server crashes or its disk fails" wit
     _ = simulate(() => same_call.post_call(answering))
     same_call.send(answering)
     expect progress_of(ann, id) == :asked(Question { number: 2, code: "code 3" })
+  })
+}
+
+// ## Through the page
+
+fn judge(tab: BrowserTab, choice: Str) {
+  tab.click(choice)
+  tab.click("Send answer")
+}
+
+test "a newcomer follows a link, and is asked what their answers lead to"
+    with scenarios, test_tabs {
+  play(() => {
+    tab = open_tab("/take/{opened_study(researcher("ida"), four_theories)}")
+    join_by_form(tab, "ann")
+    tab.click("Start")
+    expect tab.texts(css(".example-code")) == ["code 2"]
+
+    (key, next_code) = each(("a", "code 1"), ("r", "code 3"))
+    tab.press(key)
+    tab.type("Why? (optional)", "It just looks that way.")
+    tab.click("Send answer")
+    expect tab.is_visible("Question 2") and tab.has_text(css(".example-code"), next_code)
+    expect tab.is_disabled("Send answer") and tab.value("Why? (optional)") == ""
+
+    judge(tab, "Reject it")
+    expect tab.is_visible("That's all. Thank you!")
+    tab.click("Back to the studies")
+    expect tab.texts(css(".offered-studies .badge")) == ["Finished"]
+  })
+}
+
+test "a lost reply doesn't answer the next question, and a restart loses nothing"
+    with scenarios, test_tabs {
+  play(() => {
+    (id, ann) = (opened_study(researcher("ida"), four_theories), joined("ann"))
+    tab = ann.open_tab("/take/{id}")
+    tab.click("Start")
+    tab.set_network(each(:lost_request(1), :lost_reply(1), :repeat(5s)))
+    judge(tab, "Allow it")
+    wait(45s)
+    expect tab.is_visible("Question 2") and not tab.has_text(css("body"), "already answered")
+    scenarios.kill()
+    scenarios.start([])
+    expect progress_of(ann, id) == :asked(Question { number: 2, code: "code 1" })
+  })
+}
+
+test "an answer that arrives after a close is refused, until the study reopens"
+    with scenarios, test_tabs {
+  play(() => {
+    ida = researcher("ida")
+    id = opened_study(ida, four_theories)
+    tab = joined("ann").open_tab("/take/{id}")
+    tab.click("Start")
+    tab.set_network(:late_request(2s))
+    judge(tab, "Allow it")
+    ida.send(Server.studies.close(id))
+    expect becomes_true(15s, () => tab.is_visible("This study has closed"))
+    expect tab.has_text(css("body"), "your answer wasn't saved")
+    expect joined("bo").send(Server.taking_part.one(id)) fails e and e.kind is :not_found
+
+    ida.send(Server.studies.open(id))
+    expect becomes_true(30s, () => tab.is_visible("Question 1"))
+  })
+}
+
+test "a participant can withdraw from a study that has closed" with scenarios, test_tabs {
+  play(() => {
+    (ida, ann) = (researcher("ida"), joined("ann"))
+    id = opened_study(ida, four_theories)
+    take_part(ann, id, "AR")
+    ida.send(Server.studies.close(id))
+    tab = ann.open_tab("/")
+    tab.click("Numbers")
+    tab.click("Withdraw from this study")
+    tab.click("Withdraw")
+    expect tab.is_visible("You've withdrawn") and not tab.is_visible("Withdraw from this study")
   })
 }

@@ -7,6 +7,7 @@ import ./account_screen
 import ./design_screen
 import ./home_screen
 import ./people_screen
+import ./questionnaire_screen
 import ./reset_screens
 import ./sign_in { SignInForm }
 

@@ -1,11 +1,14 @@
-// The first screen lists a researcher's own studies.
+// The first screen lists a researcher's own studies, and those that the user can take part in.
 import router
 import ../../src/studies { OwnStudy }
+import ../../src/taking_part { Questionnaire }
 import ./layout { Shell }
+import ./study_layout { StatusBadge }
 
 view Home() at "/" in Shell {
   live may_create = await Server.studies.may_create()
   live own = await Server.studies.mine()
+  live offered = await Server.taking_part.list()
 
   <h1>"Studies"</h1>
   if @may_create or not @own.is_empty() {
@@ -22,6 +25,16 @@ view Home() at "/" in Shell {
       </ul>
     </section>
   }
+  <section class="offered-studies">
+    <hgroup>
+      <h2>"Take part"</h2>
+      <p>"Judge a few short programs. There are no right answers."</p>
+    </hgroup>
+    if @offered.is_empty() { <p class="empty">"No study is open to you right now."</p> }
+    <ul class="tiles">
+      for study in @offered { <OfferedStudyTile study={study}/> }
+    </ul>
+  </section>
 }
 
 view NewStudyForm() {
@@ -45,5 +58,23 @@ view NewStudyForm() {
 }
 
 view OwnStudyTile(study: OwnStudy) {
-  <li class="card stack"><h3><a href="/studies/{study.id}">{study.details.title}</a></h3></li>
+  <li class="card study-tile">
+    <h3><a href="/studies/{study.id}">{study.details.title}</a></h3>
+    <p class="muted">{study.participant_count.with_noun("participant", "participants")}</p>
+    <StatusBadge status={study.status}/>
+  </li>
+}
+
+view OfferedStudyTile(study: Questionnaire) {
+  <li class="card study-tile">
+    <h3><a href="/take/{study.id}">{study.details.title}</a></h3>
+    <p class="muted">"By {study.researcher}"</p>
+    match study.progress {
+      :not_started => <span class="badge primary">"New"</span>
+      :asked(_) => <span class="badge warning">"In progress"</span>
+      :paused => <span class="badge">"Closed"</span>
+      :finished => <span class="badge success">"Finished"</span>
+      :withdrawn => <span class="badge">"Withdrawn"</span>
+    }
+  </li>
 }
