@@ -35,6 +35,7 @@ dialog.editor { width: 36rem }
   --verdict-tint: color-mix(in srgb, var(--verdict) 13%, var(--card));
 }
 
+.badge.verdict { background: var(--verdict-tint); color: var(--verdict) }
 .example-code { border: 1px solid var(--border); border-radius: var(--radius); overflow: hidden }
 
 /* Designing */

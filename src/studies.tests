@@ -1,9 +1,10 @@
 import test_tabs { css }
-import server/scenarios { TestClient }
+import server/scenarios { TestClient, becomes_true }
 import ./account { joined }
 import ./designing { cell_at, entered_study, TheoryText }
 import ./main { play }
 import ./people { invited }
+import ./taking_part { opened_study, take_part }
 
 pub fn researcher(name: Str) -> TestClient { invited(name, :researcher).0 }
 
@@ -50,5 +51,45 @@ test "a study opens only once it's ready, and has to stay so" with scenarios, te
     expect ida.send(adding) fails e and e.message.ends_with("Close it first.")
     tab.click("Close study")
     ida.send(adding)
+  })
+}
+
+test "the sample can be retitled, opened, shared and deleted" with scenarios, test_tabs {
+  play(() => {
+    (ida, ann) = (researcher("ida"), joined("ann"))
+    tab = ida.open_tab("/")
+    for step in ["Load a sample study", "More", "Edit title and introduction"] { tab.click(step) }
+    tab.type("Title", "Pilot")
+    tab.type("Introduction", "Be quick.")
+    for step in ["Save", "Open to participants", "Copy link"] { tab.click(step) }
+
+    offered = ann.send(Server.taking_part.list())
+    expect offered.map(it => it.details) == [Details { title: "Pilot", introduction: "Be quick." }]
+    expect tab.copied() is some(link) and link.ends_with("/take/{offered[0].id}")
+
+    for step in ["More", "Delete study", "Delete"] { tab.click(step) }
+    expect tab.address() == "/" and ann.send(Server.taking_part.list()).is_empty()
+  })
+}
+
+test "a started study can't be edited or deleted, but its copy can" with scenarios, test_tabs {
+  play(() => {
+    ida = researcher("ida")
+    id = opened_study(ida, ["AA", "RA"])
+    (tab, seen) = (ida.open_tab("/studies/{id}"), ida.send(Server.studies.one(id)))
+    take_part(joined("ann"), id, "")
+    expect becomes_true(15s, () => not tab.is_visible("Add theory"))
+    expect tab.count(css("section button")) == 0
+    expect tab.texts(css(".verdict")) == ["Allowed", "Rejected", "Allowed", "Allowed"]
+    expect ida.send(Server.studies.delete(Seen.of(seen))) fails e
+      and e.message.ends_with("can't be deleted.")
+    tab.click("Close study")
+    expect tab.texts(css(".study-status")) == ["Closed"]
+
+    for step in ["More", "Make a copy", "e1 is rejected by t0"] { tab.click(step) }
+    tab.visit("/")
+    expect tab.texts(css(".study-tile > *"))
+      == ["Numbers (copy)", "0 participants", "Draft", "Numbers", "1 participant", "Closed"]
+    expect ida.send(Server.designing.get(id)).theories[0].verdicts.values() == [:allowed, :allowed]
   })
 }

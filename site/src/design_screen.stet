@@ -5,16 +5,23 @@ import widgets/dialog
 import ../../share/design { Design, Theory }
 import ../../share/readiness
 import ../../src/designing
+import ../../src/studies
 import ./design_forms { EditButtons, ExampleDialog, TheoryDialog }
 import ./study_layout { StudyLayout }
 import ./verdict_table { VerdictTable }
 
 view DesignScreen(id: Text) at "/studies/{id}" in StudyLayout {
   live design = await Server.designing.get(id)
+  live study = await Server.studies.one(id)
+  live is_frozen = @study.participant_count > 0
 
-  <Advice design={@design}/>
-  <Theories study_id={id} theories={@design.theories}/>
-  <Examples study_id={id} design={@design}/>
+  if @is_frozen {
+    <p class="alert"><Icon name={icons.lock}/>"Someone has started, so this design is frozen. To revise it, make a copy."</p>
+  } else {
+    <Advice design={@design}/>
+  }
+  <Theories study_id={id} theories={@design.theories} is_frozen={@is_frozen}/>
+  <Examples study_id={id} design={@design} is_frozen={@is_frozen}/>
 }
 
 view Advice(design: Design) {
@@ -31,19 +38,19 @@ view Advice(design: Design) {
   }
 }
 
-view Theories(study_id: Text, theories: [Theory]) {
+view Theories(study_id: Text, theories: [Theory], is_frozen: Bool) {
   var is_adding = false
 
   <section>
     <header>
       <hgroup><h2>"Theories"</h2><p>"The rules that a programmer might be following."</p></hgroup>
-      <button on.click={@is_adding = true}><Icon name={icons.plus}/>"Add theory"</button>
+      if not is_frozen { <button on.click={@is_adding = true}><Icon name={icons.plus}/>"Add theory"</button> }
     </header>
     if theories.is_empty() {
       <p class="empty">"Add at least two theories to tell apart."</p>
     } else {
       <ul class="tiles theories" tabindex="-1">
-        for theory in theories { <TheoryTile study_id={study_id} theory={theory}/> }
+        for theory in theories { <TheoryTile study_id={study_id} theory={theory} is_frozen={is_frozen}/> }
       </ul>
     }
     if @is_adding {
@@ -52,7 +59,7 @@ view Theories(study_id: Text, theories: [Theory]) {
   </section>
 }
 
-view TheoryTile(study_id: Text, theory: Theory) {
+view TheoryTile(study_id: Text, theory: Theory, is_frozen: Bool) {
   live decision = calls.deciding_on(theory)
   var is_editing = false
 
@@ -73,7 +80,7 @@ view TheoryTile(study_id: Text, theory: Theory) {
   <li class="card">
     <div class="title-row">
       <h3>{theory.name}</h3>
-      <EditButtons name={theory.name} on.edit={@is_editing = true} on.remove={remove()}/>
+      if not is_frozen { <EditButtons name={theory.name} on.edit={@is_editing = true} on.remove={remove()}/> }
     </div>
     <p class="muted">{theory.description}</p>
     if @is_editing {
@@ -82,7 +89,7 @@ view TheoryTile(study_id: Text, theory: Theory) {
   </li>
 }
 
-view Examples(study_id: Text, design: Design) {
+view Examples(study_id: Text, design: Design, is_frozen: Bool) {
   var is_adding = false
 
   <section>
@@ -91,12 +98,12 @@ view Examples(study_id: Text, design: Design) {
         <h2>"Examples and verdicts"</h2>
         <p>"Whether each theory allows each example. Participants see only the code."</p>
       </hgroup>
-      <button on.click={@is_adding = true}><Icon name={icons.plus}/>"Add example"</button>
+      if not is_frozen { <button on.click={@is_adding = true}><Icon name={icons.plus}/>"Add example"</button> }
     </header>
     if design.examples.is_empty() {
       <p class="empty">"Add some short programs that your theories disagree on."</p>
     } else {
-      <VerdictTable study_id={study_id} design={design}/>
+      <VerdictTable study_id={study_id} design={design} is_frozen={is_frozen}/>
     }
     if @is_adding {
       <ExampleDialog study_id={study_id} on.close={@is_adding = false}/>

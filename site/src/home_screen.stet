@@ -18,7 +18,13 @@ view Home() at "/" in Shell {
         if @may_create { <NewStudyForm/> }
       </header>
       if @own.is_empty() {
-        <p class="empty">"You have no studies yet."</p>
+        <div class="empty">
+          <p>"You have no studies yet. Create one, or explore one that's ready to run."</p>
+          <button on.click={
+            id = await Server.studies.load_sample()
+            router.push("/studies/{id}")
+          }>"Load a sample study"</button>
+        </div>
       }
       <ul class="tiles">
         for study in @own { <OwnStudyTile study={study}/> }

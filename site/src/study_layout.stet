@@ -1,14 +1,16 @@
 // Goes around the screens where a researcher works on one study.
-import ../../src/studies { OwnStudy, Status }
+import ../../src/studies { Status }
 import ./layout { Shell }
+import ./study_buttons { StudyButtons }
 
 pub view StudyLayout(id: Text, children: view()) at "/studies/{id}" in Shell {
   live study = await Server.studies.one(id)
+  live may_copy = await Server.studies.may_create()
 
   <title>{@study.details.title}</title>
   <header>
     <div class="row"><h1>{@study.details.title}</h1><StatusBadge status={@study.status}/></div>
-    <StudyButtons study={@study}/>
+    <StudyButtons study={@study} may_copy={@may_copy}/>
   </header>
   children()
 }
@@ -21,16 +23,4 @@ pub view StatusBadge(status: Status) {
       :closed => "Closed"
     }
   </span>
-}
-
-view StudyButtons(study: OwnStudy) {
-  <div class="row">
-    if study.status is :open {
-      <button on.click={await Server.studies.close(study.id)}>"Close study"</button>
-    } else {
-      <button class="primary" on.click={await Server.studies.open(study.id)}>
-        "Open to participants"
-      </button>
-    }
-  </div>
 }

@@ -6,12 +6,12 @@ import widgets/dialog
 import ../../share/design { Design, Example, Theory, Verdict }
 import ../../src/designing { Cell }
 import ./design_forms { EditButtons, ExampleDialog }
-import ./verdicts { ExampleCode, VerdictIcon }
+import ./verdicts { ExampleCode, VerdictBadge, VerdictIcon }
 
 data Row { example: Example }
 Row is fields.Fields
 
-pub view VerdictTable(study_id: Text, design: Design) {
+pub view VerdictTable(study_id: Text, design: Design, is_frozen: Bool) {
   live rows = design.examples.map(example => Row { example })
   live columns = [
     data_table.column("example.label", "Example", sortable: false, cell_class: "wrap"),
@@ -22,12 +22,16 @@ pub view VerdictTable(study_id: Text, design: Design) {
   <data_table.Table table={@table} label="Verdicts" class="verdict-table pin-first">
     view cell(row, field) {
       if design.theories.first_where(it => it.id == field) is some(theory) {
-        <VerdictPicker study_id={study_id} theory={theory} example={row.example}/>
+        if not is_frozen {
+          <VerdictPicker study_id={study_id} theory={theory} example={row.example}/>
+        } else if theory.verdicts.get(row.example.id) is some(verdict) {
+          <VerdictBadge verdict={verdict}/>
+        }
       } else {
         <ExampleCell
           study_id={study_id}
           example={row.example}
-          on.edit={@edited_id = row.example.id}
+          is_frozen={is_frozen} on.edit={@edited_id = row.example.id}
         />
       }
     }
@@ -38,7 +42,7 @@ pub view VerdictTable(study_id: Text, design: Design) {
   }
 }
 
-view ExampleCell(study_id: Text, example: Example, on.edit) {
+view ExampleCell(study_id: Text, example: Example, is_frozen: Bool, on.edit) {
   live decision = calls.deciding_on(example)
 
   action remove() {
@@ -58,7 +62,7 @@ view ExampleCell(study_id: Text, example: Example, on.edit) {
   <div class="example-cell">
     <div class="title-row">
       <strong>{example.label}</strong>
-      <EditButtons name={example.label} on.edit={on.edit()} on.remove={remove()}/>
+      if not is_frozen { <EditButtons name={example.label} on.edit={on.edit()} on.remove={remove()}/> }
     </div>
     <ExampleCode code={example.code}/>
   </div>

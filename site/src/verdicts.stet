@@ -7,6 +7,10 @@ pub view VerdictIcon(verdict: Verdict) {
   <Icon name={if verdict is :allowed { icons.check } else { icons.x }}/>
 }
 
+pub view VerdictBadge(verdict: Verdict) {
+  <span class="badge verdict verdict-{verdict.name}"><VerdictIcon verdict={verdict}/>{verdict.label}</span>
+}
+
 pub view ExampleCode(code: Str) {
   <div class="example-code"><code_view.Lines text={code} line_numbers={false} wrap/></div>
 }
