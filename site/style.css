@@ -38,6 +38,10 @@ dialog.editor { width: 36rem }
 .badge.verdict { background: var(--verdict-tint); color: var(--verdict) }
 .example-code { border: 1px solid var(--border); border-radius: var(--radius); overflow: hidden }
 
+/* A study's tabs */
+.study-panel, .study-panel > section { display: grid; grid-template-columns: minmax(0, 1fr); gap: 1rem }
+.study-panel > section { margin-top: 1rem }
+
 /* Designing */
 .theories { grid-template-columns: repeat(auto-fill, minmax(min(13rem, 100%), 1fr)); gap: 0.75rem }
 .theories > li { padding: 0.75rem 1rem; overflow-wrap: anywhere }
@@ -94,6 +98,18 @@ dialog.editor { width: 36rem }
 .ending { justify-items: center; align-items: center; text-align: center }
 .ending > svg { width: 2.5rem; height: 2.5rem; color: var(--primary-text) }
 .withdraw { margin-inline: auto; color: var(--muted-foreground) }
+
+/* Results */
+.bars { display: grid; grid-template-columns: fit-content(35%) 1fr auto auto; gap: 0.6rem 1rem; padding: 0 }
+.bars > li { display: grid; grid-column: 1 / -1; grid-template-columns: subgrid; align-items: center }
+.bars .number { text-align: end }
+.bar-name { overflow-wrap: anywhere }
+.bar-track { height: 1.6rem; border-radius: 0.3rem; background: var(--muted) }
+.bar-fill { height: 100%; border-radius: inherit; background: var(--primary); transition: width 0.4s }
+.at-none { padding-top: 0.6rem; border-top: 1px dashed var(--border) }
+.at-none .bar-name { font-style: italic }
+.at-none .bar-fill { background: var(--muted-foreground) }
+.footnote { font-size: 0.9em }
 
 /* Signing in */
 .sign-in { width: 100%; max-width: 24rem; margin-inline: auto }

@@ -6,7 +6,7 @@ import server/private_rows
 import ../share/design { Design }
 import ../share/questioning
 import ./roles { Role }
-import ./state { Sitting, State, Study }
+import ./state { Sitting, State, Study, unwrap }
 
 // A study that's hidden from someone gets the same refusal as one that doesn't exist.
 fn no_such_study() -> calls.CallError { calls.not_found("That study isn't available.") }
@@ -41,10 +41,21 @@ pub fn own_design(db: State, user: User, study_id: Str) -> Design {
 pub fn design_to_edit(db: State, user: User, study_id: Str) -> Design {
   saved = own_design(db, user, study_id)
   if db.is_started(study_id) {
-    fail calls.forbidden("Someone has started this study, so its theories, examples and verdicts are frozen.")
+    fail calls.forbidden(
+      "Someone has started this study, so its theories, examples and verdicts are frozen."
+    )
   }
 
   saved
+}
+
+// Everyone's sittings in one of the user's own studies, in the order that they started.
+pub fn sittings_in(db: State, user: User, study_id: Str) -> List<Sitting> {
+  claim succeeds == (db.studies.row(study_id)?.owner_id == user.id)
+
+  _ = own_study(db, user, study_id)
+  sittings = db.sittings.all().under(study_id).values().map(stored => unwrap(stored))
+  sittings.sorted_by(sitting => sitting.number)
 }
 
 // ## Participants
@@ -82,7 +93,6 @@ pub data NextQuestion { example_id: Text, code: Text }
 // This is all that comes out of a design for anyone but its owner.
 pub fn next_question(db: State, study_id: Str, sitting: Sitting) -> NextQuestion? {
   stored = db.designs.get(study_id) else panic("a study that has been started keeps its design")
-  frozen = stored.read(private_rows.read_as(stored.owner)) else panic("a row's owner can read it")
-  example = try questioning.next_example(frozen, sitting.answers)
+  example = try questioning.next_example(unwrap(stored), sitting.answers)
   NextQuestion { example_id: example.id, code: example.code }
 }

@@ -18,7 +18,13 @@ import ./routes
 import ./state { database }
 
 // Only these functions can look inside a private row.
-claim never uses private_rows.read_as except [access.own_design, access.own_sitting, access.next_question, state.State.rules]
+claim never uses private_rows.read_as except [
+  access.own_design,
+  access.sittings_in,
+  access.own_sitting,
+  access.next_question,
+  state.State.rules,
+]
 
 fn main() {
   system.private_file_modes()  // so that this machine's other users can't read what it saves

@@ -6,6 +6,7 @@ import ./account_mail
 import ./designing
 import ./people
 import ./reset
+import ./results
 import ./state { database }
 import ./studies
 import ./taking_part
@@ -23,6 +24,7 @@ pub fn add(edit router: backend.Router) {
   designing.add_routes(edit router)
   people.add_routes(edit router)
   reset.add_routes(edit router)
+  results.add_routes(edit router)
   studies.add_routes(edit router)
   taking_part.add_routes(edit router)
   backend.add_sign_out(edit router, database)

@@ -138,7 +138,7 @@ fn State.is_ready_if_open(self, study_id: Str) -> Bool {
   @designs.get(study_id) is some(stored) and readiness.obstacle(unwrap(stored)) is none
 }
 
-// This is private to the rules, which have to see every row and can't show one to anybody.
-fn unwrap<T: Copy>(stored: Private<T>) -> T {
+// Reads a row whoever owns it. A claim in main.stet lists the only functions that may.
+pub fn unwrap<T: Copy>(stored: Private<T>) -> T {
   stored.read(private_rows.read_as(stored.owner)) else panic("a row's owner can read it")
 }

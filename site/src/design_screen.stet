@@ -16,7 +16,10 @@ view DesignScreen(id: Text) at "/studies/{id}" in StudyLayout {
   live is_frozen = @study.participant_count > 0
 
   if @is_frozen {
-    <p class="alert"><Icon name={icons.lock}/>"Someone has started, so this design is frozen. To revise it, make a copy."</p>
+    <p class="alert">
+      <Icon name={icons.lock}/>
+      "Someone has started, so this design is frozen. To revise it, make a copy."
+    </p>
   } else {
     <Advice design={@design}/>
   }
@@ -44,13 +47,17 @@ view Theories(study_id: Text, theories: [Theory], is_frozen: Bool) {
   <section>
     <header>
       <hgroup><h2>"Theories"</h2><p>"The rules that a programmer might be following."</p></hgroup>
-      if not is_frozen { <button on.click={@is_adding = true}><Icon name={icons.plus}/>"Add theory"</button> }
+      if not is_frozen {
+        <button on.click={@is_adding = true}><Icon name={icons.plus}/>"Add theory"</button>
+      }
     </header>
     if theories.is_empty() {
       <p class="empty">"Add at least two theories to tell apart."</p>
     } else {
       <ul class="tiles theories" tabindex="-1">
-        for theory in theories { <TheoryTile study_id={study_id} theory={theory} is_frozen={is_frozen}/> }
+        for theory in theories {
+          <TheoryTile study_id={study_id} theory={theory} is_frozen={is_frozen}/>
+        }
       </ul>
     }
     if @is_adding {
@@ -80,7 +87,9 @@ view TheoryTile(study_id: Text, theory: Theory, is_frozen: Bool) {
   <li class="card">
     <div class="title-row">
       <h3>{theory.name}</h3>
-      if not is_frozen { <EditButtons name={theory.name} on.edit={@is_editing = true} on.remove={remove()}/> }
+      if not is_frozen {
+        <EditButtons name={theory.name} on.edit={@is_editing = true} on.remove={remove()}/>
+      }
     </div>
     <p class="muted">{theory.description}</p>
     if @is_editing {
@@ -98,7 +107,9 @@ view Examples(study_id: Text, design: Design, is_frozen: Bool) {
         <h2>"Examples and verdicts"</h2>
         <p>"Whether each theory allows each example. Participants see only the code."</p>
       </hgroup>
-      if not is_frozen { <button on.click={@is_adding = true}><Icon name={icons.plus}/>"Add example"</button> }
+      if not is_frozen {
+        <button on.click={@is_adding = true}><Icon name={icons.plus}/>"Add example"</button>
+      }
     </header>
     if design.examples.is_empty() {
       <p class="empty">"Add some short programs that your theories disagree on."</p>

@@ -20,10 +20,14 @@ view Home() at "/" in Shell {
       if @own.is_empty() {
         <div class="empty">
           <p>"You have no studies yet. Create one, or explore one that's ready to run."</p>
-          <button on.click={
-            id = await Server.studies.load_sample()
-            router.push("/studies/{id}")
-          }>"Load a sample study"</button>
+          <button
+            on.click={
+              id = await Server.studies.load_sample()
+              router.push("/studies/{id}")
+            }
+          >
+            "Load a sample study"
+          </button>
         </div>
       }
       <ul class="tiles">

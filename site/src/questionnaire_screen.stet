@@ -35,8 +35,14 @@ view Introduction(study: Questionnaire) {
   <div class="card stack">
     <p class="written">{study.details.introduction}</p>
     <ul class="terms muted">
-      <li><Icon name={icons.route}/>"Your answers decide which example comes next, so each one is final."</li>
-      <li><Icon name={icons.hash}/>"The researcher sees your answers under a number, and not your name."</li>
+      <li>
+        <Icon name={icons.route}/>
+        "Your answers decide which example comes next, so each one is final."
+      </li>
+      <li>
+        <Icon name={icons.hash}/>
+        "The researcher sees your answers under a number, and not your name."
+      </li>
       <li><Icon name={icons.door_open}/>"You can withdraw at any time."</li>
     </ul>
     <button class="primary" on.click={await Server.taking_part.start(study.id, @decision.seen)}>

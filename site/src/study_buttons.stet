@@ -1,4 +1,5 @@
 // What a researcher can do to a study as a whole.
+import browser
 import calls
 import editing { Draft }
 import icons { Icon }
@@ -6,7 +7,6 @@ import router
 import widgets/dialog
 import widgets/menus
 import widgets/toasts
-import browser
 import ../../src/studies { OwnStudy }
 import ./design_forms { SaveOrCancel }
 import ./layout { Field }
@@ -19,7 +19,12 @@ pub view StudyButtons(study: OwnStudy, may_copy: Bool) {
     skip if running
 
     detail = "Its theories, examples and verdicts will go too."
-    if await dialog.confirm("Delete this study?", detail: detail, accept: "Delete", is_destructive: true) {
+    if await dialog.confirm(
+      "Delete this study?",
+      detail: detail,
+      accept: "Delete",
+      is_destructive: true,
+    ) {
       await Server.studies.delete(@decision.seen)
       router.push("/")
     }
@@ -28,9 +33,13 @@ pub view StudyButtons(study: OwnStudy, may_copy: Bool) {
   <div class="row">
     if study.status is :open {
       <button on.click={await Server.studies.close(study.id)}>"Close study"</button>
-      <button class="primary" on.click={await copy_link(study.id)}><Icon name={icons.link}/>"Copy link"</button>
+      <button class="primary" on.click={await copy_link(study.id)}>
+        <Icon name={icons.link}/>"Copy link"
+      </button>
     } else {
-      <button class="primary" on.click={await Server.studies.open(study.id)}>"Open to participants"</button>
+      <button class="primary" on.click={await Server.studies.open(study.id)}>
+        "Open to participants"
+      </button>
     }
     <menus.Menu class="icon" aria-label="More">
       view label() { <Icon name={icons.ellipsis}/> }
@@ -42,7 +51,9 @@ pub view StudyButtons(study: OwnStudy, may_copy: Bool) {
         <menus.MenuItem on.click={delete()}>"Delete study"</menus.MenuItem>
       }
     </menus.Menu>
-    if @is_editing { <DetailsDialog study={study} on.close={@is_editing = false}/> }
+    if @is_editing {
+      <DetailsDialog study={study} on.close={@is_editing = false}/>
+    }
   </div>
 }
 
@@ -72,9 +83,15 @@ view DetailsDialog(study: OwnStudy, on.close) {
         on.close()
       }
     >
-      <hgroup><h2>"Title and introduction"</h2><p>"Participants read these before they start."</p></hgroup>
+      <hgroup>
+        <h2>"Title and introduction"</h2><p>"Participants read these before they start."</p>
+      </hgroup>
       <Field label="Title" value={edit @draft.title} required/>
-      <div><label>"Introduction" <textarea rows="6" value={edit @draft.introduction}></textarea></label></div>
+      <div>
+        <label>
+          "Introduction" <textarea rows="6" value={edit @draft.introduction}></textarea>
+        </label>
+      </div>
       <SaveOrCancel on.close={on.close()}/>
     </form>
   </dialog.Dialog>

@@ -31,7 +31,8 @@ pub view VerdictTable(study_id: Text, design: Design, is_frozen: Bool) {
         <ExampleCell
           study_id={study_id}
           example={row.example}
-          is_frozen={is_frozen} on.edit={@edited_id = row.example.id}
+          is_frozen={is_frozen}
+          on.edit={@edited_id = row.example.id}
         />
       }
     }
@@ -62,7 +63,9 @@ view ExampleCell(study_id: Text, example: Example, is_frozen: Bool, on.edit) {
   <div class="example-cell">
     <div class="title-row">
       <strong>{example.label}</strong>
-      if not is_frozen { <EditButtons name={example.label} on.edit={on.edit()} on.remove={remove()}/> }
+      if not is_frozen {
+        <EditButtons name={example.label} on.edit={on.edit()} on.remove={remove()}/>
+      }
     </div>
     <ExampleCode code={example.code}/>
   </div>

@@ -8,7 +8,9 @@ pub view VerdictIcon(verdict: Verdict) {
 }
 
 pub view VerdictBadge(verdict: Verdict) {
-  <span class="badge verdict verdict-{verdict.name}"><VerdictIcon verdict={verdict}/>{verdict.label}</span>
+  <span class="badge verdict verdict-{verdict.name}">
+    <VerdictIcon verdict={verdict}/>{verdict.label}
+  </span>
 }
 
 pub view ExampleCode(code: Str) {

@@ -1,0 +1,87 @@
+// How many people ended at each theory or at none.
+import extra/data_table
+import ../../src/results { Participant, Results, Standing }
+import ./study_layout { StudyLayout }
+
+view ResultsScreen(id: Text) at "/studies/{id}/results" in StudyLayout {
+  live found = await Server.results.get(id)
+
+  if @found.participants.is_empty() {
+    <p class="empty">"Nobody has started yet. Results will appear here as people answer."</p>
+  } else {
+    <dl class="stats">
+      <div><dt>"Started"</dt><dd>{@found.participants.size.with_commas()}</dd></div>
+      for standing in Standing.all key standing {
+        count = @found.participants.count(it => it.standing == standing)
+        <div><dt>{label_of(standing)}</dt><dd>{count.with_commas()}</dd></div>
+      }
+    </dl>
+    <Endings found={@found}/>
+    <Participants participants={@found.participants}/>
+  }
+}
+
+table label_of(standing: Standing) -> Str {
+  :finished    => "Finished"
+  :in_progress => "In progress"
+  :withdrawn   => "Withdrawn"
+}
+
+view Endings(found: Results) {
+  live finished = found.participants.count(it => it.standing is :finished)
+
+  <section>
+    <hgroup>
+      <h2>"Where people ended"</h2><p>"Everyone who has finished is counted once."</p>
+    </hgroup>
+    <ul class="bars">
+      for tally in found.theories key tally.name {
+        <Bar name={tally.name} people={tally.people} total={@finished}/>
+      }
+      <Bar class="at-none" name="None" people={found.ties.sum(it => it.people)} total={@finished}/>
+    </ul>
+    <div class="footnote muted">
+      <p>
+        "None means no single theory: several fit, and no example tells them apart. Nobody can contradict them all, since questioning stops when one is left."
+      </p>
+      <ul class="ties">
+        for i, tie in found.ties key i {
+          <li>"{tie.name}: {tie.people.with_noun("person", "people")}"</li>
+        }
+      </ul>
+    </div>
+  </section>
+}
+
+view Bar(name: Str, people: Int, total: Int, ...li) {
+  live percent = if total == 0 { 0 } else { (people * 100 + total / 2) / total }
+
+  <li ...>
+    <span class="bar-name">{name}</span>
+    <div class="bar-track"><div class="bar-fill" style.width="{@percent}%"></div></div>
+    <strong class="number">{people.with_commas()}</strong>
+    <span class="number muted">"{@percent}%"</span>
+  </li>
+}
+
+view Participants(participants: List<Participant>) {
+  live columns = [
+    data_table.column("number", "Participant", width: 130),
+    data_table.column("standing", "Status", filter: true),
+    data_table.column("ended_at", "Ended at", filter: true, cell_class: "wrap"),
+    data_table.column("answer_count", "Answers"),
+  ]
+  live table = data_table.table(participants, it => "{it.number}", @columns)
+
+  <section>
+    <h2>"Participants"</h2>
+    <data_table.DataTable table={@table} label="Participants">
+      view cell(participant, field) {
+        match field {
+          "standing" => "{label_of(participant.standing)}"
+          else => "{@table.cell_text(participant, field)}"
+        }
+      }
+    </data_table.DataTable>
+  </section>
+}

@@ -1,0 +1,71 @@
+// Where a study's participants have ended, for its owner.
+import fields
+import server/backend { User }
+import ../share/design { Design }
+import ../share/questioning { next_example, survivors }
+import ./access
+import ./state { Sitting, State }
+
+pub type Standing = finished | in_progress | withdrawn
+
+// Theories are given by name. NOTES.md says why a tie is what counts as none.
+pub type Outcome = at_theory(Text) | at_none(tied: List<Text>) | in_progress | withdrawn
+
+pub fn outcome_of(frozen: Design, sitting: Sitting) -> Outcome {
+  // Nobody is counted at a theory that they contradicted, or while another theory fits them too.
+  claim if result is :at_theory(name) {
+    survivors(frozen, sitting.answers) is [only] and only.name == name
+  }
+
+  if sitting.has_withdrawn { return :withdrawn }
+  if next_example(frozen, sitting.answers) is not none { return :in_progress }
+  left = survivors(frozen, sitting.answers)
+  if left is [theory] { :at_theory(theory.name) } else { :at_none(left.map(it => it.name)) }
+}
+
+pub data Participant { key number: Int, standing: Standing, ended_at: Text, answer_count: Int }
+
+pub Participant is fields.Fields
+
+pub fn Participant.new(sitting: Sitting, outcome: Outcome) -> Participant {
+  Participant {
+    number: sitting.number,
+    standing: match outcome {
+      :at_theory(_) | :at_none(_) => :finished
+      :in_progress => :in_progress
+      :withdrawn => :withdrawn
+    },
+    ended_at: match outcome {
+      :at_theory(name) => name
+      :at_none(tied) => "None ({tied.join(" or ")})"
+      :in_progress | :withdrawn => ""
+    },
+    answer_count: sitting.answers.size,
+  }
+}
+
+pub data Tally { name: Text, people: Int }
+
+// `ties` has those who ended at none, by the theories that they were left with.
+pub data Results { theories: List<Tally>, ties: List<Tally>, participants: List<Participant> }
+
+export query get(user: User, db: State, study_id: Text) -> Results {
+  summarize(access.own_design(db, user, study_id), access.sittings_in(db, user, study_id))
+}
+
+fn summarize(frozen: Design, sittings: [Sitting]) -> Results {
+  var at_theory: Map<Text, Int> = Map.of(frozen.theories, theory => (theory.name, 0))
+  var at_tie = Map<Text, Int>(), participants = List<Participant>()
+  for sitting in sittings {
+    outcome = outcome_of(frozen, sitting)
+    participants.push(Participant(sitting, outcome))
+    if outcome is :at_theory(name) { at_theory.get_or_insert(name, 0) += 1 }
+    if outcome is :at_none(tied) { at_tie.get_or_insert(tied.join(" or "), 0) += 1 }
+  }
+
+  Results { theories: largest_first(at_theory), ties: largest_first(at_tie), participants }
+}
+
+fn largest_first(counts: Map<Text, Int>) -> List<Tally> {
+  counts.map((name, people) => Tally { name, people }).sorted_by(tally => -tally.people)
+}

@@ -1,0 +1,60 @@
+import test_tabs { css }
+import server/scenarios { TestClient, becomes_true }
+import ./account { joined }
+import ./main { play }
+import ./studies { researcher }
+import ./taking_part { opened_study, take_part }
+
+// e0 is asked first. Allowing it leads to e1, which decides between t0 and t1. Rejecting it leads
+// to e2, which decides between t2 and the twins t3 and t4.
+pub fn study_with_answers(owner: TestClient) -> Text {
+  id = opened_study(owner, ["AAA", "ARA", "RRA", "RRR", "RRR"])
+  take_part(joined("first"), id, "AR", reason: "=It looks fine")
+  for i, answers in ["RR", "AR", "AA", "R", "AR", "RR"] { take_part(joined("p{i}"), id, answers) }
+  leaver = joined("leaver")
+  take_part(leaver, id, "RA", reason: "Forget this")
+  leaver.send(Server.taking_part.withdraw(id))
+  id
+}
+
+test "each person who has finished is counted at one theory or at none" with scenarios, test_tabs {
+  play(() => {
+    ida = researcher("ida")
+    id = study_with_answers(ida)
+    take_part(joined("elsewhere"), opened_study(ida, ["A", "R"]), "A")
+    tab = ida.open_tab("/studies/{id}")
+    tab.click("Results")
+
+    expect tab.texts(css(".stats dt")) == ["Started", "Finished", "In progress", "Withdrawn"]
+    expect tab.texts(css(".stats dd")) == ["8", "6", "1", "1"]
+    expect tab.texts(css(".bar-name")) == ["t1", "t0", "t2", "t3", "t4", "None"]
+    expect tab.texts(css(".bars strong")) == ["3", "1", "0", "0", "0", "2"]
+    expect tab.texts(css(".bars .muted")) == ["50%", "17%", "0%", "0%", "0%", "33%"]
+    expect tab.attribute(css(".at-none .bar-fill"), "style") is some(style)
+      and style.contains("33%")
+    expect tab.texts(css(".ties li")) == ["t3 or t4: 2 people"]
+    expect tab.texts(css("tbody td")).chunks(4).map(row => row.join("|")) == [
+      "1|Finished|t1|2",
+      "2|Finished|None (t3 or t4)|2",
+      "3|Finished|t1|2",
+      "4|Finished|t0|2",
+      "5|In progress||1",
+      "6|Finished|t1|2",
+      "7|Finished|None (t3 or t4)|2",
+      "8|Withdrawn||0",
+    ]
+  })
+}
+
+test "the results follow people as they answer" with scenarios, test_tabs {
+  play(() => {
+    ida = researcher("ida")
+    id = opened_study(ida, ["A", "R"])
+    tab = ida.open_tab("/studies/{id}/results")
+    expect tab.has_text(css(".empty"), "Nobody has started yet.")
+    take_part(joined("ann"), id, "")
+    expect becomes_true(15s, () => tab.texts(css(".bars .muted")) == ["0%", "0%", "0%"])
+    take_part(joined("bo"), id, "R")
+    expect becomes_true(15s, () => tab.texts(css(".bars .muted")) == ["100%", "0%", "0%"])
+  })
+}
