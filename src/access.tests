@@ -1,10 +1,14 @@
+import calls { Edit, Seen }
 import server/access_test { Customer }
-import server/scenarios { anonymous }
+import server/scenarios { TestClient, anonymous }
 import server/two_worlds
 import ./account { joined, signed_in }
+import ./designing { ExampleText, TheoryText, cell_at, entered_study }
 import ./main { play }
 import ./people { invited }
+import ./results
 import ./studies { researcher }
+import ./taking_part { opened_study, take_part }
 
 // This fails if a user can see or change what's another's, or use what's only for admins. It finds
 // each export by itself. What the app is meant to share is listed here.
@@ -13,6 +17,8 @@ test "each route keeps users apart" with scenarios {
   access_test.run(play, set_up_users, [
     :shared("/_calls/account/join"),
     :shared("/_calls/reset/*"),
+    // An open study is for everyone. The tests below check what these routes keep hidden.
+    :shared("/_calls/taking_part/*"),
   ])
 }
 
@@ -31,11 +37,61 @@ test "only an admin can tell what someone's email address is" with scenarios {
   })
 }
 
+// Ann rules t0 out with her first answer, so its verdict on e1 has no say in what she's asked.
+test "nobody but its owner can tell what a theory's verdict is" with scenarios {
+  set_time_limit(5m)
+  two_worlds.run(play, worlds => {
+    (ida, ann) = (researcher("ida"), joined("ann"))
+    id = entered_study(ida, ["A.", "RA", "RR"])
+    cell = cell_at(ida, id, 0, 1)
+    _ = worlds.secretly_either(
+      owner: ida,
+      outsiders: [copy ann, signed_in("admin"), anonymous()],
+      () => ida.post_call(Server.designing.set_verdict(cell, :allowed)),
+      () => ida.post_call(Server.designing.set_verdict(cell, :rejected)),
+    )
+    ida.send(Server.studies.open(id))
+    take_part(ann, id, "R")
+  })
+}
+
+test "nobody but a study's owner can tell what someone answered" with scenarios {
+  set_time_limit(5m)
+  two_worlds.run(play, worlds => {
+    (ida, ann, bo) = (researcher("ida"), joined("ann"), joined("bo"))
+    id = opened_study(ida, ["A", "R"])
+    take_part(ann, id, "")
+    take_part(bo, id, "A")
+    _ = worlds.secretly_either(
+      owner: ida,
+      outsiders: [bo, signed_in("admin"), anonymous()],
+      () => ann.post_call(Server.taking_part.answer(id, 1, :allowed, "Fine")),
+      () => ann.post_call(Server.taking_part.answer(id, 1, :rejected, "Awful")),
+    )
+  })
+}
+
+test "a participant, a rival and an admin are refused what's for a study's owner" with scenarios {
+  play(() => {
+    (ida, ann) = (researcher("ida"), joined("ann"))
+    id = opened_study(ida, ["A", "R"])
+    take_part(ann, id, "A")
+    for outsider in [ann, researcher("rival"), signed_in("admin")] {
+      expect outsider.send(Server.designing.get(id)) fails e and e.kind is :not_found
+      expect outsider.send(Server.results.get(id)) fails e and e.kind is :not_found
+      expect outsider.send(Server.studies.duplicate(id)) fails e and e.kind is :not_found
+      expect outsider.send(Server.studies.close(id)) fails e and e.kind is :not_found
+    }
+  })
+}
+
 // This is called for each of two researchers, on one server.
 fn set_up_users(name: Str) -> Customer {
   (user, signed_out, admin) = (researcher(name), joined("old-{name}"), signed_in("admin"))
   expect signed_out.post("/_calls/sign_out", "").status() == 204
   (leaver, leaver_id) = invited("left-{name}", :admin)
+  edit_a_draft(user, name)
+  _ = leaver.send(Server.studies.create("Left behind"))
   Customer {
     people: [user],
     staff: [copy admin],
@@ -43,4 +99,16 @@ fn set_up_users(name: Str) -> Customer {
     refused: [(signed_out, "/_calls/account/my_name")],
     leavers: [(leaver, admin.new_call(Server.people.set_disabled(leaver_id, true)))],
   }
+}
+
+// Makes the calls whose ids have to agree, which the first test can't work out by itself.
+fn edit_a_draft(owner: TestClient, name: Str) {
+  id = entered_study(owner, ["ARA", "RRA"], title: name)
+  saved = owner.send(Server.designing.get(id))
+  renaming = Edit.of(TheoryText { name: "t0" }, TheoryText { name })
+  _ = owner.send(Server.designing.edit_theory(id, saved.theories[0].id, renaming))
+  example = ExampleText { label: "e0", code: "code 0" }
+  rewriting = Edit.of(example, ExampleText { ..example, code: name })
+  _ = owner.send(Server.designing.edit_example(id, saved.examples[0].id, rewriting))
+  owner.send(Server.designing.remove_example(id, Seen.of(saved.examples[2])))
 }

@@ -21,6 +21,7 @@ pub view QuestionForm(study_id: Text, question: Question) {
     await Server.taking_part.answer(study_id, question.number, verdict, reason)
   }
 
+  // allow(unchecked-edit): the reason starts blank, and an answer never replaces another.
   <form
     class="card question"
     tabindex="-1"
