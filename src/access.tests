@@ -111,4 +111,6 @@ fn edit_a_draft(owner: TestClient, name: Str) {
   rewriting = Edit.of(example, ExampleText { ..example, code: name })
   _ = owner.send(Server.designing.edit_example(id, saved.examples[0].id, rewriting))
   owner.send(Server.designing.remove_example(id, Seen.of(saved.examples[2])))
+  theory = copy owner.send(Server.designing.get(id)).theories[1]
+  owner.send(Server.designing.remove_theory(id, Seen.of(theory)))
 }

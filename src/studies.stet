@@ -108,6 +108,7 @@ export mutation delete(user: User, edit db: State, seen: Seen<OwnStudy>) {
     fail calls.forbidden("Someone has started this study, so it can't be deleted.")
   }
 
+  _ = access.own_design(db, user, id)  // The design is a row of its own, with its own owner.
   seen.check_unchanged(shown(db, id, study))
   db.studies.remove(id)
   db.designs.remove(id)
