@@ -32,6 +32,8 @@ The compiler also checks that only the functions listed in src/main.stet can loo
 ## The code
 Start with share/questioning.stet, which picks the examples. src/state.stet has the saved data and its rules, and src/access.stet says who may see what. The other files in src/ export what the screens in site/src/ call. Run the tests with `stet test --scripts`.
 
+The verdicts are drawn by extra/data_table's plain table and not its grid, so that one click sets a verdict.
+
 ## Putting it online
 Stet's pages are experimental, and `stet doc KNOWN.pages` lists their known bugs.
 

@@ -1,5 +1,4 @@
-// Which theories still fit a person, and what to ask them next. The server uses this for
-// participants, and the page for a researcher's rehearsal.
+// Which theories still fit a person, and what to ask them next.
 import ./design { Design, Example, Theory, Verdict }
 
 pub type Reason = Text where it.char_count() <= 500, "Keep your reason to 500 characters."

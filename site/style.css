@@ -25,7 +25,7 @@ h1, h2, h3 { overflow-wrap: anywhere }
 
 .tight { --gap: 0.4rem }
 .title-row { display: flex; align-items: center; gap: 0.15rem }
-.title-row > :first-child { flex: 1; min-width: 0 }
+.title-row > :first-child { flex: 1; min-width: 0; margin: 0 }
 dialog.editor { width: 36rem }
 
 /* Verdicts and examples */
@@ -82,6 +82,7 @@ dialog.editor { width: 36rem }
 .questionnaire > .card { padding: clamp(1rem, 4vw, 2rem) }
 .questionnaire, .question, .question hgroup { outline: none }
 .question h2 { font-size: 1.6rem }
+.question .example-code * { font-size: 1.1rem; line-height: 1.7 }
 .written { white-space: pre-line; overflow-wrap: anywhere }
 .terms { display: grid; gap: 0.5rem; padding: 1rem 0 0; border-top: 1px solid var(--border) }
 .terms li { display: flex; gap: 0.6rem; align-items: center }

@@ -30,7 +30,7 @@ pub view StudyButtons(study: OwnStudy, may_copy: Bool) {
     }
   }
 
-  <div class="row">
+  <div class="row end">
     if study.status is :open {
       <button on.click={await Server.studies.close(study.id)}>"Close study"</button>
       <button class="primary" on.click={await copy_link(study.id)}>
