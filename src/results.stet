@@ -1,7 +1,7 @@
 // Where a study's participants have ended, for its owner.
 import fields
 import server/backend { User }
-import ../share/design { Design }
+import ../share/design { Design, Verdict }
 import ../share/questioning { next_example, survivors }
 import ./access
 import ./state { Sitting, State }
@@ -68,4 +68,27 @@ fn summarize(frozen: Design, sittings: [Sitting]) -> Results {
 
 fn largest_first(counts: Map<Text, Int>) -> List<Tally> {
   counts.map((name, people) => Tally { name, people }).sorted_by(tally => -tally.people)
+}
+
+pub data GivenAnswer { participant: Int, example: Text, verdict: Verdict, reason: Text }
+
+pub GivenAnswer is fields.Fields
+
+export query answers(user: User, db: State, study_id: Text) -> List<GivenAnswer> {
+  frozen = access.own_design(db, user, study_id)
+  var given = List<GivenAnswer>()
+  for sitting in access.sittings_in(db, user, study_id) {
+    for answer in sitting.answers {
+      example = frozen.examples.first_where(it => it.id == answer.example_id)
+        else panic("a frozen design keeps its examples")
+      given.push(GivenAnswer {
+        participant: sitting.number,
+        example: example.label,
+        verdict: answer.verdict,
+        reason: answer.reason,
+      })
+    }
+  }
+
+  given
 }

@@ -58,3 +58,13 @@ test "the results follow people as they answer" with scenarios, test_tabs {
     expect becomes_true(15s, () => tab.texts(css(".bars .muted")) == ["100%", "0%", "0%"])
   })
 }
+
+test "the owner reads each answer and its reason, unless it's withdrawn" with scenarios, test_tabs {
+  play(() => {
+    ida = researcher("ida")
+    tab = ida.open_tab("/studies/{study_with_answers(ida)}/answers")
+    rows = tab.texts(css("tbody td")).chunks(4).map(row => row.join("|"))
+    expect rows.size == 13 and not tab.has_text(css("body"), "Forget this")
+    expect rows[0] == "1|e0|Allowed|=It looks fine" and rows[3] == "2|e2|Rejected|"
+  })
+}

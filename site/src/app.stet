@@ -4,6 +4,7 @@ import calls { CallError }
 import site
 import ./layout { VisitorLayout }
 import ./account_screen
+import ./answers_screen
 import ./design_screen
 import ./home_screen
 import ./people_screen

@@ -8,6 +8,7 @@ import ./study_buttons { StudyButtons }
 table Tab | label: Str {
   design  | "Design"
   results | "Results"
+  answers | "Answers"
 }
 
 pub view StudyLayout(id: Text, children: view()) at "/studies/{id}" in Shell {

@@ -1,0 +1,25 @@
+// Every answer in a study, with the reason that was given for it.
+import extra/data_table
+import ../../src/results
+import ./study_layout { StudyLayout }
+import ./verdicts { VerdictBadge }
+
+view AnswersScreen(id: Text) at "/studies/{id}/answers" in StudyLayout {
+  live answers = await Server.results.answers(id)
+  live columns = [
+    data_table.column("participant", "Participant", width: 130),
+    data_table.column("example", "Example", filter: true),
+    data_table.column("verdict", "Answer", filter: true),
+    data_table.column("reason", "Reason", cell_class: "wrap"),
+  ]
+  live table = data_table.table(@answers, it => "{it.participant} {it.example}", @columns)
+
+  <data_table.DataTable table={@table} label="Answers given" empty="Nobody has answered yet.">
+    view cell(answer, field) {
+      match field {
+        "verdict" => <VerdictBadge verdict={answer.verdict}/>
+        else => "{@table.cell_text(answer, field)}"
+      }
+    }
+  </data_table.DataTable>
+}
