@@ -34,3 +34,9 @@ pub Design is Json
 pub fn Theory.says(self, example_id: Str, verdict: Verdict) -> Bool {
   @verdicts.get(example_id) == verdict
 }
+
+pub spec fn Design.has_every_verdict(self) -> Bool {
+  every theory in @theories {
+    every example in @examples { theory.verdicts.has(example.id) }
+  }
+}

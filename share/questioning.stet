@@ -12,6 +12,9 @@ pub fn survivors(design: Design, answers: [Answer]) -> List<Theory> {
     if matches_all(theory, answers) { result.has(theory) }
   }
 
+  // None is listed twice, which would give it two votes in a split.
+  claim result == design.theories.filter(theory => matches_all(theory, answers))
+
   design.theories.filter(theory => answers.all(it => theory.says(it.example_id, it.verdict)))
 }
 
@@ -25,7 +28,7 @@ pub fn smaller_side(theories: [Theory], example: Example) -> Int {
   min(allowing, rejecting)
 }
 
-// Returns none when questioning is over. Of examples that are equally good, this picks the first.
+// Returns none when questioning is over.
 pub fn next_example(design: Design, answers: [Answer]) -> Example? {
   spec left = survivors(design, answers)
 
@@ -36,6 +39,15 @@ pub fn next_example(design: Design, answers: [Answer]) -> Example? {
   // No example splits the survivors more evenly.
   claim if result is some(asked) {
     every other in design.examples { smaller_side(left, other) <= smaller_side(left, asked) }
+  }
+
+  // Of examples that are equally good, it's the first.
+  claim if result is some(asked) {
+    any at, example in design.examples {
+      example == asked and every earlier in design.examples[..at] {
+        smaller_side(left, earlier) < smaller_side(left, asked)
+      }
+    }
   }
 
   // No example is repeated. That needs no code, since the survivors agree on what's been answered.
@@ -50,7 +62,7 @@ pub fn next_example(design: Design, answers: [Answer]) -> Example? {
 
 // ## What the claims mean
 
-spec fn matches_all(theory: Theory, answers: [Answer]) -> Bool {
+pub spec fn matches_all(theory: Theory, answers: [Answer]) -> Bool {
   every answer in answers { theory.verdicts.get(answer.example_id) == answer.verdict }
 }
 
@@ -58,7 +70,7 @@ spec fn saying(theories: [Theory], example: Example, verdict: Verdict) -> Int {
   theories.count(theory => theory.verdicts.get(example.id) == verdict)
 }
 
-spec fn separates(theories: [Theory], example: Example) -> Bool {
+pub spec fn separates(theories: [Theory], example: Example) -> Bool {
   saying(theories, example, :allowed) > 0 and saying(theories, example, :rejected) > 0
 }
 
@@ -69,5 +81,47 @@ pub proof fn every_question_matters(design: Design, answers: [Answer], verdict: 
   claim if next_example(design, answers) is some(asked) {
     (any theory in left { theory.verdicts.get(asked.id) == verdict })
       and (any theory in left { theory.verdicts.get(asked.id) != verdict })
+  }
+}
+
+// With every verdict in, no example has its two sides closer in size than the one that's asked.
+// That's false if some are missing, since a split of 2 to 3 would then beat one of 1 to 1.
+pub proof fn the_split_is_the_most_even(design: Design, answers: [Answer]) {
+  require design.has_every_verdict()
+
+  spec left = survivors(design, answers)
+  claim if next_example(design, answers) is some(asked) {
+    every other in design.examples { imbalance(left, asked) <= imbalance(left, other) }
+  }
+
+  prove every example in design.examples {
+    saying(left, example, :allowed) + saying(left, example, :rejected) == left.size
+  } by {
+    each_takes_a_side(left, example)
+  }
+}
+
+proof fn each_takes_a_side(theories: [Theory], example: Example) {
+  require every theory in theories { theory.verdicts.has(example.id) }
+
+  claim saying(theories, example, :allowed) + saying(theories, example, :rejected) == theories.size
+}
+
+spec fn imbalance(theories: [Theory], example: Example) -> Int {
+  (saying(theories, example, :allowed) - saying(theories, example, :rejected)).abs()
+}
+
+// Nobody is sent away while there's something to learn from them. With every verdict in, the
+// theories that they're left with agree on every example.
+pub proof fn nothing_is_left_to_ask(design: Design, answers: [Answer]) {
+  require design.has_every_verdict(), next_example(design, answers) is none
+
+  spec left = survivors(design, answers)
+  claim every example in design.examples {
+    (every theory in left { theory.verdicts.get(example.id) == :allowed })
+      or (every theory in left { theory.verdicts.get(example.id) == :rejected })
+  } by {
+    prove not separates(left, example)
+    each_takes_a_side(left, example)
   }
 }

@@ -4,6 +4,9 @@ import ./questioning { smaller_side }
 
 // Returns what's still to be done, or none if the design is ready.
 pub fn obstacle(design: Design) -> Text? {
+  // The mutations and the rule on the saved data both call this, so neither would notice a slip.
+  claim (result is none) == is_ready(design)
+
   if design.theories.size < 2 { return "It needs at least two theories." }
   missing =
     design.theories.sum(theory => design.examples.count(it => not theory.verdicts.has(it.id)))
@@ -11,11 +14,29 @@ pub fn obstacle(design: Design) -> Text? {
     return "It needs {missing.with_noun("more verdict", "more verdicts")}."
   }
 
+  prove every theory in design.theories {
+    design.examples.count(it => not theory.verdicts.has(it.id)) == 0
+  }
+
+  prove design.has_every_verdict()
   if design.examples.all(example => smaller_side(design.theories, example) == 0) {
     return "It needs an example that the theories disagree on."
   }
 
   none
+}
+
+// Every theory has a verdict on every example, and some two of them disagree on one.
+pub spec fn is_ready(design: Design) -> Bool {
+  design.has_every_verdict() and any example in design.examples {
+    (any theory in design.theories { theory.verdicts.get(example.id) == :allowed })
+      and (any theory in design.theories { theory.verdicts.get(example.id) == :rejected })
+  }
+}
+
+// Whoever starts a study that's ready has something to judge.
+pub proof fn a_ready_design_has_a_first_question(design: Design) {
+  claim if obstacle(design) is none { questioning.next_example(design, []) is not none }
 }
 
 // The groups of theories that agree on every example, so that nobody can end at just one of them.
