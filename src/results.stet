@@ -46,8 +46,11 @@ pub fn Participant.new(sitting: Sitting, outcome: Outcome) -> Participant {
 
 pub data Tally { name: Text, people: Int }
 
-// `ties` has those who ended at none, by the theories that they were left with.
-pub data Results { theories: List<Tally>, ties: List<Tally>, participants: List<Participant> }
+// Those who ended at none, and were left with just these theories. The names are kept apart, since
+// one may have an "or" in it.
+pub data Tie { names: List<Text>, people: Int }
+
+pub data Results { theories: List<Tally>, ties: List<Tie>, participants: List<Participant> }
 
 export query get(user: User, db: State, study_id: Text) -> Results {
   summarize(access.own_design(db, user, study_id), access.sittings_in(db, user, study_id))
@@ -55,19 +58,19 @@ export query get(user: User, db: State, study_id: Text) -> Results {
 
 fn summarize(frozen: Design, sittings: [Sitting]) -> Results {
   var at_theory: Map<Text, Int> = Map.of(frozen.theories, theory => (theory.name, 0))
-  var at_tie = Map<Text, Int>(), participants = List<Participant>()
+  var at_tie = Map<List<Text>, Int>(), participants = List<Participant>()
   for sitting in sittings {
     outcome = outcome_of(frozen, sitting)
     participants.push(Participant(sitting, outcome))
     if outcome is :at_theory(name) { at_theory.get_or_insert(name, 0) += 1 }
-    if outcome is :at_none(tied) { at_tie.get_or_insert(tied.join(" or "), 0) += 1 }
+    if outcome is :at_none(tied) { at_tie.get_or_insert(tied, 0) += 1 }
   }
 
-  Results { theories: largest_first(at_theory), ties: largest_first(at_tie), participants }
-}
-
-fn largest_first(counts: Map<Text, Int>) -> List<Tally> {
-  counts.map((name, people) => Tally { name, people }).sorted_by(tally => -tally.people)
+  Results {
+    theories: at_theory.map((name, people) => Tally { name, people }).sorted_by(it => -it.people),
+    ties: at_tie.map((names, people) => Tie { names, people }).sorted_by(it => -it.people),
+    participants,
+  }
 }
 
 pub data GivenAnswer { participant: Int, example: Text, verdict: Verdict, reason: Text }

@@ -1,9 +1,26 @@
 import test_tabs { css }
 import server/scenarios { TestClient, becomes_true }
+import ../share/design { Name, design_of }
+import ../share/questioning { Answer }
 import ./account { joined }
 import ./main { play }
 import ./studies { researcher }
 import ./taking_part { opened_study, take_part }
+
+test "two ties are counted apart, even if their names read the same when joined" {
+  var frozen = design_of(["A", "A", "R", "R"])
+  names: List<Name> = ["Strict or loose", "Unions", "Strict", "loose or Unions"]
+  for i, name in names { frozen.theories[i].name = name }
+  sittings = [Verdict.rejected, :allowed, :allowed].map(verdict => Sitting {
+    number: 1,
+    answers: [Answer { example_id: "e0", verdict }],
+  })
+
+  expect summarize(frozen, sittings).ties == [
+    Tie { names: ["Strict or loose", "Unions"], people: 2 },
+    Tie { names: ["Strict", "loose or Unions"], people: 1 },
+  ]
+}
 
 // e0 is asked first. Allowing it leads to e1, which decides between t0 and t1. Rejecting it leads
 // to e2, which decides between t2 and the twins t3 and t4.

@@ -46,7 +46,13 @@ view Endings(found: Results) {
       </p>
       <ul class="ties">
         for i, tie in found.ties key i {
-          <li>"{tie.name}: {tie.people.with_noun("person", "people")}"</li>
+          <li>
+            for at, name in tie.names key at {
+              if at > 0 { " or " }
+              <strong>{name}</strong>
+            }
+            ": {tie.people.with_noun("person", "people")}"
+          </li>
         }
       </ul>
     </div>
