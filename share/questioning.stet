@@ -13,7 +13,7 @@ pub fn survivors(design: Design, answers: [Answer]) -> List<Theory> {
   }
 
   // None is listed twice, which would give it two votes in a split.
-  claim result == design.theories.filter(theory => matches_all(theory, answers))
+  claim identical(result, fitting(design, answers))
 
   design.theories.filter(theory => answers.all(it => theory.says(it.example_id, it.verdict)))
 }
@@ -33,7 +33,7 @@ pub fn next_example(design: Design, answers: [Answer]) -> Example? {
   spec left = survivors(design, answers)
 
   // Questioning stops when no example separates the survivors, and not before.
-  claim (result is none) == (every example in design.examples { not separates(left, example) })
+  claim (result is none) == is_over(design, answers)
   claim if result is some(asked) { design.examples.has(asked) and separates(left, asked) }
 
   // No example splits the survivors more evenly.
@@ -62,7 +62,15 @@ pub fn next_example(design: Design, answers: [Answer]) -> Example? {
 
 // ## What the claims mean
 
-pub spec fn matches_all(theory: Theory, answers: [Answer]) -> Bool {
+pub spec fn fitting(design: Design, answers: [Answer]) -> [Theory] {
+  design.theories.filter(theory => matches_all(theory, answers))
+}
+
+pub spec fn is_over(design: Design, answers: [Answer]) -> Bool {
+  every example in design.examples { not separates(fitting(design, answers), example) }
+}
+
+spec fn matches_all(theory: Theory, answers: [Answer]) -> Bool {
   every answer in answers { theory.verdicts.get(answer.example_id) == answer.verdict }
 }
 
@@ -70,7 +78,7 @@ spec fn saying(theories: [Theory], example: Example, verdict: Verdict) -> Int {
   theories.count(theory => theory.verdicts.get(example.id) == verdict)
 }
 
-pub spec fn separates(theories: [Theory], example: Example) -> Bool {
+spec fn separates(theories: [Theory], example: Example) -> Bool {
   saying(theories, example, :allowed) > 0 and saying(theories, example, :rejected) > 0
 }
 

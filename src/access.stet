@@ -33,6 +33,7 @@ pub fn own_study(db: State, user: User, id: Str) -> Study {
 
 pub fn own_design(db: State, user: User, study_id: Str) -> Design {
   claim succeeds == (db.designs.row(study_id)?.owner == user.id)
+  claim if succeeds { identical(some(result), db.design_of(study_id)) }
 
   stored = db.designs.get(study_id) else fail no_such_study()
   stored.read(private_rows.read_as(user.id)) else fail no_such_study()
@@ -52,6 +53,10 @@ pub fn design_to_edit(db: State, user: User, study_id: Str) -> Design {
 // Everyone's sittings in one of the user's own studies, in the order that they started.
 pub fn sittings_in(db: State, user: User, study_id: Str) -> List<Sitting> {
   claim succeeds == (db.studies.row(study_id)?.owner_id == user.id)
+  claim if succeeds {
+    is_permutation(result, db.sittings.all().under(study_id).values().map(stored => unwrap(stored)))
+  }
+  claim if succeeds { every i in 1..result.size { result[i - 1].number <= result[i].number } }
 
   _ = own_study(db, user, study_id)
   sittings = db.sittings.all().under(study_id).values().map(stored => unwrap(stored))

@@ -2,7 +2,7 @@
 import fields
 import server/backend { User }
 import ../share/design { Design, Verdict }
-import ../share/questioning { next_example, survivors }
+import ../share/questioning { fitting, is_over, next_example, survivors }
 import ./access
 import ./state { Sitting, State }
 
@@ -16,6 +16,12 @@ pub fn outcome_of(frozen: Design, sitting: Sitting) -> Outcome {
   claim if result is :at_theory(name) {
     survivors(frozen, sitting.answers) is [only] and only.name == name
   }
+
+  // Nobody who has finished is left out, or is put at none when just one theory fits them.
+  claim (result is :withdrawn) == sitting.has_withdrawn
+  claim (result is :at_theory(_) | :at_none(_)) == has_finished(frozen, sitting)
+  claim if result is :at_theory(name) { names_left(frozen, sitting) == [name] }
+  claim if result is :at_none(tied) { names_left(frozen, sitting) == tied and tied.size != 1 }
 
   if sitting.has_withdrawn { return :withdrawn }
   if next_example(frozen, sitting.answers) is not none { return :in_progress }
@@ -53,13 +59,34 @@ pub data Tie { names: List<Text>, people: Int }
 pub data Results { theories: List<Tally>, ties: List<Tie>, participants: List<Participant> }
 
 export query get(user: User, db: State, study_id: Text) -> Results {
+  claim if succeeds {
+    db.design_of(study_id) is some(frozen)
+      and is_summary(result, frozen, access.sittings_in(db, user, study_id))
+  }
+
   summarize(access.own_design(db, user, study_id), access.sittings_in(db, user, study_id))
 }
 
 fn summarize(frozen: Design, sittings: [Sitting]) -> Results {
+  claim is_summary(result, frozen, sittings)
+
   var at_theory: Map<Text, Int> = Map.of(frozen.theories, theory => (theory.name, 0))
   var at_tie = Map<List<Text>, Int>(), participants = List<Participant>()
-  for sitting in sittings {
+  for done, sitting in sittings {
+    invariant every theory in frozen.theories { at_theory.has(theory.name) }
+    invariant every name: Text {
+      (at_theory.get(name) else 0) == ending_with([name], frozen, sittings[..done])
+    }
+
+    invariant every names: List<Text> {
+      names.size == 1 or (at_tie.get(names) else 0) == ending_with(names, frozen, sittings[..done])
+    }
+
+    invariant every names, _ in at_tie { names.size != 1 }
+    invariant at_theory.values().sum() + at_tie.values().sum()
+      == sittings[..done].count(it => has_finished(frozen, it))
+    invariant at_tie.values().sum() == sittings[..done].count(it => has_ended_at_none(frozen, it))
+
     outcome = outcome_of(frozen, sitting)
     participants.push(Participant(sitting, outcome))
     if outcome is :at_theory(name) { at_theory.get_or_insert(name, 0) += 1 }
@@ -94,4 +121,65 @@ export query answers(user: User, db: State, study_id: Text) -> List<GivenAnswer>
   }
 
   given
+}
+
+// ## What the claims mean
+
+spec fn is_summary(shown: Results, frozen: Design, sittings: [Sitting]) -> Bool {
+  at_a_theory = shown.theories.sum(it => it.people)
+  at_none = shown.ties.sum(it => it.people)
+
+  // Every theory is listed, and each count is of just the people who ended there.
+  has_every_theory = every theory in frozen.theories {
+    any tally in shown.theories { tally.name == theory.name }
+  }
+
+  theories_are_right = every tally in shown.theories {
+    tally.people == ending_with([tally.name], frozen, sittings)
+  }
+
+  ties_are_right = every tie in shown.ties {
+    tie.names.size != 1 and tie.people == ending_with(tie.names, frozen, sittings)
+  }
+
+  none_is_right = at_none == sittings.count(it => has_ended_at_none(frozen, it))
+
+  // Nobody who has finished is missed or counted twice, and nobody else is counted.
+  adds_up = at_a_theory + at_none == sittings.count(it => has_finished(frozen, it))
+
+  lists_everyone = shown.participants.size == sittings.size
+    and every i, row in shown.participants { describes(row, frozen, sittings[i]) }
+  has_every_theory
+    and theories_are_right
+    and ties_are_right
+    and none_is_right
+    and adds_up
+    and lists_everyone
+}
+
+spec fn has_finished(frozen: Design, sitting: Sitting) -> Bool {
+  not sitting.has_withdrawn and is_over(frozen, sitting.answers)
+}
+
+spec fn names_left(frozen: Design, sitting: Sitting) -> [Text] {
+  fitting(frozen, sitting.answers).map(it => it.name)
+}
+
+spec fn has_ended_at_none(frozen: Design, sitting: Sitting) -> Bool {
+  has_finished(frozen, sitting) and names_left(frozen, sitting).size != 1
+}
+
+// How many people have finished with just these theories left.
+spec fn ending_with(names: [Text], frozen: Design, sittings: [Sitting]) -> Int {
+  sittings.count(it => has_finished(frozen, it) and names_left(frozen, it) == names)
+}
+
+spec fn describes(row: Participant, frozen: Design, sitting: Sitting) -> Bool {
+  row.number == sitting.number
+    and row.answer_count == sitting.answers.size
+    and (row.standing is :finished) == has_finished(frozen, sitting)
+    and (row.standing is :withdrawn) == sitting.has_withdrawn
+    and if has_finished(frozen, sitting) and names_left(frozen, sitting) is [only] {
+      row.ended_at == only
+    }
 }

@@ -142,3 +142,13 @@ fn State.is_ready_if_open(self, study_id: Str) -> Bool {
 pub fn unwrap<T: Copy>(stored: Private<T>) -> T {
   stored.read(private_rows.read_as(stored.owner)) else panic("a row's owner can read it")
 }
+
+// ## For claims
+
+pub spec fn State.design_of(self, study_id: Str) -> Design? {
+  unwrap(try @designs.row(study_id))
+}
+
+pub spec fn State.sitting_of(self, study_id: Str, user_id: Str) -> Sitting? {
+  unwrap(try @sittings.row((study_id, user_id)))
+}
