@@ -1,5 +1,6 @@
 // A study's design is its theories, its examples, and each theory's verdict on each example.
 import json { Json }
+import unicode
 
 pub const max_theories = 20
 pub const max_examples = 100
@@ -33,6 +34,45 @@ pub Design is Json
 
 pub fn Theory.says(self, example_id: Str, verdict: Verdict) -> Bool {
   @verdicts.get(example_id) == verdict
+}
+
+// Verdicts and answers are kept by id, and the counts by name. To a participant, the same code
+// under a second label would be a repeated example.
+pub fn Design.has_no_repeats(self) -> Bool {
+  claim result == @is_distinct()
+
+  all_differ(@theories.map(it => it.id))
+    and all_differ(@theories.map(it => unicode.name_key(it.name)))
+    and all_differ(@examples.map(it => it.id))
+    and all_differ(@examples.map(it => unicode.name_key(it.label)))
+    and all_differ(@examples.map(it => Text(unicode.trim(it.code))))
+}
+
+fn all_differ(texts: [Text]) -> Bool {
+  claim result == every i, a in texts { every b in texts[..i] { a != b } }
+
+  var seen = Set<Text>()
+  for text in texts {
+    if not seen.add(text) { return false }
+  }
+
+  true
+}
+
+// ## For claims
+
+pub spec fn Design.is_distinct(self) -> Bool {
+  theories_differ = every i, a in @theories {
+    every j, b in @theories {
+      i == j or (a.id != b.id and unicode.name_key(a.name) != unicode.name_key(b.name))
+    }
+  }
+
+  theories_differ and every i, a in @examples {
+    every j, b in @examples {
+      i == j or (a.id != b.id and unicode.name_key(a.label) != unicode.name_key(b.label) and unicode.trim(a.code) != unicode.trim(b.code))
+    }
+  }
 }
 
 pub spec fn Design.has_every_verdict(self) -> Bool {

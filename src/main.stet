@@ -24,6 +24,7 @@ claim never uses private_rows.read_as except [
   access.own_sitting,
   access.next_question,
   state.State.rules,
+  state.State.invariants,
 ]
 
 fn main() {

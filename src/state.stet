@@ -113,6 +113,21 @@ pub State is saved_state.Stored {
       in_order,
     )
   }
+
+  // These run after every change too, and a release tests them on the rows that it starts with.
+  fn invariants(before: State, after: State, edit checks: saved_state.Checks) {
+    State { studies, designs, .. } = after
+
+    has_no_repeats = designs.all_changes(before.designs, (_, _, stored) => {
+      unwrap(stored else return true).has_no_repeats()
+    })
+
+    checks.guard_rule("a design repeats no id, name, label or code", has_no_repeats)
+
+    is_paired = studies.all_changes(before.studies, (id, _, _) => after.has_one_owner(id))
+      and designs.all_changes(before.designs, (id, _, _) => after.has_one_owner(id))
+    checks.guard_rule("a study and its design go together, and have the same owner", is_paired)
+  }
 }
 
 fn Sitting.is_withdrawal(self) -> Bool { @has_withdrawn and @answers.is_empty() }
@@ -133,6 +148,10 @@ fn State.is_fair_answer(self, study_id: Str, earlier: Sitting, later: Sitting) -
 
 pub fn State.is_started(self, study_id: Str) -> Bool { @sittings.count_under(study_id) > 0 }
 
+fn State.has_one_owner(self, study_id: Str) -> Bool {
+  @studies.get(study_id)?.owner_id == @designs.read(study_id, stored => copy stored.owner)
+}
+
 fn State.is_ready_if_open(self, study_id: Str) -> Bool {
   if @studies.get(study_id)?.is_open != true { return true }
   @designs.get(study_id) is some(stored) and readiness.obstacle(unwrap(stored)) is none
@@ -145,9 +164,7 @@ pub fn unwrap<T: Copy>(stored: Private<T>) -> T {
 
 // ## For claims
 
-pub spec fn State.design_of(self, study_id: Str) -> Design? {
-  unwrap(try @designs.row(study_id))
-}
+pub spec fn State.design_of(self, study_id: Str) -> Design? { unwrap(try @designs.row(study_id)) }
 
 pub spec fn State.sitting_of(self, study_id: Str, user_id: Str) -> Sitting? {
   unwrap(try @sittings.row((study_id, user_id)))

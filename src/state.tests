@@ -33,20 +33,54 @@ fn study_of(owner_id: Str) -> Study {
   Study { owner_id, details: Details { title: "Numbers", introduction: "" } }
 }
 
+fn add_study(edit db: State, owner_id: Str) {
+  db.studies.put("new", study_of(owner_id))
+  db.designs.put("new", Private(owner_id, Design {}))
+}
+
+fn delete_study(edit db: State, id: Str) {
+  db.studies.remove(id)
+  db.designs.remove(id)
+}
+
 test "only a researcher creates a study, and in their own name" {
   rank = Role.researcher.rank()
-  expect is_allowed("ida", rank, db => db.studies.put("new", study_of("ida")))
-  expect not is_allowed("ida", db => db.studies.put("new", study_of("ida")))
-  expect not is_allowed("bo", rank, db => db.studies.put("new", study_of("ida")))
+  expect is_allowed("ida", rank, db => add_study(edit db, "ida"))
+  expect not is_allowed("ida", db => add_study(edit db, "ida"))
+  expect not is_allowed("bo", rank, db => add_study(edit db, "ida"))
 }
 
 test "only its owner changes a study" {
   rank = Role.admin.rank()
-  expect is_allowed("ida", db => db.studies.remove("draft"))
-  expect not is_allowed("bo", rank, db => db.studies.remove("draft"))
+  expect is_allowed("ida", db => delete_study(edit db, "draft"))
+  expect not is_allowed("bo", rank, db => delete_study(edit db, "draft"))
   expect not is_allowed("bo", rank, db => db.studies.put("draft", study_of("bo")))
   expect not is_allowed("bo", rank, db => db.designs.put("draft", Private("bo", Design {})))
   expect not is_allowed("ida", db => db.designs.put("draft", Private("bo", Design {})))
+}
+
+test "a study and its design go together" {
+  rank = Role.researcher.rank()
+  expect not is_allowed("ida", rank, db => db.studies.put("new", study_of("ida")))
+  expect not is_allowed("bo", rank, db => db.designs.put("new", Private("bo", Design {})))
+  expect not is_allowed("ida", db => db.studies.remove("draft"))
+  expect not is_allowed("ida", db => db.designs.remove("draft"))
+}
+
+fn may_draft(change: fn(edit Design)) -> Bool {
+  var drafted = design_of(["AAR", "ARA", "RAA"])
+  change(edit drafted)
+  is_allowed("ida", db => db.designs.put("draft", Private("ida", copy drafted)))
+}
+
+test "a design repeats no id, name, label or code" {
+  expect may_draft(it => { it.theories[2].name = "e0" })
+  expect may_draft(it => { it.examples[2].code = "CODE 0" })
+  expect not may_draft(it => { it.theories[2].id = "t0" })
+  expect not may_draft(it => { it.theories[2].name = each("t0", " T0") })
+  expect not may_draft(it => { it.examples[2].id = "e0" })
+  expect not may_draft(it => { it.examples[2].label = each("e0", " E0") })
+  expect not may_draft(it => { it.examples[2].code = each("code 0", "code 0\n") })
 }
 
 test "an open study is ready for participants" {
