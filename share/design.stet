@@ -49,7 +49,9 @@ pub fn Design.has_no_repeats(self) -> Bool {
 }
 
 fn all_differ(texts: [Text]) -> Bool {
-  claim result == every i, a in texts { every b in texts[..i] { a != b } }
+  claim result == every i, a in texts {
+    every b in texts[..i] { a != b }
+  }
 
   var seen = Set<Text>()
   for text in texts {
@@ -70,7 +72,10 @@ pub spec fn Design.is_distinct(self) -> Bool {
 
   theories_differ and every i, a in @examples {
     every j, b in @examples {
-      i == j or (a.id != b.id and unicode.name_key(a.label) != unicode.name_key(b.label) and unicode.trim(a.code) != unicode.trim(b.code))
+      i == j
+        or (a.id != b.id
+          and unicode.name_key(a.label) != unicode.name_key(b.label)
+          and unicode.trim(a.code) != unicode.trim(b.code))
     }
   }
 }

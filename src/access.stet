@@ -56,7 +56,10 @@ pub fn sittings_in(db: State, user: User, study_id: Str) -> List<Sitting> {
   claim if succeeds {
     is_permutation(result, db.sittings.all().under(study_id).values().map(stored => unwrap(stored)))
   }
-  claim if succeeds { every i in 1..result.size { result[i - 1].number <= result[i].number } }
+
+  claim if succeeds {
+    every i in 1..result.size { result[i - 1].number <= result[i].number }
+  }
 
   _ = own_study(db, user, study_id)
   sittings = db.sittings.all().under(study_id).values().map(stored => unwrap(stored))

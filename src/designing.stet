@@ -31,6 +31,8 @@ export mutation set_verdict(user: User, edit db: State, cell: Cell, verdict: Ver
 }
 
 fn save(edit db: State, user: User, study_id: Str, take edited: Design) {
+  claim if succeeds { db.is_ready_if_open(study_id) }
+
   if access.own_study(db, user, study_id).is_open and readiness.obstacle(edited) is not none {
     fail calls.invalid("That would leave an open study unready for participants. Close it first.")
   }

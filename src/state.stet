@@ -78,7 +78,9 @@ pub State is saved_state.Stored {
       study => study.owner_id,
       id => id == tx.user_id and tx.role >= Role.researcher.rank(),
     )
-    tx.guard_rule("only a researcher creates a study, and in their own name", by_researchers)
+    kept_by_researchers =
+      tx.keeps_rule("only a researcher creates a study, and in their own name", by_researchers)
+    proved require kept_by_researchers
 
     by_owner = studies.all_old_rows(before.studies, study => study.owner_id == tx.user_id)
       and designs.all_old_rows(before.designs, stored => stored.owner == tx.user_id)
@@ -86,14 +88,17 @@ pub State is saved_state.Stored {
     kept_by_owner = tx.keeps_rule("only its owner changes a study", by_owner)
     proved require kept_by_owner
 
-    ready_if_open = studies.all_changes(before.studies, (id, _, _) => after.is_ready_if_open(id))
-      and designs.all_changes(before.designs, (id, _, _) => after.is_ready_if_open(id))
-    tx.guard_rule("an open study is ready for participants", ready_if_open)
-
     is_frozen = designs.all_changes(before.designs, (id, _, _) => not after.is_started(id))
       and sittings.all_changes(before.sittings, (_, _, sitting) => sitting is not none)
     kept_frozen = tx.keeps_rule("a design never changes once anyone has started", is_frozen)
     proved require kept_frozen
+
+    stays = studies.all_changes(before.studies, (id, _, study) => {
+      study is not none or not after.is_started(id)
+    })
+
+    kept_stays = tx.keeps_rule("a study is never deleted once anyone has started", stays)
+    proved require kept_stays
 
     by_participant = sittings.all_changes(before.sittings, (key, _, sitting) => {
       key.1 == tx.user_id and sitting?.owner == tx.user_id
@@ -108,10 +113,23 @@ pub State is saved_state.Stored {
       later.is_withdrawal() or before.is_fair_answer(key.0, earlier, later)
     })
 
-    tx.guard_rule(
+    kept_in_order = tx.keeps_rule(
       "a sitting only starts, gains the answer that was asked for, or is withdrawn",
       in_order,
     )
+    proved require kept_in_order
+
+    numbered = sittings.all_changes(before.sittings, (key, old_sitting, new_sitting) => {
+      number = unwrap(new_sitting else return true).number
+      earlier = unwrap(old_sitting else return number == before.sittings.count_under(key.0) + 1)
+      number == earlier.number
+    })
+
+    kept_numbered = tx.keeps_rule("a participant gets the next number, and keeps it", numbered)
+    proved require kept_numbered
+    if not tx.skips_proof {
+      proved require if before.numbers_differ() { after.numbers_differ() }
+    }
   }
 
   // These run after every change too, and a release tests them on the rows that it starts with.
@@ -124,9 +142,22 @@ pub State is saved_state.Stored {
 
     checks.guard_rule("a design repeats no id, name, label or code", has_no_repeats)
 
-    is_paired = studies.all_changes(before.studies, (id, _, _) => after.has_one_owner(id))
-      and designs.all_changes(before.designs, (id, _, _) => after.has_one_owner(id))
-    checks.guard_rule("a study and its design go together, and have the same owner", is_paired)
+    is_paired = designs.all_changes(before.designs, (id, _, _) => after.has_one_owner(id))
+      and studies.all_changes(before.studies, (id, old_study, new_study) => {
+        old_study?.owner_id == new_study?.owner_id or after.has_one_owner(id)
+      })
+
+    kept_paired =
+      checks.keeps_rule("a study and its design go together, and have the same owner", is_paired)
+    proved require kept_paired
+
+    ready_if_open = designs.all_changes(before.designs, (id, _, _) => after.is_ready_if_open(id))
+      and studies.all_changes(before.studies, (id, old_study, _) => {
+        old_study?.is_open == true or after.is_ready_if_open(id)
+      })
+
+    kept_ready = checks.keeps_rule("an open study is ready for participants", ready_if_open)
+    proved require kept_ready
   }
 }
 
@@ -134,7 +165,10 @@ fn Sitting.is_withdrawal(self) -> Bool { @has_withdrawn and @answers.is_empty() 
 
 fn State.is_fair_start(self, study_id: Str, user_id: Str, sitting: Sitting) -> Bool {
   study = @studies.get(study_id) else return false
-  study.is_open and study.owner_id != user_id and sitting.answers.is_empty()
+  study.is_open
+    and study.owner_id != user_id
+    and sitting.answers.is_empty()
+    and not sitting.has_withdrawn
 }
 
 fn State.is_fair_answer(self, study_id: Str, earlier: Sitting, later: Sitting) -> Bool {
@@ -142,17 +176,23 @@ fn State.is_fair_answer(self, study_id: Str, earlier: Sitting, later: Sitting) -
   added = later.answers.last() else return false
   @studies.get(study_id)?.is_open == true
     and not earlier.has_withdrawn
+    and not later.has_withdrawn
     and later.answers[..later.answers.size - 1] == earlier.answers
     and questioning.next_example(frozen, earlier.answers)?.id == added.example_id
 }
 
-pub fn State.is_started(self, study_id: Str) -> Bool { @sittings.count_under(study_id) > 0 }
+pub fn State.is_started(self, study_id: Str) -> Bool {
+  // The rules and the mutations both call this, so neither would notice a slip.
+  claim result == any key: (Text, Text) { key.0 == study_id and @sittings.row(key) is not none }
+
+  @sittings.count_under(study_id) > 0
+}
 
 fn State.has_one_owner(self, study_id: Str) -> Bool {
   @studies.get(study_id)?.owner_id == @designs.read(study_id, stored => copy stored.owner)
 }
 
-fn State.is_ready_if_open(self, study_id: Str) -> Bool {
+pub fn State.is_ready_if_open(self, study_id: Str) -> Bool {
   if @studies.get(study_id)?.is_open != true { return true }
   @designs.get(study_id) is some(stored) and readiness.obstacle(unwrap(stored)) is none
 }
@@ -169,3 +209,22 @@ pub spec fn State.design_of(self, study_id: Str) -> Design? { unwrap(try @design
 pub spec fn State.sitting_of(self, study_id: Str, user_id: Str) -> Sitting? {
   unwrap(try @sittings.row((study_id, user_id)))
 }
+
+// No two participants in a study have the same number, or the one that the next will get.
+spec fn State.numbers_differ(self) -> Bool {
+  are_taken = every key: (Text, Text) {
+    if @sittings.row(key) is some(stored) {
+      unwrap(stored).number <= @sittings.count_in(:under(key.0))
+    }
+  }
+
+  are_taken and every key: (Text, Text) {
+    every other_key: (Text, Text) {
+      if @sittings.row(key) is some(one) and @sittings.row(other_key) is some(other) {
+        key == other_key or key.0 != other_key.0 or unwrap(one).number != unwrap(other).number
+      }
+    }
+  }
+}
+
+pub proof fn numbers_differ_at_first() { claim State {}.numbers_differ() }

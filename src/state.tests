@@ -1,10 +1,11 @@
-// These tests break each rule in `State.rules` on purpose. The mutations never do, so nothing else
-// would notice if a rule were weakened or removed.
+// These tests break each rule and invariant on purpose. The mutations never do, so nothing else
+// would notice if one were weakened or removed. Each names the rule that it expects to be refused
+// by, so that another can't hide its loss.
 import ../share/design { Verdict, design_of }
 
-// Returns whether the rules let `user_id` make this edit, starting from a State in which Ida has
-// an empty draft, an open study, and two in which Ann has given one answer.
-fn is_allowed(user_id: Str, role: Int = 0, make_edit: fn(edit State)) -> Bool {
+// Returns the first rule that `user_id` would break by this edit, starting from a State in which
+// Ida has an empty draft, an open study, and two in which Ann has given one answer.
+fn broken_rule(user_id: Str, role: Int = 0, make_edit: fn(edit State)) -> Text? {
   var before = State {}
   before.studies.insert("draft", study_of("ida"))
   before.designs.insert("draft", Private("ida", Design {}))
@@ -14,20 +15,23 @@ fn is_allowed(user_id: Str, role: Int = 0, make_edit: fn(edit State)) -> Bool {
     before.studies.insert(id, Study { ..study_of("ida"), is_open: id == "started" })
     before.designs.insert(id, Private("ida", design_of(["AAA", "ARR", "RAA"])))
     before.sittings.insert((id, "ann"), Private("ann", having_said([("e0", :allowed)])))
-    before.sittings.insert((id, "gone"), Private("gone", withdrawn))
+    before.sittings.insert((id, "gone"), Private("gone", Sitting { ..withdrawn, number: 2 }))
   }
 
   var after = copy before, tx = saved_state.fake_tx(user_id, Moment.epoch(), role)
   make_edit(edit after)
   saved_state.run_rules(before, after, edit tx)
-  tx.broken_rule is none  // It's an Error, whose text() is the rule's message, or else its name.
+  tx.broken_rule.map(error => Text(error.text()))
 }
 
 test "only an admin can set someone else's name" {
-  expect is_allowed("ann", current => current.names.put("ann", "Ann"))
-  expect not is_allowed("bo", Role.researcher.rank(), current => current.names.put("ann", "Ann"))
-  expect is_allowed("bo", Role.admin.rank(), current => current.names.put("ann", "Ann"))
+  rule = "only an admin can set someone else's name"
+  expect broken_rule("ann", db => db.names.put("ann", "Ann")) is none
+  expect broken_rule("bo", Role.researcher.rank(), db => db.names.put("ann", "Ann")) == rule
+  expect broken_rule("bo", Role.admin.rank(), db => db.names.put("ann", "Ann")) is none
 }
+
+// ## Studies and their designs
 
 fn study_of(owner_id: Str) -> Study {
   Study { owner_id, details: Details { title: "Numbers", introduction: "" } }
@@ -43,57 +47,77 @@ fn delete_study(edit db: State, id: Str) {
   db.designs.remove(id)
 }
 
+fn saving_design(study_id: Str, saved: Design) -> Text? {
+  broken_rule("ida", db => db.designs.put(study_id, Private("ida", saved)))
+}
+
 test "only a researcher creates a study, and in their own name" {
-  rank = Role.researcher.rank()
-  expect is_allowed("ida", rank, db => add_study(edit db, "ida"))
-  expect not is_allowed("ida", db => add_study(edit db, "ida"))
-  expect not is_allowed("bo", rank, db => add_study(edit db, "ida"))
+  (rule, rank) =
+    ("only a researcher creates a study, and in their own name", Role.researcher.rank())
+  expect broken_rule("ida", rank, db => add_study(edit db, "ida")) is none
+  expect broken_rule("ida", db => add_study(edit db, "ida")) == rule
+  expect broken_rule("bo", rank, db => add_study(edit db, "ida")) == rule
 }
 
 test "only its owner changes a study" {
-  rank = Role.admin.rank()
-  expect is_allowed("ida", db => delete_study(edit db, "draft"))
-  expect not is_allowed("bo", rank, db => delete_study(edit db, "draft"))
-  expect not is_allowed("bo", rank, db => db.studies.put("draft", study_of("bo")))
-  expect not is_allowed("bo", rank, db => db.designs.put("draft", Private("bo", Design {})))
-  expect not is_allowed("ida", db => db.designs.put("draft", Private("bo", Design {})))
+  (rule, rank) = ("only its owner changes a study", Role.admin.rank())
+  expect broken_rule("ida", db => delete_study(edit db, "draft")) is none
+  expect broken_rule("bo", rank, db => db.studies.remove("draft")) == rule
+  expect broken_rule("bo", rank, db => db.studies.put("draft", study_of("bo"))) == rule
+  expect broken_rule("bo", rank, db => db.designs.put("draft", Private("bo", Design {}))) == rule
+  expect broken_rule("ida", db => db.designs.put("draft", Private("bo", Design {}))) == rule
 }
 
 test "a study and its design go together" {
+  rule = "a study and its design go together, and have the same owner"
   rank = Role.researcher.rank()
-  expect not is_allowed("ida", rank, db => db.studies.put("new", study_of("ida")))
-  expect not is_allowed("bo", rank, db => db.designs.put("new", Private("bo", Design {})))
-  expect not is_allowed("ida", db => db.studies.remove("draft"))
-  expect not is_allowed("ida", db => db.designs.remove("draft"))
+  expect broken_rule("ida", rank, db => db.studies.put("new", study_of("ida"))) == rule
+  expect saving_design("new", Design {}) == rule
+  expect broken_rule("ida", db => db.studies.remove("draft")) == rule
+  expect broken_rule("ida", db => db.designs.remove("draft")) == rule
 }
 
-fn may_draft(change: fn(edit Design)) -> Bool {
+fn drafting(change: fn(edit Design)) -> Text? {
   var drafted = design_of(["AAR", "ARA", "RAA"])
   change(edit drafted)
-  is_allowed("ida", db => db.designs.put("draft", Private("ida", copy drafted)))
+  saving_design("draft", drafted)
 }
 
 test "a design repeats no id, name, label or code" {
-  expect may_draft(it => { it.theories[2].name = "e0" })
-  expect may_draft(it => { it.examples[2].code = "CODE 0" })
-  expect not may_draft(it => { it.theories[2].id = "t0" })
-  expect not may_draft(it => { it.theories[2].name = each("t0", " T0") })
-  expect not may_draft(it => { it.examples[2].id = "e0" })
-  expect not may_draft(it => { it.examples[2].label = each("e0", " E0") })
-  expect not may_draft(it => { it.examples[2].code = each("code 0", "code 0\n") })
+  rule = "a design repeats no id, name, label or code"
+  expect drafting(it => { it.theories[2].name = "e0" }) is none
+  expect drafting(it => { it.examples[2].code = "CODE 0" }) is none
+  expect drafting(it => { it.theories[2].id = "t0" }) == rule
+  expect drafting(it => { it.theories[2].name = each("t0", " T0") }) == rule
+  expect drafting(it => { it.examples[2].id = "e0" }) == rule
+  expect drafting(it => { it.examples[2].label = each("e0", " E0") }) == rule
+  expect drafting(it => { it.examples[2].code = each("code 0", "code 0\n") }) == rule
 }
 
 test "an open study is ready for participants" {
-  expect not is_allowed("ida", db => db.studies.put("draft", Study {
-    ..study_of("ida"),
-    is_open: true,
-  }))
-
-  expect is_allowed("ida", db => db.designs.put("open", Private("ida", design_of(["R", "A"]))))
-  expect not is_allowed("ida", db => db.designs.put("open", Private("ida", design_of(["A", "."]))))
+  rule = "an open study is ready for participants"
+  opened = Study { ..study_of("ida"), is_open: true }
+  expect broken_rule("ida", db => db.studies.put("draft", opened)) == rule
+  expect saving_design("open", design_of(["R", "A"])) is none
+  expect saving_design("open", design_of(["A", "."])) == rule
 }
 
+test "a design never changes once anyone has started" {
+  (rule, id) = ("a design never changes once anyone has started", each("started", "closed"))
+  expect saving_design(id, design_of(["A", "R"])) == rule
+  expect broken_rule("ida", db => db.designs.remove(id)) == rule
+  expect broken_rule(each("ida", "ann"), db => db.sittings.remove((id, "ann"))) == rule
+}
+
+test "a study is never deleted once anyone has started" {
+  expect broken_rule("ida", db => db.studies.remove(each("started", "closed")))
+    == "a study is never deleted once anyone has started"
+}
+
+// ## Sittings
+
 const withdrawn = Sitting { number: 1, has_withdrawn: true }
+const in_order = "a sitting only starts, gains the answer that was asked for, or is withdrawn"
 
 fn having_said(said: [(Str, Verdict)]) -> Sitting {
   Sitting {
@@ -102,37 +126,46 @@ fn having_said(said: [(Str, Verdict)]) -> Sitting {
   }
 }
 
-fn may_save(user_id: Str, study_id: Str, sitting: Sitting) -> Bool {
-  is_allowed(user_id, db => db.sittings.put((study_id, user_id), Private(user_id, sitting)))
-}
-
-test "a design never changes once anyone has started" {
-  id = each("started", "closed")
-  expect not is_allowed("ida", db => db.designs.put(id, Private("ida", design_of(["A", "R"]))))
-  expect not is_allowed("ida", db => db.designs.remove(id))
-  expect not is_allowed(each("ida", "ann"), db => db.sittings.remove((id, "ann")))
+fn saving(user_id: Str, study_id: Str, sitting: Sitting) -> Text? {
+  broken_rule(user_id, db => db.sittings.put((study_id, user_id), Private(user_id, sitting)))
 }
 
 test "nobody takes part for someone else" {
   stored = Private(each("ann", "bo"), withdrawn)
-  expect not is_allowed("bo", db => db.sittings.put(("started", "ann"), stored))
+  expect broken_rule("bo", db => db.sittings.put(("started", "ann"), stored))
+    == "nobody takes part for someone else"
 }
 
 test "a sitting starts empty, in someone else's open study" {
-  expect may_save("bo", "open", having_said([]))
-  expect not may_save("bo", "open", having_said([("e0", :allowed)]))
-  expect not may_save("bo", each("draft", "closed", "missing"), having_said([]))
-  expect not may_save("ida", "open", having_said([]))
+  expect saving("bo", "open", having_said([])) is none
+  expect saving("bo", "open", having_said([("e0", :allowed)])) == in_order
+  expect saving("bo", "open", withdrawn) == in_order
+  expect saving("bo", each("draft", "closed", "missing"), having_said([])) == in_order
+  expect saving("ida", "open", having_said([])) == in_order
 }
 
 test "a sitting only gains the answer that was asked for, or is withdrawn" {
   next = having_said([("e0", :allowed), ("e1", :rejected)])
-  expect may_save("ann", "started", next) and not may_save("ann", "closed", next)
-  expect not may_save("ann", "started", having_said([
-    ("e0", :allowed), (each("e0", "e2"), :allowed),
-  ]))
-  expect not may_save("ann", "started", having_said([("e0", :rejected), ("e1", :rejected)]))
-  expect not may_save("ann", "started", having_said([]))
-  expect may_save("ann", each("started", "closed"), withdrawn)
-  expect not may_save("gone", "started", having_said([("e0", :allowed)]))
+  expect saving("ann", "started", next) is none and saving("ann", "closed", next) == in_order
+  unasked = having_said([("e0", :allowed), (each("e0", "e2"), :allowed)])
+  expect saving("ann", "started", unasked) == in_order
+  expect saving("ann", "started", having_said([("e0", :rejected), ("e1", :rejected)])) == in_order
+  expect saving("ann", "started", having_said([])) == in_order
+  expect saving("ann", each("started", "closed"), withdrawn) is none
+  returning = Sitting { ..having_said([("e0", :allowed)]), number: 2 }
+  expect saving("gone", "started", returning) == in_order
+}
+
+test "whoever withdraws leaves no answers behind" {
+  kept = having_said([("e0", Verdict.allowed), ("e1", :rejected)][..each(1, 2)])
+  expect saving("ann", "started", Sitting { ..kept, has_withdrawn: true }) == in_order
+}
+
+test "a participant gets the next number, and keeps it" {
+  rule = "a participant gets the next number, and keeps it"
+  expect saving("bo", "started", Sitting { number: 3 }) is none
+  expect saving("bo", "started", Sitting { number: each(0, 1, 2, 4) }) == rule
+  next = having_said([("e0", :allowed), ("e1", :rejected)])
+  expect saving("ann", "started", Sitting { ..next, number: each(2, 3) }) == rule
+  expect saving("ann", "started", Sitting { ..withdrawn, number: 3 }) == rule
 }
