@@ -100,6 +100,13 @@ pub data NextQuestion { example_id: Text, code: Text }
 
 // This is all that comes out of a design for anyone but its owner.
 pub fn next_question(db: State, study_id: Str, sitting: Sitting) -> NextQuestion? {
+  claim db.design_of(study_id) is some(frozen)
+    and match questioning.next_example(frozen, sitting.answers) {
+      some(picked) =>
+        result is some(next) and next.example_id == picked.id and next.code == picked.code
+      none => result is none
+    }
+
   stored = db.designs.get(study_id) else panic("a study that has been started keeps its design")
   example = try questioning.next_example(unwrap(stored), sitting.answers)
   NextQuestion { example_id: example.id, code: example.code }

@@ -4,7 +4,7 @@ import server/members
 import server/private_rows { Private }
 import server/saved_state
 import server/store
-import ../share/design { Design }
+import ../share/design { Design, Example }
 import ../share/questioning { Answer }
 import ../share/readiness
 import ./roles { Role }
@@ -208,6 +208,13 @@ pub spec fn State.design_of(self, study_id: Str) -> Design? { unwrap(try @design
 
 pub spec fn State.sitting_of(self, study_id: Str, user_id: Str) -> Sitting? {
   unwrap(try @sittings.row((study_id, user_id)))
+}
+
+// The example that this person has to judge next, which is none unless they have one.
+pub spec fn State.example_for(self, study_id: Str, user_id: Str) -> Example? {
+  sitting = try @sitting_of(study_id, user_id)
+  if sitting.has_withdrawn { return none }
+  questioning.next_example(try @design_of(study_id), sitting.answers)
 }
 
 // No two participants in a study have the same number, or the one that the next will get.

@@ -21,6 +21,20 @@ export query list(user: User, db: State) -> List<Questionnaire> {
 }
 
 export query one(user: User, db: State, study_id: Text) -> Questionnaire {
+  // The code that's shown is that of the example that was picked, and a question that's due is
+  // shown.
+  claim if succeeds and result.progress is :asked(question) {
+    db.example_for(study_id, user.id)?.code == question.code
+      and is_due(db, user, study_id, question.number)
+  }
+
+  claim every number: Int {
+    if is_due(db, user, study_id, number) { succeeds and result.progress is :asked(_) }
+  }
+
+  // Nobody is told that they've finished while there's something to ask them.
+  claim if succeeds and result.progress is :finished { db.example_for(study_id, user.id) is none }
+
   shown(db, user, study_id, access.offered_study(db, user, study_id))
 }
 
@@ -39,6 +53,14 @@ fn progress(db: State, user: User, study_id: Str, study: Study) -> Progress {
 
 // `seen` is the introduction that the person has agreed to.
 export mutation start(user: User, edit db: State, study_id: Text, seen: Seen<Details>) {
+  // Anyone but its owner can start an open study.
+  claim if (old db).studies.row(study_id) is some(study)
+      and study.is_open
+      and study.owner_id != user.id
+      and seen.value == study.details {
+    succeeds and db.sittings.row((study_id, user.id)) is not none
+  }
+
   study = access.offered_study(db, user, study_id)
   if db.sittings.has((study_id, user.id)) { return }
   seen.check_unchanged(study.details)
@@ -55,6 +77,16 @@ export mutation answer(
   verdict: Verdict,
   reason: Reason,
 ) {
+  // It's accepted if that question is due, and only then. It's saved as it was given, against the
+  // example that was picked.
+  claim succeeds == is_due(old db, user, study_id, number)
+  claim if succeeds {
+    (old db).sitting_of(study_id, user.id) is some(earlier)
+      and (old db).example_for(study_id, user.id) is some(picked)
+      and db.sitting_of(study_id, user.id) is some(later)
+      and later.answers == earlier.answers + [Answer { example_id: picked.id, verdict, reason }]
+  }
+
   study = access.offered_study(db, user, study_id)
   var sitting = started_sitting(db, user, study_id)
   if sitting.has_withdrawn { fail calls.invalid("You've withdrawn from this study.") }
@@ -76,6 +108,14 @@ export mutation answer(
 
 // The sitting stays, so that the study stays frozen and the person can't start it again.
 export mutation withdraw(user: User, edit db: State, study_id: Text) {
+  // Anyone who has started can withdraw, whatever has become of the study.
+  claim succeeds == ((old db).sittings.row((study_id, user.id))?.owner == user.id)
+  claim if succeeds {
+    db.sitting_of(study_id, user.id) is some(left)
+      and left.has_withdrawn
+      and left.answers.is_empty()
+  }
+
   emptied = Sitting { number: started_sitting(db, user, study_id).number, has_withdrawn: true }
   db.sittings.put((study_id, user.id), Private(user.id, emptied))
 }
@@ -83,4 +123,17 @@ export mutation withdraw(user: User, edit db: State, study_id: Text) {
 fn started_sitting(db: State, user: User, study_id: Str) -> Sitting {
   access.own_sitting(db, user, study_id)
     else fail calls.not_found("You haven't started that study.")
+}
+
+// ## What the claims mean
+
+// The user is partway through someone else's open study, and `number` is their next question.
+spec fn is_due(db: State, user: User, study_id: Str, number: Int) -> Bool {
+  db.studies.row(study_id) is some(study)
+    and study.is_open
+    and study.owner_id != user.id
+    and db.sittings.row((study_id, user.id))?.owner == user.id
+    and db.sitting_of(study_id, user.id) is some(sitting)
+    and number == sitting.answers.size + 1
+    and db.example_for(study_id, user.id) is not none
 }
