@@ -74,6 +74,14 @@ fn is_offered(db: State, user: User, id: Str, study: Study) -> Bool {
 
 // The studies that the user may start or has started, by id and newest first.
 pub fn offered_studies(db: State, user: User) -> Map<Text, Study> {
+  claim if succeeds {
+    every id: Text {
+      study = db.studies.row(id)
+      is_listed = study is some(found) and is_offered(db, user, id, found)
+      result.get(id) == if is_listed { study } else { none }
+    }
+  }
+
   var studies = db.studies.all().reversed().to_map()
   studies.retain((id, study) => is_offered(db, user, id, study))
   studies

@@ -17,6 +17,11 @@ pub data Questionnaire { key id: Text, details: Details, researcher: Text, progr
 
 // Gives the open studies and any that the user has started, newest first.
 export query list(user: User, db: State) -> List<Questionnaire> {
+  // It shows nothing about a study that `one` wouldn't, so the proofs in privacy.stet cover it.
+  claim if succeeds {
+    every item in result { one(user, db, item.id) == item }
+  }
+
   access.offered_studies(db, user).map((id, study) => shown(db, user, id, study))
 }
 
