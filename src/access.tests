@@ -1,7 +1,8 @@
 import calls { Edit, Seen }
 import server/access_test { Customer }
-import server/scenarios { TestClient, anonymous }
+import server/scenarios { Reply, TestClient, anonymous }
 import server/two_worlds
+import ../share/design { Name }
 import ./account { joined, signed_in }
 import ./designing { ExampleText, TheoryText, cell_at, entered_study }
 import ./main { play }
@@ -55,6 +56,92 @@ test "nobody but its owner can tell what a theory's verdict is" with scenarios {
   })
 }
 
+// t2 still fits Ann, and Bo ends with it or without it.
+test "nobody can tell a surviving theory's verdict on the example that they're asked"
+    with scenarios {
+  set_time_limit(5m)
+  two_worlds.run(play, worlds => {
+    (ida, ann, bo) = (researcher("ida"), joined("ann"), joined("bo"))
+    id = entered_study(ida, ["A", "R", "."])
+    cell = cell_at(ida, id, 2, 0)
+    _ = worlds.secretly_either(
+      owner: ida,
+      outsiders: [copy ann, copy bo],
+      () => ida.post_call(Server.designing.set_verdict(cell, :allowed)),
+      () => ida.post_call(Server.designing.set_verdict(cell, :rejected)),
+    )
+    ida.send(Server.studies.open(id))
+    take_part(ann, id, "")
+    take_part(bo, id, "A")
+  })
+}
+
+test "nobody can tell which theory they ended at" with scenarios {
+  set_time_limit(5m)
+  two_worlds.run(play, worlds => {
+    (ida, ann) = (researcher("ida"), joined("ann"))
+    id = entered_study(ida, ["R", "R"])
+    cells = [cell_at(ida, id, 0, 0), cell_at(ida, id, 1, 0)]
+    _ = worlds.secretly_either(
+      owner: ida,
+      outsiders: [copy ann],
+      () => ida.post_call(Server.designing.set_verdict(cells[0], :allowed)),
+      () => ida.post_call(Server.designing.set_verdict(cells[1], :allowed)),
+    )
+    ida.send(Server.studies.open(id))
+    take_part(ann, id, "A")
+  })
+}
+
+// Ann is being asked e0, and Bo has ended at t0.
+test "nobody can tell a theory's name or description, or an example's label" with scenarios {
+  set_time_limit(5m)
+  two_worlds.run(play, worlds => {
+    (ida, ann, bo) = (researcher("ida"), joined("ann"), joined("bo"))
+    id = opened_study(ida, ["A", "R"])
+    _ = worlds.secretly_either(
+      owner: ida,
+      outsiders: [copy ann, copy bo, signed_in("admin"), anonymous()],
+      () => reword(ida, id, "Anything goes"),
+      () => reword(ida, id, "Zero tolerance for mistakes"),
+    )
+    take_part(ann, id, "")
+    take_part(bo, id, "A")
+  })
+}
+
+fn reword(owner: TestClient, id: Str, words: Name) -> Reply {
+  saved = owner.send(Server.designing.get(id))
+  renaming = Edit.of(TheoryText { name: "t0" }, TheoryText { name: words, description: words })
+  _ = owner.send(Server.designing.edit_theory(id, saved.theories[0].id, renaming))
+  example = ExampleText { label: "e0", code: "code 0" }
+  relabeling = Edit.of(example, ExampleText { ..example, label: words })
+  owner.post_call(Server.designing.edit_example(id, saved.examples[0].id, relabeling))
+}
+
+// The owner is an admin, who also has everyone's name and id. The saved rows are in the order of
+// those ids, so Ann and Bo take each other's places on either side of Cy.
+test "a study's owner can't tell who a participant is" with scenarios {
+  set_time_limit(5m)
+  two_worlds.run(play, worlds => {
+    (admin, ann, cy, bo) = (signed_in("admin"), joined("ann"), researcher("cy"), joined("bo"))
+    id = opened_study(admin, ["AA", "AR", "RR"])
+    take_part(cy, id, "R")
+    _ = worlds.secretly_either(
+      owner: ann,
+      outsiders: [copy admin, copy cy],
+      () => take_part_in_turn(ann, bo, id),
+      () => take_part_in_turn(bo, ann, id),
+    )
+  })
+}
+
+fn take_part_in_turn(finisher: TestClient, leaver: TestClient, id: Str) -> Reply {
+  take_part(finisher, id, "AR", reason: "It looks fine")
+  take_part(leaver, id, "A")
+  leaver.post_call(Server.taking_part.withdraw(id))
+}
+
 test "nobody but a study's owner can tell what someone answered" with scenarios {
   set_time_limit(5m)
   two_worlds.run(play, worlds => {
@@ -79,6 +166,7 @@ test "a participant, a rival and an admin are refused what's for a study's owner
     for outsider in [ann, researcher("rival"), signed_in("admin")] {
       expect outsider.send(Server.designing.get(id)) fails e and e.kind is :not_found
       expect outsider.send(Server.results.get(id)) fails e and e.kind is :not_found
+      expect outsider.send(Server.results.answers(id)) fails e and e.kind is :not_found
       expect outsider.send(Server.studies.duplicate(id)) fails e and e.kind is :not_found
       expect outsider.send(Server.studies.close(id)) fails e and e.kind is :not_found
     }
@@ -90,6 +178,7 @@ fn set_up_users(name: Str) -> Customer {
   (user, signed_out, admin) = (researcher(name), joined("old-{name}"), signed_in("admin"))
   expect signed_out.post("/_calls/sign_out", "").status() == 204
   (leaver, leaver_id) = invited("left-{name}", :admin)
+  run_a_study(user, name)
   edit_a_draft(user, name)
   _ = leaver.send(Server.studies.create("Left behind"))
   Customer {
@@ -113,4 +202,12 @@ fn edit_a_draft(owner: TestClient, name: Str) {
   owner.send(Server.designing.remove_example(id, Seen.of(saved.examples[2])))
   theory = copy owner.send(Server.designing.get(id)).theories[1]
   owner.send(Server.designing.remove_theory(id, Seen.of(theory)))
+}
+
+// Gives the owner an answer to keep to herself. The study is closed, or the other researcher could
+// rightly take part in it, and so change its counts.
+fn run_a_study(owner: TestClient, name: Str) {
+  id = opened_study(owner, ["A", "R"], title: name)
+  take_part(joined("guest-{name}"), id, "A", reason: "{name} asked me")
+  owner.send(Server.studies.close(id))
 }
