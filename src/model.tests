@@ -1,0 +1,259 @@
+// Compares the server with a plain model of one study, which is written from NOTES.md and calls
+// none of the real code.
+import calls { Seen }
+import server/scenarios { TestClient, kill, start }
+import ../share/design { Verdict }
+import ./account { joined, signed_in }
+import ./designing { Cell, cell_at, entered_study }
+import ./main { play }
+import ./results
+import ./studies { OwnStudy }
+import ./taking_part
+
+with scenarios
+
+type Person = ann | bo | cy
+type Place = Int where 0 <= it < 4
+
+// For each of four theories, whether it allows each of four examples.
+type Verdicts = [[Bool; 4]; 4]
+
+type Call =
+  | set_verdict(theory: Place, example: Place, allows: Bool)
+  | open
+  | close
+  | delete
+  | start(Person)
+  | answer(Person, number: Int, allows: Bool)
+  | withdraw(Person)
+
+fn word(allows: Bool) -> Str {
+  if allows { "allowed" } else { "rejected" }
+}
+
+// ## The model
+
+data Taker { person: Person, said: List<(Int, Bool)> = [], has_withdrawn: Bool = false }
+
+data Model {
+  verdicts: Verdicts,
+  is_open: Bool = false,
+  is_deleted: Bool = false,
+  takers: List<Taker> = [],
+}
+
+fn Model.left(self, said: [(Int, Bool)]) -> List<Int> {
+  [0, 1, 2, 3].filter(theory => said.all(it => @verdicts[theory][it.0] == it.1))
+}
+
+fn Model.next(self, said: [(Int, Bool)]) -> Int? {
+  left = @left(said)
+  var best: Int? = none, best_gap = left.size
+  for example in 0..4 {
+    gap = (2 * left.count(theory => @verdicts[theory][example]) - left.size).abs()
+    if gap < best_gap {
+      best = example
+      best_gap = gap
+    }
+  }
+
+  best
+}
+
+fn Model.place_of(self, person: Person) -> Size? { @takers.find_where(it => it.person == person) }
+
+// Returns whether the call is accepted.
+fn Model.apply(edit self, call: Call) -> Bool {
+  if @is_deleted { return false }
+  match call {
+    :set_verdict(theory, example, allows) => {
+      var edited = copy self
+      edited.verdicts[theory][example] = allows
+      if not @takers.is_empty() or (@is_open and edited.next([]) is none) { return false }
+      @verdicts = edited.verdicts
+    }
+    :open => if @next([]) is none { return false } else { @is_open = true }
+    :close => @is_open = false
+    :delete => if @takers.is_empty() { @is_deleted = true } else { return false }
+    :start(person) => if @place_of(person) is none {
+      if not @is_open { return false }
+      @takers.push(Taker { person })
+    }
+    :answer(person, number, allows) => {
+      place = @place_of(person) else return false
+      example = @next(@takers[place].said) else return false
+      edit taker = @takers[place]
+      if not @is_open or taker.has_withdrawn or number != taker.said.size + 1 { return false }
+      taker.said.push((example, allows))
+    }
+    :withdraw(person) => {
+      place = @place_of(person) else return false
+      @takers[place] = Taker { person, has_withdrawn: true }
+    }
+  }
+
+  true
+}
+
+// A line for each thing that the owner or a participant is shown, sorted.
+fn Model.shown(self) -> List<Text> {
+  if @is_deleted { return [] }
+  var lines = List<Text>(), ended = Map<Text, Int>()
+  for i, row in @verdicts {
+    lines.push("t{i} says {row.map(allows => word(allows)).join(" ")}")
+    ended["t{i}"] = 0
+  }
+
+  for i, taker in @takers {
+    (next, left) = (@next(taker.said), @left(taker.said).map(it => "t{it}"))
+    var standing: Text = "in_progress ", progress: Text = "paused"
+    if taker.has_withdrawn {
+      standing = "withdrawn "
+      progress = "withdrawn"
+    } else if next is none {
+      standing = if left is [only] {
+        "finished {only}"
+      } else {
+        "finished None ({left.join(" or ")})"
+      }
+
+      progress = "finished"
+      ended.get_or_insert(left.join("+"), 0) += 1
+    } else if @is_open and next is some(example) {
+      progress = "question {taker.said.size + 1}: code {example}"
+    }
+
+    lines.push("{taker.person.name}: {progress}")
+    lines.push("{i + 1} gave {taker.said.size}: {standing}")
+    for (example, allows) in taker.said { lines.push("{i + 1} {word(allows)} e{example}") }
+  }
+
+  for person in Person.all {
+    if @is_open and @place_of(person) is none { lines.push("{person.name}: not started") }
+  }
+
+  for names, people in ended { lines.push("{people} at {names}") }
+  lines.sorted()
+}
+
+// ## The real thing
+
+data Real { owner: TestClient, people: List<TestClient>, study: OwnStudy, cells: List<List<Cell>> }
+
+fn Real.new(verdicts: Verdicts) -> Real {
+  owner = signed_in("admin")
+  id = entered_study(owner, verdicts.map(row => row.map(it => if it { "A" } else { "R" }).join("")))
+  saved = owner.send(Server.designing.get(id))
+  Real {
+    owner,
+    people: Person.all.map(person => joined(person.name)),
+    study: owner.send(Server.studies.one(id)),
+    cells: saved.theories.map(theory => saved.examples.map(example => Cell {
+      study_id: id,
+      theory_id: theory.id,
+      example_id: example.id,
+    })),
+  }
+}
+
+// Returns whether the call is accepted. It may be refused, but mustn't fail in any other way.
+fn Real.apply(self, call: Call) -> Bool {
+  id = @study.id
+  reply = match call {
+    :set_verdict(theory, example, allows) =>
+      @owner.post_call(Server.designing.set_verdict(@cells[theory][example], verdict_of(allows)))
+    :open => @owner.post_call(Server.studies.open(id))
+    :close => @owner.post_call(Server.studies.close(id))
+    :delete => {
+      seen = @owner.send(Server.studies.one(id)) catch _ { @study }
+      @owner.post_call(Server.studies.delete(Seen.of(seen)))
+    }
+    :start(person) =>
+      @people[Int(person)].post_call(Server.taking_part.start(id, Seen.of(@study.details)))
+    :answer(person, number, allows) =>
+      @people[Int(person)].post_call(Server.taking_part.answer(id, number, verdict_of(allows), ""))
+    :withdraw(person) => @people[Int(person)].post_call(Server.taking_part.withdraw(id))
+  }
+
+  expect reply.status() < 500
+  reply.status() < 300
+}
+
+fn verdict_of(allows: Bool) -> Verdict {
+  if allows { :allowed } else { :rejected }
+}
+
+fn Real.shown(self) -> List<Text> {
+  var lines = List<Text>()
+  for person in Person.all {
+    for offered in @people[Int(person)].send(Server.taking_part.list()) {
+      progress: Text = match offered.progress {
+        :not_started => "not started"
+        :asked(question) => "question {question.number}: {question.code}"
+        :paused => "paused"
+        :finished => "finished"
+        :withdrawn => "withdrawn"
+      }
+
+      lines.push("{person.name}: {progress}")
+    }
+  }
+
+  for study in @owner.send(Server.studies.mine()) {
+    for theory in @owner.send(Server.designing.get(study.id)).theories {
+      lines.push("{theory.name} says {theory.verdicts.values().map(it => it.name).join(" ")}")
+    }
+
+    found = @owner.send(Server.results.get(study.id))
+    for tally in found.theories { lines.push("{tally.people} at {tally.name}") }
+    for tie in found.ties { lines.push("{tie.people} at {tie.names.join("+")}") }
+    for it in found.participants {
+      lines.push("{it.number} gave {it.answer_count}: {it.standing.name} {it.ended_at}")
+    }
+
+    for it in @owner.send(Server.results.answers(study.id)) {
+      lines.push("{it.participant} {it.verdict.name} {it.example}")
+    }
+  }
+
+  lines.sorted()
+}
+
+// ## One call at a time
+
+// Few drawn calls would be accepted, so `go_on` has someone start, or answer their next question.
+type Step = go_on(Person, allows: Bool) | finish(Person, allows: Bool) | call(Call) | crash
+type Steps = List<Step> where it.size <= 16
+
+fn Model.next_call(self, person: Person, allows: Bool) -> Call {
+  place = @place_of(person) else return :start(person)
+  :answer(person, @takers[place].said.size + 1, allows)
+}
+
+test "the server agrees with a plain model of a study" (verdicts: Verdicts, steps: Steps) {
+  set_time_limit(2m)
+  play(() => {
+    var model = Model { verdicts }
+    real = Real(verdicts)
+    expect real.apply(:open) == model.apply(:open)
+    for step in steps {
+      match step {
+        :go_on(person, allows) => _ = agree(real, edit model, model.next_call(person, allows))
+        :finish(person, allows) => while agree(real, edit model, model.next_call(person, allows)) {}
+        :call(call) => _ = agree(real, edit model, call)
+        :crash => {
+          kill()
+          start([])
+        }
+      }
+
+      expect real.shown() == model.shown()
+    }
+  })
+}
+
+fn agree(real: Real, edit model: Model, take call: Call) -> Bool {
+  is_accepted = model.apply(call)
+  expect real.apply(call) == is_accepted
+  is_accepted
+}
