@@ -1,10 +1,11 @@
 // Compares the server with a plain model of one study, which is written from NOTES.md and calls
 // none of the real code.
 import calls { Seen }
-import server/scenarios { TestClient, kill, start }
+import tasks
+import server/scenarios { TestClient, kill, start, wait }
 import ../share/design { Verdict }
 import ./account { joined, signed_in }
-import ./designing { Cell, cell_at, entered_study }
+import ./designing { Cell, entered_study }
 import ./main { play }
 import ./results
 import ./studies { OwnStudy }
@@ -22,7 +23,7 @@ type Call =
   | set_verdict(theory: Place, example: Place, allows: Bool)
   | open
   | close
-  | delete
+  | delete(looked_open: Bool)
   | start(Person)
   | answer(Person, number: Int, allows: Bool)
   | withdraw(Person)
@@ -74,7 +75,10 @@ fn Model.apply(edit self, call: Call) -> Bool {
     }
     :open => if @next([]) is none { return false } else { @is_open = true }
     :close => @is_open = false
-    :delete => if @takers.is_empty() { @is_deleted = true } else { return false }
+    :delete(looked_open) => {
+      if not @takers.is_empty() or looked_open != @is_open { return false }
+      @is_deleted = true
+    }
     :start(person) => if @place_of(person) is none {
       if not @is_open { return false }
       @takers.push(Taker { person })
@@ -164,8 +168,8 @@ fn Real.apply(self, call: Call) -> Bool {
       @owner.post_call(Server.designing.set_verdict(@cells[theory][example], verdict_of(allows)))
     :open => @owner.post_call(Server.studies.open(id))
     :close => @owner.post_call(Server.studies.close(id))
-    :delete => {
-      seen = @owner.send(Server.studies.one(id)) catch _ { @study }
+    :delete(looked_open) => {
+      seen = OwnStudy { ..@study, status: if looked_open { :open } else { :draft } }
       @owner.post_call(Server.studies.delete(Seen.of(seen)))
     }
     :start(person) =>
@@ -256,4 +260,67 @@ fn agree(real: Real, edit model: Model, take call: Call) -> Bool {
   is_accepted = model.apply(call)
   expect real.apply(call) == is_accepted
   is_accepted
+}
+
+// ## Several calls at once
+
+// e2 is asked first, unless t3 is made to allow it, and then e1 is.
+const contested: Verdicts = [
+  [true, true, true, true],
+  [true, false, true, true],
+  [true, false, false, true],
+  [true, false, false, false],
+]
+
+// Whether the calls, one at a time in some order, would get these replies and leave this shown.
+fn Model.explains(self, outcomes: [(Call, Bool)], shown: [Text]) -> Bool {
+  if outcomes.is_empty() { return @shown() == shown }
+  for i, (call, was_accepted) in outcomes {
+    var later = copy self
+    if later.apply(call) == was_accepted
+        and later.explains(outcomes[..i] + outcomes[i + 1..], shown) {
+      return true
+    }
+  }
+
+  false
+}
+
+// Opens a study and makes the earlier calls, and then sends the racing ones together. A simulation
+// of a whole server only gets to try about ten orders, so each call also has a turn at being late.
+fn race(earlier: [Call], racing: [Call]) {
+  late = each(0..=racing.size)
+  play(() => {
+    var model = Model { verdicts: contested }
+    real = Real(contested)
+    expect agree(real, edit model, :open)
+    for call in earlier { expect agree(real, edit model, call) }
+    outcomes = simulate(only: [], () => tasks.map_index(racing.size, i => {
+      if i == late { wait(1ms) }
+      (copy racing[i], real.apply(racing[i]))
+    }))
+
+    expect model.explains(outcomes, real.shown())
+  })
+}
+
+test "people who start together get different numbers" {
+  race([], [:start(:ann), :start(:bo), :start(:ann), :start(:cy)])
+}
+
+test "an edit races with a start and an answer" {
+  race([], [:set_verdict(3, 2, true), :start(:ann), :answer(:ann, 1, true)])
+}
+
+test "a start races with a close and a delete" { race([], [:start(:ann), :close, :delete(true)]) }
+
+test "two answers race with the one after them" {
+  race([:start(:ann)], [:answer(:ann, 1, true), :answer(:ann, 1, false), :answer(:ann, 2, true)])
+}
+
+test "answers race with a withdrawal and a close" {
+  race(
+    [:start(:ann), :start(:bo)],
+    [:answer(:ann, 1, true), :withdraw(:ann), :answer(:bo, 1, false), :close],
+  )
 }

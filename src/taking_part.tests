@@ -96,14 +96,18 @@ test "a start freezes the whole design, even after a withdrawal and a close" wit
   })
 }
 
+// A simulation tries about ten orders for each choice of which call is late, and by how much.
+// model.tests has races between more calls.
 test "an edit that races with a start either comes first or is refused" with scenarios {
   play(() => {
     (ida, ann) = (researcher("ida"), joined("ann"))
     id = opened_study(ida, ["AA", "AR"])
     editing = Server.designing.set_verdict(cell_at(ida, id, 1, 0), :rejected)
     starting = Server.taking_part.start(id, Seen.of(ida.send(Server.studies.one(id)).details))
+    (late, delay) = (each(0, 1), each(0ms, 1ms, 5ms))
     simulate(only: [], () => {
       seen = tasks.map_index(2, i => {
+        if i == late { wait(delay) }
         _ = if i == 0 { ida.post_call(editing) } else { ann.post_call(starting) }
         progress_of(ann, id)
       })
@@ -118,8 +122,10 @@ test "of two answers to one question that are sent at once, one counts" with sce
   play(() => {
     (id, ann) = (opened_study(researcher("ida"), four_theories), joined("ann"))
     take_part(ann, id, "")
+    (late, delay) = (each(0, 1), each(0ms, 1ms, 5ms))
     simulate(only: [], () => {
       saved = tasks.map_index(2, i => {
+        if i == late { wait(delay) }
         ann.post_call(Server.taking_part.answer(id, 1, Verdict.all[i], "")).status() < 300
       })
 
