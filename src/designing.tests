@@ -103,7 +103,7 @@ test "a full study takes no more theories or examples" with scenarios {
 }
 
 // ## Through the page
-// These run in Chromium, which is slow.
+// Those that open an example's dialog run in Chromium, which is slow.
 
 fn fill_dialog(tab: BrowserTab, button: Str, entries: [(Str, Str)]) {
   tab.click(button)
@@ -153,5 +153,32 @@ test "a researcher edits and removes, and a mistake is explained" with scenarios
     expect tab.texts(css(".theories h3")) == ["Strict"]
     expect tab.texts(css(".example-code")) == ["1 + true"]
     expect tab.attribute(css("[aria-pressed=true]"), "aria-label") == "e1 is rejected by Strict"
+  })
+}
+
+test "renaming a theory keeps what it says, and a removal can be canceled"
+    with scenarios, test_tabs {
+  set_time_limit(3m)
+  play(() => {
+    ida = researcher("ida")
+    id = ida.send(Server.studies.load_sample())
+    var expected = ida.send(Server.designing.get(id))
+    tab = ida.open_tab("/studies/{id}")
+    for step in ["Remove Unions", "Cancel", "Remove Mixed list", "Cancel"] { tab.click(step) }
+    fill_dialog(tab, "Edit Strict", [("Name", "Stern")])
+    expected.theories[0].name = "Stern"
+    expect ida.send(Server.designing.get(id)) == expected
+  })
+}
+
+test "the last of a hundred examples can be given a verdict" with scenarios, test_tabs {
+  play(() => {
+    ida = researcher("ida")
+    id = entered_study(ida, [".".repeat(100)])
+    tab = ida.open_tab("/studies/{id}")
+    while not tab.is_visible("e99 is rejected by t0") { tab.click("Next page") }
+    tab.click("e99 is rejected by t0")
+    saved = ida.send(Server.designing.get(id))
+    expect saved.theories[0].verdicts.get(saved.examples[99].id) == :rejected
   })
 }

@@ -63,6 +63,23 @@ test "each person who has finished is counted at one theory or at none" with sce
   })
 }
 
+// Each figure differs from those that it could be mistaken for.
+test "several ties add up to none, and each stage has its own count" with scenarios, test_tabs {
+  play(() => {
+    ida = researcher("ida")
+    id = opened_study(ida, ["AA", "AA", "AR", "RR", "RR"])
+    for i, answers in ["R", "AA", "AA", "AA", "AR", "A", ""] {
+      take_part(joined("p{i}"), id, answers)
+    }
+
+    tab = ida.open_tab("/studies/{id}/results")
+    expect tab.texts(css(".stats dd")) == ["7", "5", "2", "0"]
+    expect tab.texts(css(".bar-name")) == ["t2", "t0", "t1", "t3", "t4", "None"]
+    expect tab.texts(css(".bars strong")) == ["1", "0", "0", "0", "0", "4"]
+    expect tab.texts(css(".ties li")) == ["t0 or t1: 3 people", "t3 or t4: 1 person"]
+  })
+}
+
 test "the results follow people as they answer" with scenarios, test_tabs {
   play(() => {
     ida = researcher("ida")
@@ -83,5 +100,10 @@ test "the owner reads each answer and its reason, unless it's withdrawn" with sc
     rows = tab.texts(css("tbody td")).chunks(4).map(row => row.join("|"))
     expect rows.size == 13 and not tab.has_text(css("body"), "Forget this")
     expect rows[0] == "1|e0|Allowed|=It looks fine" and rows[3] == "2|e2|Rejected|"
+
+    // The rows have to stay apart when they're moved, though one person has several.
+    tab.click(css("th button", text: "Example"))
+    sorted = tab.texts(css("tbody td")).chunks(4).map(row => row.join("|"))
+    expect sorted == rows.sorted_by(row => copy row.split('|').list()[1])
   })
 }

@@ -67,6 +67,8 @@ test "the sample can be retitled, opened, shared and deleted" with scenarios, te
     expect offered.map(it => it.details) == [Details { title: "Pilot", introduction: "Be quick." }]
     expect tab.copied() is some(link) and link.ends_with("/take/{offered[0].id}")
 
+    for step in ["More", "Delete study", "Cancel"] { tab.click(step) }
+    expect ann.send(Server.taking_part.list()).size == 1
     for step in ["More", "Delete study", "Delete"] { tab.click(step) }
     expect tab.address() == "/" and ann.send(Server.taking_part.list()).is_empty()
   })
@@ -81,6 +83,9 @@ test "a started study can't be edited or deleted, but its copy can" with scenari
     expect becomes_true(15s, () => not tab.is_visible("Add theory"))
     expect tab.count(css("section button")) == 0
     expect tab.texts(css(".verdict")) == ["Allowed", "Rejected", "Allowed", "Allowed"]
+    expect tab.texts(css(".verdict-table thead th")) == ["Example", "t0", "t1"]
+    strokes = tab.attribute(css(".verdict-rejected path"), "d")?.bytes.count(it => it == 'M')
+    expect strokes == 2  // It's a cross, and not a tick.
     expect ida.send(Server.studies.delete(Seen.of(seen))) fails e
       and e.message.ends_with("can't be deleted.")
     tab.click("Close study")

@@ -5,6 +5,7 @@ import server/scenarios { TestClient, anonymous, becomes_true, wait }
 import ./account { join_by_form, joined }
 import ./designing { ExampleText, TheoryText, cell_at, entered_study }
 import ./main { play }
+import ./results { GivenAnswer }
 import ./studies { researcher }
 
 // e2 is asked first. Allowing it leads to e1, and rejecting it leads to e3.
@@ -223,5 +224,56 @@ test "a participant can withdraw from a study that has closed" with scenarios, t
     tab.click("Withdraw from this study")
     tab.click("Withdraw")
     expect tab.is_visible("You've withdrawn") and not tab.is_visible("Withdraw from this study")
+  })
+}
+
+test "the choice and the reason on the screen are what's saved" with scenarios, test_tabs {
+  play(() => {
+    ida = researcher("ida")
+    id = opened_study(ida, four_theories)
+    tab = joined("ann").open_tab("/take/{id}")
+    expect tab.has_text(css(".written"), "There are no right answers.")
+    tab.click("Start")
+
+    (first, second, verdict) =
+      each(("Reject it", "Allow it", Verdict.allowed), ("Allow it", "Reject it", Verdict.rejected))
+    tab.click(first)
+    tab.click(second)
+    expect tab.attribute(css(".choices [aria-pressed=true]"), "aria-label") == second
+    tab.type("Why? (optional)", "It just looks that way.")
+    tab.click("Send answer")
+    expect ida.send(Server.results.answers(id))
+      == [GivenAnswer { participant: 1, example: "e2", verdict, reason: "It just looks that way." }]
+  })
+}
+
+test "an example is shown line for line, and as plain text" with scenarios, test_tabs {
+  play(() => {
+    ida = researcher("ida")
+    id = opened_study(ida, ["A", "R"])
+    example = ExampleText { label: "e0", code: "code 0" }
+    rewriting = Edit.of(example, ExampleText { ..example, code: "if a <b> c:\n    x = \"&amp;\"" })
+    _ = ida.send(Server.designing.edit_example(id, cell_at(ida, id, 0, 0).example_id, rewriting))
+    tab = joined("ann").open_tab("/take/{id}")
+    tab.click("Start")
+    expect tab.is_visible("if a <b> c:") and tab.is_visible("x = \"&amp;\"")
+  })
+}
+
+test "a participant can withdraw at each stage, once they've confirmed" with scenarios, test_tabs {
+  play(() => {
+    (ida, ann) = (researcher("ida"), joined("ann"))
+    id = opened_study(ida, four_theories)
+    (answers, badge) = each(("A", "In progress"), ("A", "Closed"), ("AR", "Finished"))
+    take_part(ann, id, answers)
+    if badge == "Closed" { ida.send(Server.studies.close(id)) }
+    tab = ann.open_tab("/")
+    expect tab.texts(css(".offered-studies .badge")) == [badge]
+
+    for step in ["Numbers", "Withdraw from this study", "Cancel"] { tab.click(step) }
+    expect ida.send(Server.results.answers(id)).size == answers.size
+    for step in ["Withdraw from this study", "Withdraw", "Back to the studies"] { tab.click(step) }
+    expect ida.send(Server.results.answers(id)).is_empty()
+    expect tab.texts(css(".offered-studies .badge")) == ["Withdrawn"]
   })
 }
