@@ -18,6 +18,8 @@ Studies:
 - Once anyone starts a study, its theories, examples and verdicts never change.
 - An open study has a verdict from every theory on every example, and at least one example that theories disagree on.
 - Nobody starts or answers a study that isn't open.
+- No two of a study's theories share an id or a name, and no two of its examples share an id, a label or their code.
+- A participant's number never changes, and nobody else in that study has it.
 
 Questioning:
 - A theory survives only if it matches every answer that the person gave.
@@ -38,4 +40,5 @@ Questioning:
 - A participant can withdraw at any time, even from a closed study. Their answers leave the results, they can't start again, and the study stays frozen.
 - A study that anyone has started can't be deleted. To revise it, its owner makes a copy, which has no participants.
 - Someone who stops being a researcher keeps their studies, but can't create or copy one.
-- A study has up to 20 theories and 100 examples, and an example has up to 2,000 characters. No two of its theories share a name, and no two of its examples share a label.
+- A study has up to 20 theories and 100 examples, and an example has up to 2,000 characters.
+- Two names or labels count as the same if they differ only in case, or in spaces at either end. For code, case counts.

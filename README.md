@@ -9,28 +9,51 @@ A questionnaire that finds out which of several type rules a programmer intuitiv
 That needs Node 22.15 or later, serves http://127.0.0.1:8081, and prints the mail that it would send. Sign in, load the sample study, open it, and send people its link. Anyone can join as a participant. Admins appoint researchers on the People screen, and can demote or disable each other.
 
 ## What's proved
-`stet prove` shows these for every input:
+`stet prove` shows these for every input. It takes the store's word for how rows are saved and read, and sign-in's for who is calling. It says nothing of a call that panics, or of the page.
+
+**Questioning** (share/)
 - A theory survives if it matches every answer, and only then.
-- No example splits the survivors more evenly than the one that's picked, and that's never one that has been answered.
+- A design is ready just when every verdict is in and two theories disagree on some example.
+- With every verdict in, no example splits the survivors more evenly than the one that's picked. Of equally good examples it's the earliest, and it's never one that has been answered.
 - No example is picked if none separates the survivors, and otherwise one is. Either answer to it agrees with some survivor and contradicts another.
-- A person's outcome is a theory only if that's their one survivor.
-- No mutation changes a study's theories, examples or verdicts once anyone has started it.
-- No mutation changes someone else's study or answers.
+
+**Taking part** (src/taking_part.stet)
+- A participant is sent the code of the example that was picked. Their answer is saved against that example, with the verdict and reason that they gave.
+- A question that's due is sent, and an answer is accepted just when it's to that question. Anyone but its owner can start an open study, and anyone who has started can withdraw.
+
+**The counts** (src/results.stet)
+- The results list every theory, with the number of people who finished with just that one left. Each tie's count is right too, and the ties add up to those who finished at no single theory.
+- Everyone who has finished is counted once, and nobody who is in progress or has withdrawn is counted. Everyone who has started is listed once, with the right status.
+- Theories are counted by name, so this rests on their names being different, which is checked as below.
+
+**Every mutation,** including any that's added later (src/state.stet)
+- Only a researcher or an admin creates a study, and nobody changes someone else's study or answers.
+- An open study is ready. Once anyone has started a study, it stays, and its theories, examples and verdicts never change.
+- People start and answer only open studies that aren't their own. Each saved answer is to the example that was picked, and is never changed. Whoever withdraws loses them all, and can't start again.
+- A participant gets the next number and keeps it, so no two in a study have the same one.
+
+These are checked on every change as well. Of rows that another release saved, a start checks only that an open study is ready, that a study and its design have one owner, and that a design has no repeats.
+
+**Secrets** (src/privacy.stet)
+- Swap a study's verdicts, names, descriptions, labels and examples for any others. If someone who doesn't own it would be asked about the same code next, they get the same reply or refusal when they read the study, start, answer, withdraw, or ask for its design, results or answers.
+- The same goes for swapping another participant's answers. An entry in the list of studies shows no more than reading that study does.
+- Which code comes next, and when questioning stops, do depend on the verdicts, as they have to.
 
 The compiler also checks that only the functions listed in src/main.stet can look inside a saved design or a participant's answers.
 
 ## What's checked on every change, and tested
-- Only a researcher or an admin creates a study, and an open study has all its verdicts.
-- People start and answer only open studies that aren't their own.
-- Each saved answer is to the example that was picked, and is never changed, though a person can withdraw them all.
+- No two of a study's theories share an id or a name, and no two of its examples share an id, a label or their code.
+- Only an admin sets someone else's name.
 
 ## What's only tested
-- No reply gives away a verdict, or another person's answer. Tests compare every route's replies with the secret changed. Which example comes next does depend on the verdicts, as it has to.
-- The counts in the results, and everything about the page.
-- Races, lost replies, crashes and restarts.
+- The other routes give away no secret, and a study's owner can't tell who a participant is. Tests compare every route's replies with one thing changed: a verdict, a name, a description, a label, an answer, the theory that someone ends at, or who gave which answers. Nothing checks timing, so an owner who watches someone start can tell which number they got.
+- An edit to a design saves what was entered, the Answers tab lists what was saved, and the results are in order of size. src/model.tests compares the server with a plain model, on generated studies and calls.
+- Accounts and roles.
+- Everything about the page, including its percentages and its totals for None and for each status. Nothing checks how it looks, such as an example's indentation.
+- Races, lost replies, crashes and restarts. Each race gets some dozens of orders, and not all of them.
 
 ## The code
-Start with share/questioning.stet, which picks the examples. src/state.stet has the saved data and its rules, and src/access.stet says who may see what. The other files in src/ export what the screens in site/src/ call. Run the tests with `stet test --scripts`.
+Start with share/questioning.stet, which picks the examples. src/state.stet has the saved data and its rules, src/access.stet says who may see what, and src/privacy.stet proves that secrets are kept. The other files in src/ export what the screens in site/src/ call. Run the tests with `stet test --scripts`.
 
 The verdicts are drawn by extra/data_table's plain table and not its grid, so that one click sets a verdict.
 

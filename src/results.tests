@@ -101,7 +101,7 @@ test "the owner reads each answer and its reason, unless it's withdrawn" with sc
     expect rows.size == 13 and not tab.has_text(css("body"), "Forget this")
     expect rows[0] == "1|e0|Allowed|=It looks fine" and rows[3] == "2|e2|Rejected|"
 
-    // The rows have to stay apart when they're moved, though one person has several.
+    // Sorting loses no row, though one person has several.
     tab.click(css("th button", text: "Example"))
     sorted = tab.texts(css("tbody td")).chunks(4).map(row => row.join("|"))
     expect sorted == rows.sorted_by(row => copy row.split('|').list()[1])
