@@ -90,7 +90,14 @@ export mutation answer(
       and (old db).example_for(study_id, user.id) is some(picked)
       and db.sitting_of(study_id, user.id) is some(later)
       and later.answers == earlier.answers + [Answer { example_id: picked.id, verdict, reason }]
+      and later.number == earlier.number
+      and not later.has_withdrawn
   }
+
+  // Nothing else changes.
+  claim identical(db, State { ..old db, sittings: db.sittings })
+  claim db.sittings.differs_only_at((old db).sittings, (study_id, user.id))
+  claim if succeeds { db.sittings.row((study_id, user.id))?.owner == user.id }
 
   study = access.offered_study(db, user, study_id)
   var sitting = started_sitting(db, user, study_id)
