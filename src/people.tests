@@ -1,6 +1,6 @@
-import test_tabs { open_tab }
+import test_tabs { css, open_tab }
 import server/scenarios { TestClient, anonymous, checkpoint }
-import ./account { mailed_code, signed_in }
+import ./account { joined, mailed_code, signed_in }
 import ./main { play }
 import ./people
 import ./reset
@@ -60,5 +60,15 @@ test "an admin can disable another, even the first, but not themselves" with sce
     ann.send(Server.people.set_disabled(id_of(ann, "admin"), true))
     expect first.send(Server.people.list()) fails e and e.kind is :signed_out
     expect ann.send(Server.people.set_disabled(ann_id, true)) fails e and e.kind is :forbidden
+  })
+}
+
+// People who follow a study's link get their participant numbers in the order that they join.
+test "the list of people is in order of address, and not of joining" with scenarios, test_tabs {
+  play(() => {
+    for name in ["zoe", "bo", "Max"] { _ = joined(name) }
+    tab = signed_in("admin").open_tab("/people")
+    expect tab.texts(css("tbody td")).chunks(4).map(row => copy row[0])
+      == ["Admin", "bo", "Max", "zoe"]
   })
 }
