@@ -142,6 +142,31 @@ fn take_part_in_turn(finisher: TestClient, leaver: TestClient, id: Str) -> Reply
   leaver.post_call(Server.taking_part.withdraw(id))
 }
 
+// People who follow a study's link join just before they start, so their numbers are in that order.
+// The test needs someone who can tell, so Cy notes the order in a draft's title.
+test "a study's owner can't tell which newcomer is which participant" with scenarios {
+  set_time_limit(5m)
+
+  // The test would send these with a newcomer's mailed code or password, which no owner has.
+  as_newcomer: [Str] = ["POST /_calls/account/join", "POST /_calls/account/sign_in"]
+  two_worlds.run(play, except: as_newcomer, worlds => {
+    (admin, cy) = (signed_in("admin"), researcher("cy"))
+    id = opened_study(admin, ["A", "R"])
+    _ = worlds.secretly_either(
+      owner: cy,
+      outsiders: [copy admin],
+      () => follow_link_in_turn("di", "ed", id, cy),
+      () => follow_link_in_turn("ed", "di", id, cy),
+    )
+  })
+}
+
+fn follow_link_in_turn(first: Str, second: Str, id: Str, witness: TestClient) -> Reply {
+  take_part(joined(first), id, "A")
+  take_part(joined(second), id, "R")
+  witness.post_call(Server.studies.create(first))
+}
+
 test "nobody but a study's owner can tell what someone answered" with scenarios {
   set_time_limit(5m)
   two_worlds.run(play, worlds => {
