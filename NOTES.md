@@ -12,6 +12,7 @@ Who may see and do what:
 - Participants never see the theories' verdicts.
 - Nobody takes part in their own study, since they know its verdicts.
 - Nobody can answer or withdraw for someone else.
+- Nothing that a study's owner is sent says who a participant is, even if the owner is an admin. So the list of accounts is in order of address, and doesn't show when anyone joined.
 - Only an admin can see the list of accounts, or give out roles.
 
 Studies:

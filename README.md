@@ -46,7 +46,7 @@ The compiler also checks that only the functions listed in src/main.stet can loo
 - Only an admin sets someone else's name.
 
 ## What's only tested
-- The other routes give away no secret, and a study's owner can't tell who a participant is. Tests compare every route's replies with one thing changed: a verdict, a name, a description, a label, an answer, the theory that someone ends at, or who gave which answers. Nothing checks timing, so an owner who watches someone start can tell which number they got.
+- The other routes give away no secret, and a study's owner can't tell who a participant is. Tests compare every route's replies with one thing changed: a verdict, a name, a description, a label, an answer, the theory that someone ends at, who gave which answers, or who joined first. Nothing checks timing, so an owner who watches someone start can tell which number they got.
 - An edit to a design saves what was entered, the Answers tab lists what was saved, and the results are in order of size. src/model.tests compares the server with a plain model, on generated studies and calls.
 - Accounts and roles.
 - Everything about the page, including its percentages and its totals for None and for each status. Nothing checks how it looks, such as an example's indentation.

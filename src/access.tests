@@ -28,7 +28,7 @@ test "each route keeps users apart" with scenarios {
 test "only an admin can tell what someone's email address is" with scenarios {
   set_time_limit(5m)
   two_worlds.run(play, worlds => {
-    (admin, (bo, _)) = (signed_in("admin"), invited("bo", :researcher))
+    (admin, bo) = (signed_in("admin"), invited("bo", :researcher))
     _ = worlds.secretly_either(
       owner: admin,
       outsiders: [bo, anonymous()],
@@ -127,6 +127,7 @@ test "a study's owner can't tell who a participant is" with scenarios {
     (admin, ann, cy, bo) = (signed_in("admin"), joined("ann"), researcher("cy"), joined("bo"))
     id = opened_study(admin, ["AA", "AR", "RR"])
     take_part(cy, id, "R")
+    withdraw_an_invitation(admin)
     _ = worlds.secretly_either(
       owner: ann,
       outsiders: [copy admin, copy cy],
@@ -134,6 +135,12 @@ test "a study's owner can't tell who a participant is" with scenarios {
       () => take_part_in_turn(bo, ann, id),
     )
   })
+}
+
+// The test can't find arguments for this route by itself.
+fn withdraw_an_invitation(admin: TestClient) {
+  admin.send(Server.people.invite("Flo", "flo@example.com", :participant))
+  admin.send(Server.people.withdraw("flo@example.com"))
 }
 
 fn take_part_in_turn(finisher: TestClient, leaver: TestClient, id: Str) -> Reply {
@@ -152,6 +159,7 @@ test "a study's owner can't tell which newcomer is which participant" with scena
   two_worlds.run(play, except: as_newcomer, worlds => {
     (admin, cy) = (signed_in("admin"), researcher("cy"))
     id = opened_study(admin, ["A", "R"])
+    withdraw_an_invitation(admin)
     _ = worlds.secretly_either(
       owner: cy,
       outsiders: [copy admin],
@@ -202,7 +210,7 @@ test "a participant, a rival and an admin are refused what's for a study's owner
 fn set_up_users(name: Str) -> Customer {
   (user, signed_out, admin) = (researcher(name), joined("old-{name}"), signed_in("admin"))
   expect signed_out.post("/_calls/sign_out", "").status() == 204
-  (leaver, leaver_id) = invited("left-{name}", :admin)
+  leaver = invited("left-{name}", :admin)
   run_a_study(user, name)
   edit_a_draft(user, name)
   _ = leaver.send(Server.studies.create("Left behind"))
@@ -211,7 +219,9 @@ fn set_up_users(name: Str) -> Customer {
     staff: [copy admin],
     staff_only: ["/_calls/people/*"],
     refused: [(signed_out, "/_calls/account/my_name")],
-    leavers: [(leaver, admin.new_call(Server.people.set_disabled(leaver_id, true)))],
+    leavers: [
+      (leaver, admin.new_call(Server.people.set_disabled("left-{name}@example.com", true))),
+    ],
   }
 }
 

@@ -3,6 +3,7 @@
 //
 // Nothing here sets a password or an address, since whoever can do that can sign in as anyone, and
 // read what's private to them. People choose their own passwords, by a link that's mailed to them.
+import calls
 import fields
 import server/backend { After, Staff, Tx }
 import server/members
@@ -26,10 +27,11 @@ pub fn add_first_admin() {
   )
 }
 
+// An admin may own a study, and people who follow its link start in the order that they join. So
+// the page mustn't learn that order, which an account's id gives away. It knows people by address.
 pub data Person {
-  key id: Text,
+  key email: Text,
   name: Text,
-  email: Text,
   role: Role,
   is_invited: Bool,
   is_disabled: Bool,
@@ -39,10 +41,10 @@ pub data Person {
 pub Person is fields.Fields
 
 export query list(staff: Staff) -> List<Person> {
-  database.members().list().items.map(member => Person {
-    id: member.id,
-    name: account.name_of(database.state(), member.id),
+  by_address = database.members().list().items.sorted_by(member => member.name.lower_ascii())
+  by_address.map(member => Person {
     email: member.name,
+    name: account.name_of(database.state(), member.id),
     role: roles.with_rank(member.role),
     is_invited: member.invited,
     is_disabled: member.disabled,
@@ -69,12 +71,14 @@ Invitation is backend.Change {
 }
 
 // Removes someone who hasn't accepted, which ends their link and frees their address.
-export mutation withdraw(staff: Staff, edit db: State, edit tx: Tx, id: Text) {
+export mutation withdraw(staff: Staff, edit db: State, edit tx: Tx, email: Text) {
+  id = id_to_change(edit tx, email)
   members.withdraw_invitation(edit tx, id, members.as_staff(staff), database)
   db.names.remove(id)
 }
 
-export mutation set_role(staff: Staff, edit _db: State, edit tx: Tx, id: Text, role: Role) {
+export mutation set_role(staff: Staff, edit _db: State, edit tx: Tx, email: Text, role: Role) {
+  id = id_to_change(edit tx, email)
   members.set_role(edit tx, id, role.rank(), members.as_staff(staff), database)
 }
 
@@ -83,12 +87,20 @@ export mutation set_disabled(
   staff: Staff,
   edit _db: State,
   edit tx: Tx,
-  id: Text,
+  email: Text,
   is_disabled: Bool,
 ) {
+  id = id_to_change(edit tx, email)
   if is_disabled {
     members.disable(edit tx, id, members.as_staff(staff), database)
   } else {
     members.enable(edit tx, id, members.as_staff(staff), database)
   }
+}
+
+// The id is logged, so that the change can be made again after a backup is restored.
+fn id_to_change(edit tx: Tx, email: Str) -> Text {
+  member = tx.members.by_name(email) else fail calls.not_found("Nobody has that address.")
+  tx.log_after_commit("people: changed {member.id}")
+  member.id
 }

@@ -7,17 +7,12 @@ import ./reset
 import ./roles { Role }
 import ./studies
 
-// Returns someone whom the admin has invited, and their account's id.
-pub fn invited(name: Str, role: Role = :participant) -> (TestClient, Text) {
+// Returns someone whom the admin has invited.
+pub fn invited(name: Str, role: Role = :participant) -> TestClient {
   (admin, since) = (signed_in("admin"), checkpoint())
   admin.send(Server.people.invite(name, "{name}@example.com", role))
   anonymous().send(Server.reset.set_password(mailed_code(name, since), "a-password"))
-  (signed_in(name), id_of(admin, name))
-}
-
-fn id_of(staff: TestClient, name: Str) -> Text {
-  everyone = staff.send(Server.people.list())
-  copy (everyone.first_where(it => it.email == "{name}@example.com") else panic("not listed")).id
+  signed_in(name)
 }
 
 test "an admin invites a researcher, demotes them, and disables them" with scenarios, test_tabs {
@@ -44,22 +39,24 @@ test "an admin invites a researcher, demotes them, and disables them" with scena
 
 test "a researcher can't list, invite or change anyone" with scenarios {
   play(() => {
-    ((ann, _), _) = (invited("ann", :researcher), invited("bo"))
+    (ann, _) = (invited("ann", :researcher), invited("bo"))
     expect ann.send(Server.people.list()) fails e and e.kind is :forbidden
     inviting = Server.people.invite("cy", "cy@example.com", each(:participant, :researcher))
     expect ann.send(inviting) fails e and e.kind is :forbidden
     for person in signed_in("admin").send(Server.people.list()) {
-      expect ann.send(Server.people.set_disabled(person.id, true)) fails e and e.kind is :forbidden
+      expect ann.send(Server.people.set_disabled(person.email, true)) fails e
+        and e.kind is :forbidden
     }
   })
 }
 
 test "an admin can disable another, even the first, but not themselves" with scenarios {
   play(() => {
-    ((ann, ann_id), first) = (invited("ann", :admin), signed_in("admin"))
-    ann.send(Server.people.set_disabled(id_of(ann, "admin"), true))
+    (ann, first) = (invited("ann", :admin), signed_in("admin"))
+    ann.send(Server.people.set_disabled("admin@example.com", true))
     expect first.send(Server.people.list()) fails e and e.kind is :signed_out
-    expect ann.send(Server.people.set_disabled(ann_id, true)) fails e and e.kind is :forbidden
+    expect ann.send(Server.people.set_disabled("ann@example.com", true)) fails e
+      and e.kind is :forbidden
   })
 }
 
@@ -70,5 +67,27 @@ test "the list of people is in order of address, and not of joining" with scenar
     tab = signed_in("admin").open_tab("/people")
     expect tab.texts(css("tbody td")).chunks(4).map(row => copy row[0])
       == ["Admin", "bo", "Max", "zoe"]
+  })
+}
+
+test "an invitation can be withdrawn, which frees its address" with scenarios, test_tabs {
+  play(() => {
+    admin = signed_in("admin")
+    admin.send(Server.people.invite("Ann", "Ann@example.com", :researcher))
+    tab = admin.open_tab("/people")
+    for step in ["Change Ann@example.com", "Withdraw the invitation"] { tab.click(step) }
+    expect admin.send(Server.people.list()).map(it => it.name) == ["Admin"]
+    expect admin.send(Server.people.withdraw("Ann@example.com")) fails e and e.kind is :not_found
+    expect not joined("ann").send(Server.studies.may_create())
+  })
+}
+
+test "someone who has been disabled can be enabled again" with scenarios, test_tabs {
+  play(() => {
+    (_, tab) = (joined("Ann"), signed_in("admin").open_tab("/people"))
+    for step in ["Change Ann@example.com", "Disable"] { tab.click(step) }
+    expect tab.is_visible("Disabled")
+    for step in ["Change Ann@example.com", "Enable"] { tab.click(step) }
+    expect signed_in("Ann").send(Server.account.my_name()) == "Ann"
   })
 }

@@ -6,7 +6,7 @@ import ./main { play }
 import ./people { invited }
 import ./taking_part { opened_study, take_part }
 
-pub fn researcher(name: Str) -> TestClient { invited(name, :researcher).0 }
+pub fn researcher(name: Str) -> TestClient { invited(name, :researcher) }
 
 test "a researcher's studies are listed newest first, and only for her" with scenarios, test_tabs {
   play(() => {

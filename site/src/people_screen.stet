@@ -13,7 +13,7 @@ view PeopleScreen() at "/people" in Shell {
     data_table.column("role", "Role", filter: true),
     data_table.actions_column("Changes", width: 110),
   ]
-  live table = data_table.table(@everyone, person => person.id, @columns)
+  live table = data_table.table(@everyone, person => person.email, @columns)
 
   <title>"People"</title>
   <h1>"People"</h1>
@@ -39,15 +39,15 @@ view ChangeMenu(person: Person) {
   <menus.Menu class="small" aria-label="Change {person.email}">
     view label() { "Change" }
     for role in Role.all.filter(it => it != person.role) key role {
-      <menus.MenuItem on.click={await Server.people.set_role(person.id, role)}>
+      <menus.MenuItem on.click={await Server.people.set_role(person.email, role)}>
         "Make {role.name}"
       </menus.MenuItem>
     }
-    <menus.MenuItem on.click={await Server.people.set_disabled(person.id, not person.is_disabled)}>
+    <menus.MenuItem on.click={await Server.people.set_disabled(person.email, not person.is_disabled)}>
       if person.is_disabled { "Enable" } else { "Disable" }
     </menus.MenuItem>
     if person.is_invited {
-      <menus.MenuItem on.click={await Server.people.withdraw(person.id)}>
+      <menus.MenuItem on.click={await Server.people.withdraw(person.email)}>
         "Withdraw the invitation"
       </menus.MenuItem>
     }
