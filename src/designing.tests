@@ -182,3 +182,17 @@ test "the last of a hundred examples can be given a verdict" with scenarios, tes
     expect saved.theories[0].verdicts.get(saved.examples[99].id) == :rejected
   })
 }
+
+// In the code field Tab indents, unless Escape has just been pressed.
+test "an example can be entered with only a keyboard" with scenarios, test_tabs {
+  set_time_limit(3m)
+  play(() => {
+    ida = researcher("ida")
+    id = entered_study(ida, [])
+    tab = ida.open_tab("/studies/{id}")
+    tab.press_in("Add example", "enter")
+    for key in ["a", "tab", "tab", "x", "escape", "tab", "tab", "enter"] { tab.press(key) }
+    expect ida.send(Server.designing.get(id)).examples.map(it => "{it.label}:{it.code}")
+      == ["a:  x"]
+  })
+}
