@@ -196,3 +196,48 @@ test "an example can be entered with only a keyboard" with scenarios, test_tabs 
       == ["a:  x"]
   })
 }
+
+// Every field in a researcher's dialogs, with the clicks that open its dialog.
+table DialogField | label: Str     | clicks: [Str] {
+  name            | "Name"         | ["Edit t0"]
+  description     | "What it says" | ["Edit t0"]
+  example_label   | "Label"        | ["Edit e0"]
+  code            | "Code"         | ["Edit e0"]
+  title           | "Title"        | ["More", "Edit title and introduction"]
+  introduction    | "Introduction" | ["More", "Edit title and introduction"]
+}
+
+// Opens this field's dialog in a new study, and types in it. Returns the study's id.
+fn DialogField.type_in(self, owner: TestClient, tab: BrowserTab) -> Text {
+  id = entered_study(owner, ["A"])
+  tab.visit("/studies/{id}")
+  for target in @clicks { tab.click(target) }
+  tab.type(@label, "typed")
+  id
+}
+
+fn has_saved_typing(owner: TestClient, id: Str) -> Bool {
+  owner.post_call(Server.designing.get(id)).contains("typed")
+    or owner.post_call(Server.studies.one(id)).contains("typed")
+}
+
+test "the keyboard leads from every field of every dialog to Save" with scenarios, test_tabs {
+  set_time_limit(5m)
+  play(() => {
+    ida = researcher("ida")
+    tab = ida.open_tab("/")
+    for field in DialogField.all {
+      id = field.type_in(ida, tab)
+      for _ in 0..5 {
+        focused = tab.name_of(css(":focus"))
+        if focused == "Save" { break }
+        tab.press("tab")
+        if tab.name_of(css(":focus")) == focused { tab.press("escape") }
+        expect tab.is_visible("Save")
+      }
+
+      tab.press("enter")
+      expect has_saved_typing(ida, id)
+    }
+  })
+}
