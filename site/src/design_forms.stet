@@ -71,9 +71,12 @@ pub view ExampleDialog(study_id: Text, example: Example? = none, on.close) {
     >
       <h2>{@heading}</h2>
       <Field label="Label" value={edit @draft.label} required autofocus autocomplete="off"/>
-      <div class="stack tight">
+
+      // Escape is how the keyboard leaves this field, so here it mustn't close the dialog.
+      <div class="stack tight" on.keydown.escape.prevent={}>
         <label for="example-code">"Code"</label>
         <code_view.DraftCodeField id="example-code" value={edit @draft.code} required/>
+        <small class="muted">"Tab indents. To leave the field, press Escape and then Tab."</small>
       </div>
       <p class="muted">"Participants see the code exactly as you type it, and never the label."</p>
       <SaveOrCancel on.close={on.close()}/>
