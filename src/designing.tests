@@ -241,3 +241,22 @@ test "the keyboard leads from every field of every dialog to Save" with scenario
     }
   })
 }
+
+fn click_beside_dialog(tab: BrowserTab) {
+  tab.point_at(css("dialog.editor"), -20, 20)
+  tab.pointer_down()
+  tab.pointer_up()
+}
+
+test "a click beside its dialog doesn't throw a new example away" with scenarios, test_tabs {
+  set_time_limit(3m)
+  play(() => {
+    ida = researcher("ida")
+    tab = ida.open_tab("/studies/{entered_study(ida, [])}")
+    tab.click("Add example")
+    tab.type("Code", "1 + true")
+    click_beside_dialog(tab)
+    tab.click("Keep editing")
+    expect tab.value("Code") == "1 + true"
+  })
+}
