@@ -260,3 +260,28 @@ test "a click beside its dialog doesn't throw a new example away" with scenarios
     expect tab.value("Code") == "1 + true"
   })
 }
+
+test "typing in a dialog is only lost if the researcher agrees" with scenarios, test_tabs {
+  set_time_limit(5m)
+  is_by_key = each(false, true)
+  play(() => {
+    ida = researcher("ida")
+    tab = ida.open_tab("/")
+    for field in DialogField.all {
+      id = field.type_in(ida, tab)
+      for (choice, is_kept) in [("Keep editing", true), ("Discard", false)] {
+        if is_by_key { tab.press_in("Save", "escape") } else { click_beside_dialog(tab) }
+        tab.click(choice)
+        expect tab.is_visible("Save") == is_kept
+        if is_kept { expect tab.value(field.label) == "typed" }
+      }
+
+      expect not has_saved_typing(ida, id)
+
+      // With nothing to lose, it just closes.
+      for target in field.clicks { tab.click(target) }
+      if is_by_key { tab.press_in("Save", "escape") } else { click_beside_dialog(tab) }
+      expect tab.count(css("dialog")) == 0
+    }
+  })
+}
