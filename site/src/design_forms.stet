@@ -1,8 +1,9 @@
 // The dialogs that add or edit a theory or an example, and the buttons that lead to them.
 import editing { Draft }
+import form_state
 import icons { Icon }
 import extra/code_view
-import widgets/dialog { Dialog }
+import widgets/dialog
 import ../../share/design { Example, Theory }
 import ../../src/designing { ExampleText, TheoryText }
 import ./layout { Field }
@@ -14,6 +15,26 @@ pub view EditButtons(name: Str, on.edit, on.remove) {
   <button class="ghost icon small" aria-label="Remove {name}" on.click={on.remove()}>
     <Icon name={icons.trash_2}/>
   </button>
+}
+
+// Goes around a form whose id is "editor". Escape or a click outside may be a slip, so it asks
+// before that loses anything.
+pub view EditorDialog(label: Str, children: view(), on.close) {
+  action dismiss() {
+    skip if running
+
+    if not form_state.is_dirty("editor")
+        or await dialog.confirm(
+          "Discard what you've typed?",
+          accept: "Discard",
+          decline: "Keep editing",
+          is_destructive: true,
+        ) {
+      await on.close()
+    }
+  }
+
+  <dialog.Dialog class="editor" aria-label={label} on.close={dismiss()}>children()</dialog.Dialog>
 }
 
 pub view SaveOrCancel(on.close) {
@@ -28,8 +49,9 @@ pub view TheoryDialog(study_id: Text, theory: Theory? = none, on.close) {
   live heading = if theory is none { "New theory" } else { "Edit theory" }
   var draft = Draft.of(theory.map(it => TheoryText { name: it.name, description: it.description }))
 
-  <Dialog class="editor" aria-label={@heading} on.close={on.close()}>
+  <EditorDialog label={@heading} on.close={on.close()}>
     <form
+      id="editor"
       edits={edit @draft}
       key={theory?.id else study_id}
       on.submit={
@@ -48,7 +70,7 @@ pub view TheoryDialog(study_id: Text, theory: Theory? = none, on.close) {
       </div>
       <SaveOrCancel on.close={on.close()}/>
     </form>
-  </Dialog>
+  </EditorDialog>
 }
 
 // With no `example`, this adds one.
@@ -56,8 +78,9 @@ pub view ExampleDialog(study_id: Text, example: Example? = none, on.close) {
   live heading = if example is none { "New example" } else { "Edit example" }
   var draft = Draft.of(example.map(it => ExampleText { label: it.label, code: it.code }))
 
-  <Dialog class="editor" aria-label={@heading} on.close={on.close()}>
+  <EditorDialog label={@heading} on.close={on.close()}>
     <form
+      id="editor"
       edits={edit @draft}
       key={example?.id else study_id}
       on.submit={
@@ -81,5 +104,5 @@ pub view ExampleDialog(study_id: Text, example: Example? = none, on.close) {
       <p class="muted">"Participants see the code exactly as you type it, and never the label."</p>
       <SaveOrCancel on.close={on.close()}/>
     </form>
-  </Dialog>
+  </EditorDialog>
 }

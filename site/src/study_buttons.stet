@@ -8,7 +8,7 @@ import widgets/dialog
 import widgets/menus
 import widgets/toasts
 import ../../src/studies { OwnStudy }
-import ./design_forms { SaveOrCancel }
+import ./design_forms { EditorDialog, SaveOrCancel }
 import ./layout { Field }
 
 pub view StudyButtons(study: OwnStudy, may_copy: Bool) {
@@ -74,8 +74,9 @@ fn open_copy(study_id: Text) {
 view DetailsDialog(study: OwnStudy, on.close) {
   var draft = Draft.of(study.details)
 
-  <dialog.Dialog class="editor" aria-label="Title and introduction" on.close={on.close()}>
+  <EditorDialog label="Title and introduction" on.close={on.close()}>
     <form
+      id="editor"
       edits={edit @draft}
       key={study.id}
       on.submit={
@@ -94,5 +95,5 @@ view DetailsDialog(study: OwnStudy, on.close) {
       </div>
       <SaveOrCancel on.close={on.close()}/>
     </form>
-  </dialog.Dialog>
+  </EditorDialog>
 }
