@@ -141,7 +141,11 @@ test "a researcher edits and removes, and a mistake is explained" with scenarios
     expect tab.is_visible("Another theory has that name.")
     tab.type("Name", "Strict")
     tab.click("Save")
-    fill_dialog(tab, "Edit e1", [("Code", each(" ", "x").repeat(2_001))])
+    tab.click("Edit e1")
+    tab.type("Code", "")
+    tab.paste("Code", each(" ", "x").repeat(2_001))
+    expect tab.value("Code").size == 2_001
+    tab.click("Save")
     expect tab.is_visible("Enter an example of up to 2,000 characters.")
     tab.type("Code", "1 + true")
     tab.click("Save")
