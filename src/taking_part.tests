@@ -277,3 +277,24 @@ test "a participant can withdraw at each stage, once they've confirmed" with sce
     expect tab.texts(css(".offered-studies .badge")) == ["Withdrawn"]
   })
 }
+
+// Otherwise the end of a comment, or of an indented line, reads as a statement of its own.
+test "on a phone, a line that wraps can be told from two lines" with scenarios, test_tabs {
+  set_time_limit(3m)
+  play(() => {
+    ida = researcher("ida")
+    id = opened_study(ida, ["A", "R"])
+    example = ExampleText { label: "e0", code: "code 0" }
+    code = "if false:\n    count = 3  # and never this: print(\"ten\" - count)"
+    rewriting = Edit.of(example, ExampleText { ..example, code })
+    _ = ida.send(Server.designing.edit_example(id, cell_at(ida, id, 0, 0).example_id, rewriting))
+    tab = joined("ann").open_tab("/take/{id}")
+    tab.resize(390, 800)
+    tab.click("Start")
+
+    lines = tab.bounding_boxes(css(".example-code [data-line]"))
+    expect lines.size == 2 and lines[1].height > lines[0].height
+    expect not tab.overflows_horizontally(css(".code-lines"))
+    expect tab.count(css(".code-lines.has-numbers")) == 1
+  })
+}
