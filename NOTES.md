@@ -44,3 +44,4 @@ Questioning:
 - A study has up to 20 theories and 100 examples, and an example has up to 2,000 characters.
 - Two names or labels count as the same if they differ only in case, or in spaces at either end. For code, case counts.
 - A dialog with unsaved typing asks before Escape or a click outside closes it. Cancel doesn't ask.
+- An example's lines are numbered, and a long one wraps.

@@ -13,6 +13,7 @@ pub view VerdictBadge(verdict: Verdict) {
   </span>
 }
 
+// The line numbers are what tells a line that wraps from two lines.
 pub view ExampleCode(code: Str) {
-  <div class="example-code"><code_view.Lines text={code} line_numbers={false} wrap/></div>
+  <div class="example-code"><code_view.Lines text={code} wrap/></div>
 }
