@@ -1,7 +1,7 @@
 import test_tabs { css }
 import server/scenarios { TestClient, becomes_true }
 import ../share/design { Name, design_of }
-import ../share/questioning { Answer }
+import ../share/questioning { Answer, Reason }
 import ./account { joined }
 import ./main { play }
 import ./studies { researcher }
@@ -105,5 +105,20 @@ test "the owner reads each answer and its reason, unless it's withdrawn" with sc
     tab.click(css("th button", text: "Example"))
     sorted = tab.texts(css("tbody td")).chunks(4).map(row => row.join("|"))
     expect sorted == rows.sorted_by(row => copy row.split('|').list()[1])
+  })
+}
+
+test "a reason keeps its lines, and a long one pushes nothing off the screen"
+    with scenarios, test_tabs {
+  set_time_limit(3m)
+  play(() => {
+    ida = researcher("ida")
+    id = opened_study(ida, ["A", "R"])
+    reasons: List<Reason> = ["It's like x = 1", "It's like\nx = 1", "x".repeat(500)]
+    for i, reason in reasons { take_part(joined("p{i}"), id, "A", reason: reason) }
+    tab = ida.open_tab("/studies/{id}/answers")
+    rows = tab.bounding_boxes(css("tbody tr"))
+    expect not tab.overflows_horizontally(css(".data-table"))
+    expect rows[1].height > rows[0].height
   })
 }
