@@ -1,10 +1,12 @@
+import calls { Edit }
 import test_tabs { css }
 import server/scenarios { TestClient, becomes_true }
 import ../share/design { Name, design_of }
 import ../share/questioning { Answer, Reason }
 import ./account { joined }
+import ./designing { ExampleText, TheoryText }
 import ./main { play }
-import ./studies { researcher }
+import ./studies { Details, researcher }
 import ./taking_part { opened_study, take_part }
 
 test "two ties are counted apart, even if their names read the same when joined" {
@@ -121,4 +123,58 @@ test "a reason keeps its lines, and a long one pushes nothing off the screen"
     expect not tab.overflows_horizontally(css(".data-table"))
     expect rows[1].height > rows[0].height
   })
+}
+
+// The table of verdicts is left out, since it's meant to scroll sideways.
+test "every screen fits the longest words that anyone can enter" with scenarios, test_tabs {
+  set_time_limit(5m)
+  width = each(1280, 390)
+  play(() => {
+    (ida, ann) = (researcher("ida"), joined("ann"))
+    id = study_of_long_words(ida)
+    take_part(joined("bo"), id, "A", reason: "W".repeat(500))
+    take_part(joined("cy"), id, "R")
+    visits = [
+      (ida, "/"),
+      (ida, "/studies/{id}"),
+      (ida, "/studies/{id}/results"),
+      (ida, "/studies/{id}/answers"),
+      (ann, "/"),
+      (ann, "/take/{id}"),
+    ]
+
+    var too_wide = List<Text>()
+    for (person, address) in visits {
+      tab = person.open_tab(address)
+      tab.resize(width, 800)
+      if tab.overflows_horizontally(css("html, .data-table:not(.verdict-table)")) {
+        too_wide.push(address)
+      }
+
+      tab.close()
+    }
+
+    expect too_wide == []
+  })
+}
+
+// The last two of its three theories are twins.
+fn study_of_long_words(owner: TestClient) -> Text {
+  id = opened_study(owner, ["A", "R", "R"])
+  saved = owner.send(Server.designing.get(id))
+  for i, theory in saved.theories {
+    long = TheoryText { name: "{i}{"W".repeat(59)}", description: "W".repeat(300) }
+    renaming = Edit.of(TheoryText { name: theory.name }, long)
+    _ = owner.send(Server.designing.edit_theory(id, theory.id, renaming))
+  }
+
+  rewriting = Edit.of(
+    ExampleText { label: "e0", code: "code 0" },
+    ExampleText { label: "W".repeat(60), code: "W".repeat(2_000) },
+  )
+  _ = owner.send(Server.designing.edit_example(id, saved.examples[0].id, rewriting))
+  details = Details { title: "W".repeat(100), introduction: "W".repeat(4_000) }
+  retitling = Edit.of(owner.send(Server.studies.one(id)).details, details)
+  _ = owner.send(Server.studies.edit_details(id, retitling))
+  id
 }
