@@ -110,7 +110,9 @@ dialog.editor { width: 36rem }
 .at-none { padding-top: 0.6rem; border-top: 1px dashed var(--border) }
 .at-none .bar-name { font-style: italic }
 .at-none .bar-fill { background: var(--muted-foreground) }
-.footnote { font-size: 0.9em }
+.footnote { font-size: 0.9em; overflow-wrap: anywhere }
+.data-table .wrap { min-width: 12rem; overflow-wrap: anywhere }
+.reason { white-space: pre-wrap }
 
 /* Signing in */
 .sign-in { width: 100%; max-width: 24rem; margin-inline: auto }

@@ -8,7 +8,7 @@ view AnswersScreen(id: Text) at "/studies/{id}/answers" in StudyLayout {
   live answers = await Server.results.answers(id)
   live columns = [
     data_table.column("participant", "Participant", width: 130),
-    data_table.column("example", "Example", filter: true),
+    data_table.column("example", "Example", filter: true, cell_class: "wrap"),
     data_table.column("verdict", "Answer", filter: true),
     data_table.column("reason", "Reason", cell_class: "wrap"),
   ]
@@ -18,6 +18,7 @@ view AnswersScreen(id: Text) at "/studies/{id}/answers" in StudyLayout {
     view cell(answer, field) {
       match field {
         "verdict" => <VerdictBadge verdict={answer.verdict}/>
+        "reason" => <span class="reason">{answer.reason}</span>
         else => "{@table.cell_text(answer, field)}"
       }
     }
