@@ -71,6 +71,17 @@ test "a name, a label or some code can't be used twice in a study" with scenario
   })
 }
 
+test "an example isn't taken twice because of a space that nobody can see" with scenarios {
+  play(() => {
+    ida = researcher("ida")
+    id = entered_study(ida, [])
+    ida.send(Server.designing.add_example(id, ExampleText { label: "a", code: "x = 1\nx + true" }))
+    again = ExampleText { label: "b", code: "x = 1 \nx + true" }
+    expect ida.send(Server.designing.add_example(id, again)) fails e
+      and e.message == "Another example has the same code."
+  })
+}
+
 test "a theory isn't edited or removed from a screen that's out of date" with scenarios {
   play(() => {
     ida = researcher("ida")
