@@ -82,6 +82,44 @@ test "an example isn't taken twice because of a space that nobody can see" with 
   })
 }
 
+// What a participant sees of a line of code, and the ways of typing it that they can't tell apart.
+data Look { is_indented: Bool, is_capital: Bool }
+data Typing { uses_tab: Bool, has_spaces_after: Bool, has_crlf: Bool, has_loose_accent: Bool }
+
+fn typed(looks: [Look], typings: [Typing]) -> Text {
+  var code: Text = "if a:\n"
+  for i, look in looks {
+    if look.is_indented {
+      code.add(if typings[i].uses_tab { "\t" } else { "    " })
+    }
+
+    code.add(if look.is_capital { "Caf" } else { "caf" })
+    code.add(if typings[i].has_loose_accent { "e\u{301}" } else { "\u{e9}" })
+    if typings[i].has_spaces_after { code.add(" \t") }
+    code.add(if typings[i].has_crlf { "\r\n" } else { "\n" })
+  }
+
+  code
+}
+
+test "a second example is refused just when it looks like the first" (
+  looks: [Look; 2],
+  other_looks: [Look; 2],
+  typings: [[Typing; 2]; 2],
+) {
+  second_looks = each(looks, other_looks)
+  var edited = design_of([".."])
+  edited.examples[0].code = typed(looks, typings[0])
+  edited.examples[1].code = typed(second_looks, typings[1])
+  second = ExampleText { label: "e1", code: edited.examples[1].code }
+  if second_looks == looks {
+    expect check_example_is_unique(edited, second) fails e
+      and e.message == "Another example has the same code."
+  } else {
+    check_example_is_unique(edited, second)
+  }
+}
+
 test "a theory isn't edited or removed from a screen that's out of date" with scenarios {
   play(() => {
     ida = researcher("ida")
