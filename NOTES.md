@@ -42,6 +42,7 @@ Questioning:
 - A study that anyone has started can't be deleted. To revise it, its owner makes a copy, which has no participants.
 - Someone who stops being a researcher keeps their studies, but can't create or copy one.
 - A study has up to 20 theories and 100 examples, and an example has up to 2,000 characters.
-- Two names or labels count as the same if they differ only in case, or in spaces at either end. For code, case counts.
+- Two names or labels count as the same if they differ only in case, or in spaces at either end. For code, case counts, but spaces at the end of a line don't, and a tab counts as four spaces.
+- Changing an example's code keeps the verdicts on it.
 - A dialog with unsaved typing asks before Escape or a click outside closes it. Cancel doesn't ask.
 - An example's lines are numbered, and a long one wraps.

@@ -158,7 +158,15 @@ fn check_example_is_unique(edited: Design, text: ExampleText) {
   }
 
   // To a participant, the same code under a second label would be a repeated example.
-  if edited.examples.count(it => unicode.trim(it.code) == unicode.trim(text.code)) > 1 {
+  seen_code = as_seen(text.code)
+  if edited.examples.count(it => as_seen(it.code) == seen_code) > 1 {
     fail calls.invalid("Another example has the same code.")
   }
+}
+
+// Leaves out the differences that don't show on the page. `has_no_repeats` only trims the code,
+// since a stricter invariant could stop the server from starting on a design that's frozen.
+fn as_seen(code: Str) -> Text {
+  composed = unicode.nfc(unicode.trim(code))
+  composed.lines().map(line => line.trim_end().replace("\t", "    ")).join("\n")
 }
