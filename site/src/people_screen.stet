@@ -43,7 +43,9 @@ view ChangeMenu(person: Person) {
         "Make {role.name}"
       </menus.MenuItem>
     }
-    <menus.MenuItem on.click={await Server.people.set_disabled(person.email, not person.is_disabled)}>
+    <menus.MenuItem
+      on.click={await Server.people.set_disabled(person.email, not person.is_disabled)}
+    >
       if person.is_disabled { "Enable" } else { "Disable" }
     </menus.MenuItem>
     if person.is_invited {
