@@ -59,6 +59,9 @@ pub data Tie { names: List<Text>, people: Int }
 pub data Results { theories: List<Tally>, ties: List<Tie>, participants: List<Participant> }
 
 export query get(user: User, db: State, study_id: Text) -> Results {
+  claim succeeds
+    == (db.studies.row(study_id)?.owner_id == user.id
+      and db.designs.row(study_id)?.owner == user.id)
   claim if succeeds {
     db.design_of(study_id) is some(frozen)
       and is_summary(result, frozen, access.sittings_in(db, user, study_id))

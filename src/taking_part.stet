@@ -22,10 +22,19 @@ export query list(user: User, db: State) -> List<Questionnaire> {
     every item in result { one(user, db, item.id) == item }
   }
 
+  // No study that they may start, or have started, is left out.
+  claim succeeds and every id: Text {
+    if may_read(db, user, id) {
+      any item in result { item.id == id }
+    }
+  }
+
   access.offered_studies(db, user).map((id, study) => shown(db, user, id, study))
 }
 
 export query one(user: User, db: State, study_id: Text) -> Questionnaire {
+  claim succeeds == may_read(db, user, study_id)
+
   // The code that's shown is that of the example that was picked, and a question that's due is
   // shown.
   claim if succeeds and result.progress is :asked(question) {
@@ -39,6 +48,14 @@ export query one(user: User, db: State, study_id: Text) -> Questionnaire {
 
   // Nobody is told that they've finished while there's something to ask them.
   claim if succeeds and result.progress is :finished { db.example_for(study_id, user.id) is none }
+
+  // They're offered a start until they take it, and told of a withdrawal just when there's been
+  // one.
+  spec has_started = db.sittings.row((study_id, user.id))?.owner == user.id
+  claim if succeeds { (result.progress is :not_started) == (not has_started) }
+  claim if succeeds and has_started {
+    (result.progress is :withdrawn) == (db.sitting_of(study_id, user.id)?.has_withdrawn == true)
+  }
 
   shown(db, user, study_id, access.offered_study(db, user, study_id))
 }
@@ -65,6 +82,10 @@ export mutation start(user: User, edit db: State, study_id: Text, seen: Seen<Det
       and seen.value == study.details {
     succeeds and db.sittings.row((study_id, user.id)) is not none
   }
+
+  // A second start changes nothing, and a first one changes nothing else.
+  claim if (old db).sittings.row((study_id, user.id)) is not none { identical(db, old db) }
+  claim changes_only_sitting(old db, db, user, study_id)
 
   study = access.offered_study(db, user, study_id)
   if db.sittings.has((study_id, user.id)) { return }
@@ -95,8 +116,7 @@ export mutation answer(
   }
 
   // Nothing else changes.
-  claim identical(db, State { ..old db, sittings: db.sittings })
-  claim db.sittings.differs_only_at((old db).sittings, (study_id, user.id))
+  claim changes_only_sitting(old db, db, user, study_id)
   claim if succeeds { db.sittings.row((study_id, user.id))?.owner == user.id }
 
   study = access.offered_study(db, user, study_id)
@@ -128,6 +148,9 @@ export mutation withdraw(user: User, edit db: State, study_id: Text) {
       and left.answers.is_empty()
   }
 
+  // Their answers in other studies stay.
+  claim changes_only_sitting(old db, db, user, study_id)
+
   emptied = Sitting { number: started_sitting(db, user, study_id).number, has_withdrawn: true }
   db.sittings.put((study_id, user.id), Private(user.id, emptied))
 }
@@ -138,6 +161,18 @@ fn started_sitting(db: State, user: User, study_id: Str) -> Sitting {
 }
 
 // ## What the claims mean
+
+// It's someone else's study, and is open or the user has started it.
+spec fn may_read(db: State, user: User, study_id: Str) -> Bool {
+  db.studies.row(study_id) is some(study)
+    and study.owner_id != user.id
+    and (study.is_open or db.sittings.row((study_id, user.id)) is not none)
+}
+
+spec fn changes_only_sitting(before: State, after: State, user: User, study_id: Str) -> Bool {
+  identical(after, State { ..before, sittings: after.sittings })
+    and after.sittings.differs_only_at(before.sittings, (study_id, user.id))
+}
 
 // The user is partway through someone else's open study, and `number` is their next question.
 spec fn is_due(db: State, user: User, study_id: Str, number: Int) -> Bool {
