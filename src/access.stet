@@ -106,15 +106,18 @@ pub fn own_sitting(db: State, user: User, study_id: Str) -> Sitting? {
 
 pub data NextQuestion { example_id: Text, code: Text }
 
-// This is all that comes out of a design for anyone but its owner.
-pub fn next_question(db: State, study_id: Str, sitting: Sitting) -> NextQuestion? {
-  claim db.design_of(study_id) is some(frozen)
-    and match questioning.next_example(frozen, sitting.answers) {
-      some(picked) =>
-        result is some(next) and next.example_id == picked.id and next.code == picked.code
-      none => result is none
-    }
+// This is all that comes out of a design for anyone but its owner. It goes by their saved answers,
+// so a caller can't make some up to see where they'd lead.
+pub fn next_question(db: State, user: User, study_id: Str) -> NextQuestion? {
+  spec has_started = db.sittings.row((study_id, user.id))?.owner == user.id
+  claim if has_started and db.example_for(study_id, user.id) is some(picked) {
+    result is some(next) and next.example_id == picked.id and next.code == picked.code
+  } else {
+    result is none
+  }
 
+  sitting = try own_sitting(db, user, study_id)
+  if sitting.has_withdrawn { return none }
   stored = db.designs.get(study_id) else panic("a study that has been started keeps its design")
   example = try questioning.next_example(unwrap(stored), sitting.answers)
   NextQuestion { example_id: example.id, code: example.code }

@@ -68,7 +68,7 @@ fn shown(db: State, user: User, id: Str, study: Study) -> Questionnaire {
 fn progress(db: State, user: User, study_id: Str, study: Study) -> Progress {
   sitting = access.own_sitting(db, user, study_id) else return :not_started
   if sitting.has_withdrawn { return :withdrawn }
-  next = access.next_question(db, study_id, sitting) else return :finished
+  next = access.next_question(db, user, study_id) else return :finished
   if not study.is_open { return :paused }
   :asked(Question { number: sitting.answers.size + 1, code: next.code })
 }
@@ -130,8 +130,8 @@ export mutation answer(
     fail calls.invalid("You've already answered that question, and your first answer stands.")
   }
 
-  next = access.next_question(db, study_id, sitting)
-    else fail calls.invalid("You've finished this study.")
+  next =
+    access.next_question(db, user, study_id) else fail calls.invalid("You've finished this study.")
   if number != sitting.answers.size + 1 { fail calls.invalid("You haven't been asked that yet.") }
 
   sitting.answers.push(Answer { example_id: next.example_id, verdict, reason })
