@@ -1,9 +1,15 @@
 # Notes
 
-## Open question
+## Open questions
 **What does it mean to end at "none"?** The brief's rules can't leave anyone with no theory. An example is only asked if some survivors accept it and others reject it, so either answer leaves at least one. Ruling out the last would take a further question, which the rule about stopping forbids.
 
-The app keeps the rules, and counts someone under "None" when they finish at no *single* theory: several still fit, and no example tells them apart. If "none" should mean "contradicts every theory", the owner has to allow a few checking questions after one theory is left.
+The app keeps the rules, and counts someone under "None" when they finish at no *single* theory: several still fit, and no example tells them apart. If "none" should mean "contradicts every theory", the owner has to allow a few checking questions after one theory is left. As it is, someone who answers the sample at random ends at a theory after two or three questions.
+
+**How anonymous do participants have to be?** They're told that the researcher sees a number, and not their name. But the results are live, so an owner who knows when someone starts can tell their number, as can an admin who watches the People screen too. Whoever runs the server can read who gave each answer. The alternative is to show only totals, and only once a study has closed, on a server that the researcher doesn't run.
+
+**Should a study be by invitation?** Anyone with an email address can join. Any of them can freeze an open study by starting it, or use a second address to be counted twice and see other questions. Setting `anyone_may_join` to false in share/joining.stet stops that, but an admin then has to invite each participant.
+
+**What should disabling an account do to its studies and answers?** Today it does nothing. A disabled researcher's open studies go on taking answers, and nobody can close them or read the results. A disabled participant is still counted, and can't withdraw. The alternative is to close the studies and withdraw the answers.
 
 ## Rules that always hold
 Who may see and do what:

@@ -1,6 +1,6 @@
 # Should This Be Allowed
 
-A questionnaire that finds out which of several type rules a programmer intuitively follows. A researcher enters short examples, and records whether each of her theories allows them. Participants judge one example at a time, and each is chosen to split the theories that still fit them as evenly as possible. She sees how many people ended at each theory, or at none. NOTES.md has the rules, and an open question about what "none" means.
+A questionnaire that finds out which of several type rules a programmer intuitively follows. A researcher enters short examples, and records whether each of her theories allows them. Participants judge one example at a time, and each is chosen to split the theories that still fit them as evenly as possible. She sees how many people ended at each theory, or at none. NOTES.md has the rules, and the open questions, such as what "none" means.
 
 ## Starting it
 
@@ -20,9 +20,11 @@ That needs Node 22.15 or later, serves http://127.0.0.1:8081, and prints the mai
 **Taking part** (src/taking_part.stet)
 - A participant is sent the code of the example that was picked. Their answer is saved against that example, with the verdict and reason that they gave.
 - A question that's due is sent, and an answer is accepted just when it's to that question. Anyone but its owner can start an open study, and anyone who has started can withdraw.
+- Someone's list has just the studies of others that are open or that they've started. They're told that they've withdrawn just when they have.
+- A start, an answer or a withdrawal changes nothing but that person's part in that study, and a second start changes nothing.
 
 **The counts** (src/results.stet)
-- The results list every theory, with the number of people who finished with just that one left. Each tie's count is right too, and the ties add up to those who finished at no single theory.
+- A study's owner is never refused its results. They list every theory, with the number of people who finished with just that one left. Each tie's count is right too, and the ties add up to those who finished at no single theory.
 - Everyone who has finished is counted once, and nobody who is in progress or has withdrawn is counted. Everyone who has started is listed once, with the right status.
 - Theories are counted by name, so this rests on their names being different, which is checked as below.
 
@@ -39,7 +41,7 @@ These are checked on every change as well. Of rows that another release saved, a
 - The same goes for swapping another participant's answers. An entry in the list of studies shows no more than reading that study does.
 - Which code comes next, and when questioning stops, do depend on the verdicts, as they have to.
 
-The compiler also checks that only the functions listed in src/main.stet can look inside a saved design or a participant's answers.
+The compiler also checks that only the functions listed in src/main.stet can look inside a saved design or a participant's answers. The one that reads a design for a participant is proved to give only the example that their own saved answers lead to.
 
 ## What's checked on every change, and tested
 - No two of a study's theories share an id or a name, and no two of its examples share an id, a label or their code.
@@ -48,8 +50,9 @@ The compiler also checks that only the functions listed in src/main.stet can loo
 ## What's only tested
 - The other routes give away no secret, and a study's owner can't tell who a participant is. Tests compare every route's replies with one thing changed: a verdict, a name, a description, a label, an answer, the theory that someone ends at, who gave which answers, or who joined first. Nothing checks timing, so an owner who watches someone start can tell which number they got.
 - An edit to a design saves what was entered, the Answers tab lists what was saved, and the results are in order of size. src/model.tests compares the server with a plain model, on generated studies and calls.
+- An example is refused if it differs from another only in spaces at the ends of its lines, tabs, line endings or how an accent was typed. Letters that merely look alike aren't noticed.
 - Accounts and roles.
-- Everything about the page, including its percentages and its totals for None and for each status. Nothing checks how it looks, such as an example's indentation.
+- Everything about the page, including its percentages and its totals for None and for each status. Of its looks, tests check only that the study screens fit their longest text, and that an example's long lines wrap and are numbered.
 - Races, lost replies, crashes and restarts. Each race gets some dozens of orders, and not all of them.
 
 ## The code
@@ -64,5 +67,6 @@ For a hosting service, run `stet release --verify --target x86_64-linux-gnu` and
 - HOST=0.0.0.0 serves other machines, and PORT is 8080 by default. HOSTS lists the names that people call it by, separated by commas, such as notes.example.com or a router's nas.lan or nas.fritz.box. The server refuses any other, apart from an address or a local name such as localhost.
 - STET_BEHIND_PROXY=https says that a proxy in front of it handles TLS. With no proxy, as on a local network, set it to `none`. Passwords and cookies then travel unencrypted.
 - DATA is the folder that it saves in, which has to be on a disk that lasts. After the first start, set DATA_THERE=1, so that it won't start empty if that disk is missing. Back it up with `out/backup --from FOLDER --to NEW_FOLDER`, and never with cp.
+- DATA, its backups and the server's log show who took part and when, and withdrawn answers can stay in the first two. Keep them from the researchers.
 - ADMIN_EMAIL and ADMIN_PASSWORD add an admin. Use an address that's yours, since its mail can reset the password. If no admin can sign in, a new address adds another.
 - SMTP is the mail relay's HOST:PORT, and SMTP_LOGIN is user:password@HOST if it needs a login. MAIL_FROM is the sender's address, and SITE_URL is where a mail's links lead.
