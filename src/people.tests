@@ -1,3 +1,4 @@
+import calls { Seen }
 import test_tabs { css, open_tab }
 import server/scenarios { TestClient, anonymous, checkpoint }
 import ./account { joined, mailed_code, signed_in }
@@ -5,7 +6,8 @@ import ./main { play }
 import ./people
 import ./reset
 import ./roles { Role }
-import ./studies
+import ./studies { researcher }
+import ./taking_part { opened_study, take_part }
 
 // Returns someone whom the admin has invited.
 pub fn invited(name: Str, role: Role = :participant) -> TestClient {
@@ -89,5 +91,60 @@ test "someone who has been disabled can be enabled again" with scenarios, test_t
     expect tab.is_visible("Disabled")
     for step in ["Change Ann@example.com", "Enable"] { tab.click(step) }
     expect signed_in("Ann").send(Server.account.my_name()) == "Ann"
+  })
+}
+
+// ## What disabling does to studies
+
+fn set_disabled_by_admin(name: Str, is_disabled: Bool) {
+  signed_in("admin").send(Server.people.set_disabled("{name}@example.com", is_disabled))
+}
+
+fn opened_sample(owner: TestClient) -> Text {
+  id = owner.send(Server.studies.load_sample())
+  owner.send(Server.studies.open(id))
+  id
+}
+
+data Fieldwork { sample_id: Text, unstarted_id: Text, participants: List<TestClient> }
+
+// Ida has two open studies. In the sample, p1 has finished at Strict, and p2 and p3 have each
+// allowed the first example. Nobody has started the other.
+fn fieldwork() -> Fieldwork {
+  ida = researcher("ida")
+  (sample_id, unstarted_id) = (opened_sample(ida), opened_study(ida, ["A", "R"]))
+  participants = ["p1", "p2", "p3"].map(name => joined(name))
+  for i, answers in ["RR", "A", "A"] { take_part(participants[i], sample_id, answers) }
+  Fieldwork { sample_id, unstarted_id, participants }
+}
+
+test "a disabled researcher's studies take no starts or answers" with scenarios, test_tabs {
+  play(() => {
+    (work, newcomer) = (fieldwork(), joined("newcomer"))
+    rivals_id = opened_study(researcher("rival"), ["A", "R"])
+    starts = [copy work.sample_id, copy work.unstarted_id].map(id => {
+      Server.taking_part.start(id, Seen.of(newcomer.send(Server.taking_part.one(id)).details))
+    })
+
+    set_disabled_by_admin("ida", true)
+    if each(false, true) {
+      scenarios.kill()
+      scenarios.start([])
+    }
+
+    expect newcomer.send(Server.taking_part.list()).map(it => it.id) == [rivals_id]
+    for starting in starts {
+      expect newcomer.send(starting) fails e and e.kind is :not_found
+    }
+
+    (second, third) = (work.participants[1], work.participants[2])
+    expect second.open_tab("/take/{work.sample_id}").is_visible("This study has closed")
+    expect second.send(Server.taking_part.answer(work.sample_id, 2, :allowed, "")) fails e
+      and e.message == "This study has closed, so your answer wasn't saved."
+    tab = third.open_tab("/take/{work.sample_id}")
+    for step in ["Withdraw from this study", "Withdraw"] { tab.click(step) }
+    expect tab.is_visible("You've withdrawn")
+
+    take_part(newcomer, rivals_id, "A")
   })
 }
