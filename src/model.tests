@@ -7,13 +7,15 @@ import ../share/design { Verdict }
 import ./account { joined, signed_in }
 import ./designing { Cell, entered_study }
 import ./main { play }
+import ./people
 import ./results
-import ./studies { OwnStudy }
+import ./studies { OwnStudy, researcher }
 import ./taking_part
 
 with scenarios
 
 type Person = ann | bo | cy
+type Account = owner | participant(Person)
 type Place = Int where 0 <= it < 4
 
 // For each of four theories, whether it allows each of four examples.
@@ -27,6 +29,12 @@ type Call =
   | start(Person)
   | answer(Person, number: Int, allows: Bool)
   | withdraw(Person)
+  | set_disabled(Account, Bool)
+  | demote_owner
+
+fn Account.user_name(self) -> Str {
+  if self is :participant(person) { person.name } else { "ida" }
+}
 
 fn word(allows: Bool) -> Str {
   if allows { "allowed" } else { "rejected" }
@@ -41,6 +49,7 @@ data Model {
   is_open: Bool = false,
   is_deleted: Bool = false,
   takers: List<Taker> = [],
+  disabled: List<Account> = [],
 }
 
 fn Model.left(self, said: [(Int, Bool)]) -> List<Int> {
@@ -65,7 +74,13 @@ fn Model.place_of(self, person: Person) -> Size? { @takers.find_where(it => it.p
 
 // Returns whether the call is accepted.
 fn Model.apply(edit self, call: Call) -> Bool {
-  if @is_deleted { return false }
+  caller: Account? = match call {
+    :set_verdict(_, _, _) | :open | :close | :delete(_) => :owner
+    :start(person) | :answer(person, _, _) | :withdraw(person) => :participant(person)
+    :set_disabled(_, _) | :demote_owner => none
+  }
+
+  if caller is some(account) and (@is_deleted or @disabled.has(account)) { return false }
   match call {
     :set_verdict(theory, example, allows) => {
       var edited = copy self
@@ -94,6 +109,12 @@ fn Model.apply(edit self, call: Call) -> Bool {
       place = @place_of(person) else return false
       @takers[place] = Taker { person, has_withdrawn: true }
     }
+    :set_disabled(account, true) => {
+      @disabled.push(account)
+      if account is :owner { @is_open = false }
+    }
+    :set_disabled(account, false) => @disabled.retain(it => it != account)
+    :demote_owner => {}
   }
 
   true
@@ -102,7 +123,7 @@ fn Model.apply(edit self, call: Call) -> Bool {
 // A line for each thing that the owner or a participant is shown, sorted.
 fn Model.shown(self) -> List<Text> {
   if @is_deleted { return [] }
-  var lines = List<Text>(), ended = Map<Text, Int>()
+  var lines = List<Text>(), ended = Map<Text, Int>(), offers = Map<Person, Text>()
   for i, row in @verdicts {
     lines.push("t{i} says {row.map(allows => word(allows)).join(" ")}")
     ended["t{i}"] = 0
@@ -127,28 +148,42 @@ fn Model.shown(self) -> List<Text> {
       progress = "question {taker.said.size + 1}: code {example}"
     }
 
-    lines.push("{taker.person.name}: {progress}")
+    offers[taker.person] = progress
     lines.push("{i + 1} gave {taker.said.size}: {standing}")
     for (example, allows) in taker.said { lines.push("{i + 1} {word(allows)} e{example}") }
   }
 
+  for names, people in ended { lines.push("{people} at {names}") }
+  if @disabled.has(:owner) { lines.clear() }
+
   for person in Person.all {
-    if @is_open and @place_of(person) is none { lines.push("{person.name}: not started") }
+    if @disabled.has(:participant(person)) { continue }
+    if offers.get(person) is some(progress) {
+      lines.push("{person.name}: {progress}")
+    } else if @is_open {
+      lines.push("{person.name}: not started")
+    }
   }
 
-  for names, people in ended { lines.push("{people} at {names}") }
   lines.sorted()
 }
 
 // ## The real thing
 
-data Real { owner: TestClient, people: List<TestClient>, study: OwnStudy, cells: List<List<Cell>> }
+data Real {
+  admin: TestClient,
+  owner: TestClient,
+  people: List<TestClient>,
+  study: OwnStudy,
+  cells: List<List<Cell>>,
+}
 
 fn Real.new(verdicts: Verdicts) -> Real {
-  owner = signed_in("admin")
+  owner = researcher("ida")
   id = entered_study(owner, verdicts.map(row => row.map(it => if it { "A" } else { "R" }).join("")))
   saved = owner.send(Server.designing.get(id))
   Real {
+    admin: signed_in("admin"),
     owner,
     people: Person.all.map(person => joined(person.name)),
     study: owner.send(Server.studies.one(id)),
@@ -177,6 +212,9 @@ fn Real.apply(self, call: Call) -> Bool {
     :answer(person, number, allows) =>
       @people[Int(person)].post_call(Server.taking_part.answer(id, number, verdict_of(allows), ""))
     :withdraw(person) => @people[Int(person)].post_call(Server.taking_part.withdraw(id))
+    :set_disabled(account, is_disabled) =>
+      @admin.post_call(Server.people.set_disabled("{account.user_name()}@example.com", is_disabled))
+    :demote_owner => @admin.post_call(Server.people.set_role("ida@example.com", :participant))
   }
 
   expect reply.status() < 500
@@ -187,9 +225,19 @@ fn verdict_of(allows: Bool) -> Verdict {
   if allows { :allowed } else { :rejected }
 }
 
+fn Real.sign_in_again(edit self, account: Account) {
+  client = signed_in(account.user_name())
+  if account is :participant(person) { @people[Int(person)] = client } else { @owner = client }
+}
+
+fn is_signed_out(client: TestClient) -> Bool {
+  client.post_call(Server.account.my_name()).status() == 401
+}
+
 fn Real.shown(self) -> List<Text> {
   var lines = List<Text>()
   for person in Person.all {
+    if is_signed_out(@people[Int(person)]) { continue }
     for offered in @people[Int(person)].send(Server.taking_part.list()) {
       progress: Text = match offered.progress {
         :not_started => "not started"
@@ -203,6 +251,7 @@ fn Real.shown(self) -> List<Text> {
     }
   }
 
+  if is_signed_out(@owner) { return lines.sorted() }
   for study in @owner.send(Server.studies.mine()) {
     for theory in @owner.send(Server.designing.get(study.id)).theories {
       lines.push("{theory.name} says {theory.verdicts.values().map(it => it.name).join(" ")}")
@@ -237,14 +286,17 @@ fn Model.next_call(self, person: Person, allows: Bool) -> Call {
 test "the server agrees with a plain model of a study" (verdicts: Verdicts, steps: Steps) {
   set_time_limit(2m)
   play(() => {
-    var model = Model { verdicts }
-    real = Real(verdicts)
+    var model = Model { verdicts }, real = Real(verdicts)
     expect real.apply(:open) == model.apply(:open)
     for step in steps {
       match step {
-        :go_on(person, allows) => _ = agree(real, edit model, model.next_call(person, allows))
-        :finish(person, allows) => while agree(real, edit model, model.next_call(person, allows)) {}
-        :call(call) => _ = agree(real, edit model, call)
+        :go_on(person, allows) => _ = agree(edit real, edit model, model.next_call(person, allows))
+        :finish(person, allows) => while agree(
+          edit real,
+          edit model,
+          model.next_call(person, allows),
+        ) {}
+        :call(call) => _ = agree(edit real, edit model, call)
         :crash => {
           kill()
           start([])
@@ -256,9 +308,34 @@ test "the server agrees with a plain model of a study" (verdicts: Verdicts, step
   })
 }
 
-fn agree(real: Real, edit model: Model, take call: Call) -> Bool {
+// Here people are disabled and enabled much more often than above, and the study is reopened.
+type Turn = go_on(Person, allows: Bool) | toggle(Account) | reopen | withdraw(Person) | demote_owner
+type Turns = List<Turn> where it.size <= 16
+
+test "the server agrees with the model as accounts are disabled and enabled" (turns: Turns) {
+  set_time_limit(2m)
+  play(() => {
+    var model = Model { verdicts: contested }, real = Real(contested)
+    expect agree(edit real, edit model, :open)
+    for turn in turns {
+      call: Call = match turn {
+        :go_on(person, allows) => model.next_call(person, allows)
+        :toggle(account) => :set_disabled(account, not model.disabled.has(account))
+        :reopen => :open
+        :withdraw(person) => :withdraw(person)
+        :demote_owner => :demote_owner
+      }
+
+      _ = agree(edit real, edit model, call)
+      expect real.shown() == model.shown()
+    }
+  })
+}
+
+fn agree(edit real: Real, edit model: Model, take call: Call) -> Bool {
   is_accepted = model.apply(call)
   expect real.apply(call) == is_accepted
+  if call is :set_disabled(account, false) { real.sign_in_again(account) }
   is_accepted
 }
 
@@ -291,10 +368,9 @@ fn Model.explains(self, outcomes: [(Call, Bool)], shown: [Text]) -> Bool {
 fn race(earlier: [Call], racing: [Call]) {
   late = each(0..=racing.size)
   play(() => {
-    var model = Model { verdicts: contested }
-    real = Real(contested)
-    expect agree(real, edit model, :open)
-    for call in earlier { expect agree(real, edit model, call) }
+    var model = Model { verdicts: contested }, real = Real(contested)
+    expect agree(edit real, edit model, :open)
+    for call in earlier { expect agree(edit real, edit model, call) }
     outcomes = simulate(only: [], () => tasks.map_index(racing.size, i => {
       if i == late { wait(1ms) }
       (copy racing[i], real.apply(racing[i]))
@@ -323,4 +399,12 @@ test "answers race with a withdrawal and a close" {
     [:start(:ann), :start(:bo)],
     [:answer(:ann, 1, true), :withdraw(:ann), :answer(:bo, 1, false), :close],
   )
+}
+
+test "a disabling races with the owner's opening of her study" {
+  race([:close], [:open, :set_disabled(:owner, true)])
+}
+
+test "a disabling races with a start and an answer" {
+  race([:start(:ann)], [:answer(:ann, 1, true), :set_disabled(:owner, true), :start(:bo)])
 }

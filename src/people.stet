@@ -13,7 +13,7 @@ import ./account { UserName }
 import ./account_mail
 import ./roles
 import ./roles { Role }
-import ./state { database, State }
+import ./state { database, State, Study }
 
 // If the role went to whoever joined first, a stranger could take over a new server. If no admin
 // can sign in, a new ADMIN_EMAIL adds another, who can then disable the old ones.
@@ -85,11 +85,30 @@ export mutation set_role(staff: Staff, edit _db: State, edit tx: Tx, email: Text
 // For someone who has left. They're signed out and can't sign in, and their rows stay.
 export mutation set_disabled(
   staff: Staff,
-  edit _db: State,
+  edit db: State,
   edit tx: Tx,
   email: Text,
   is_disabled: Bool,
 ) {
+  spec member_id = (old tx).members.by_name(email)?.id
+
+  // Nobody is left answering a study whose owner can't read the answers.
+  claim if succeeds and is_disabled {
+    every id: Text {
+      if db.studies.row(id) is some(study) and study.owner_id == member_id { not study.is_open }
+    }
+  }
+
+  // Closing those studies is all that it does to any study, design or answer.
+  claim identical(db, State { ..old db, studies: db.studies })
+  claim every id: Text {
+    db.studies.row(id) == (old db).studies.row(id)
+      or (is_disabled
+        and (old db).studies.row(id) is some(study)
+        and study.owner_id == member_id
+        and db.studies.row(id) == Study { ..study, is_open: false })
+  }
+
   id = id_to_change(edit tx, email)
   if is_disabled {
     members.disable(edit tx, id, members.as_staff(staff), database)
