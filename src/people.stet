@@ -82,7 +82,8 @@ export mutation set_role(staff: Staff, edit _db: State, edit tx: Tx, email: Text
   members.set_role(edit tx, id, role.rank(), members.as_staff(staff), database)
 }
 
-// For someone who has left. They're signed out and can't sign in, and their rows stay.
+// For someone who has left. They're signed out and can't sign in, and their rows stay. Their open
+// studies close, since nobody else could close them.
 export mutation set_disabled(
   staff: Staff,
   edit db: State,
@@ -112,8 +113,20 @@ export mutation set_disabled(
   id = id_to_change(edit tx, email)
   if is_disabled {
     members.disable(edit tx, id, members.as_staff(staff), database)
+    close_studies_of(edit db, tx, id)
   } else {
     members.enable(edit tx, id, members.as_staff(staff), database)
+  }
+}
+
+fn close_studies_of(edit db: State, tx: Tx, owner_id: Str) {
+  // State.rules needs this, and the prover doesn't know what `members.disable` does.
+  if tx.members.get(owner_id)?.disabled != true { panic("their account has just been disabled") }
+
+  for id in db.studies.all_with_key(it => it.owner, owner_id).keys() {
+    if db.studies.get(id) is some(study) and study.is_open {
+      db.studies.put(id, Study { ..study, is_open: false })
+    }
   }
 }
 

@@ -82,7 +82,16 @@ pub State is saved_state.Stored {
       tx.keeps_rule("only a researcher creates a study, and in their own name", by_researchers)
     proved require kept_by_researchers
 
-    by_owner = studies.all_old_rows(before.studies, study => study.owner_id == tx.user_id)
+    // The one exception is that an admin closes the studies of someone who is disabled.
+    studies_by_owner = studies.all_changes(before.studies, (_, old_study, new_study) => {
+      study = old_study else return true
+      study.owner_id == tx.user_id
+        or (tx.role >= Role.admin.rank()
+          and tx.members.get(study.owner_id)?.disabled == true
+          and new_study == Study { ..study, is_open: false })
+    })
+
+    by_owner = studies_by_owner
       and designs.all_old_rows(before.designs, stored => stored.owner == tx.user_id)
       and designs.all_new_values(before.designs, stored => stored.owner, id => id == tx.user_id)
     kept_by_owner = tx.keeps_rule("only its owner changes a study", by_owner)

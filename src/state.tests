@@ -68,6 +68,44 @@ test "only its owner changes a study" {
   expect broken_rule("ida", db => db.designs.put("draft", Private("bo", Design {}))) == rule
 }
 
+// Returns the rule that Bo would break by this edit, starting from a State in which Ida has an open
+// study and a closed one.
+fn broken_by_bo(role: Role, is_ida_disabled: Bool, make_edit: fn(edit State)) -> Text? {
+  var before = State {}, tx = saved_state.fake_tx("bo", Moment.epoch(), role.rank())
+  ida = members.add_account(edit tx, "ida@example.com", members.no_password(), database).id
+  if is_ida_disabled {
+    members.disable(edit tx, ida, members.allowed_by_app(), database)
+  }
+
+  for id in ["open", "closed"] {
+    before.studies.insert(id, Study { ..study_of(ida), is_open: id == "open" })
+    before.designs.insert(id, Private(ida, design_of(["A", "R"])))
+  }
+
+  var after = copy before
+  make_edit(edit after)
+  saved_state.run_rules(before, after, edit tx)
+  tx.broken_rule.map(error => Text(error.text()))
+}
+
+fn set_open(edit db: State, id: Str, is_open: Bool) {
+  expect db.studies.update(id, study => { study.is_open = is_open })
+}
+
+test "an admin may close a disabled owner's study, and do nothing else to it" {
+  rule = "only its owner changes a study"
+  expect broken_by_bo(:admin, true, db => set_open(edit db, "open", false)) is none
+  expect broken_by_bo(:admin, false, db => set_open(edit db, "open", false)) == rule
+  expect broken_by_bo(:researcher, true, db => set_open(edit db, "open", false)) == rule
+  expect broken_by_bo(:admin, true, db => set_open(edit db, "closed", true)) == rule
+  expect broken_by_bo(:admin, true, db => db.studies.remove("open")) == rule
+  expect broken_by_bo(:admin, true, db => db.designs.remove("closed")) == rule
+  expect broken_by_bo(:admin, true, db => {
+    set_open(edit db, "open", false)
+    expect db.studies.update("open", study => { study.details.title = "Mine" })
+  }) == rule
+}
+
 test "a study and its design go together" {
   rule = "a study and its design go together, and have the same owner"
   rank = Role.researcher.rank()
