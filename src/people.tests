@@ -1,11 +1,15 @@
-import calls { Seen }
-import test_tabs { css, open_tab }
-import server/scenarios { TestClient, anonymous, checkpoint }
+import calls { Edit, Seen }
+import tasks
+import test_tabs { BrowserTab, css, open_tab }
+import server/scenarios { TestClient, anonymous, checkpoint, wait }
 import ./account { joined, mailed_code, signed_in }
+import ./designing { TheoryText }
 import ./main { play }
 import ./people
 import ./reset
+import ./results
 import ./roles { Role }
+import ./sample
 import ./studies { researcher }
 import ./taking_part { opened_study, take_part }
 
@@ -146,5 +150,119 @@ test "a disabled researcher's studies take no starts or answers" with scenarios,
     expect tab.is_visible("You've withdrawn")
 
     take_part(newcomer, rivals_id, "A")
+  })
+}
+
+fn rows_of(tab: BrowserTab) -> List<Text> {
+  tab.texts(css("tbody td")).chunks(4).map(row => row.join("|"))
+}
+
+test "enabling a researcher reopens nothing, and she can go on from where she was"
+    with scenarios, test_tabs {
+  play(() => {
+    (work, office) = (fieldwork(), signed_in("admin").open_tab("/people"))
+    expect office.has_text(css("main"), "Disabling someone closes their open studies.")
+    for step in ["Change ida@example.com", "Disable"] { office.click(step) }
+    work.participants[2].send(Server.taking_part.withdraw(work.sample_id))
+    for step in ["Change ida@example.com", "Enable"] { office.click(step) }
+
+    (ida, newcomer) = (signed_in("ida"), joined("newcomer"))
+    tab = ida.open_tab("/")
+    expect tab.texts(css(".study-tile > *"))
+      == ["Numbers", "0 participants", "Draft", sample.title, "3 participants", "Closed"]
+    for study in ida.send(Server.studies.mine()) {
+      expect newcomer.send(Server.taking_part.start(study.id, Seen.of(study.details))) fails e
+        and e.kind is :not_found
+    }
+
+    tab.visit("/studies/{work.sample_id}/results")
+    expect rows_of(tab) == ["1|Finished|Strict|2", "2|In progress||1", "3|Withdrawn||0"]
+    tab.click("Open to participants")
+    expect work.participants[1].open_tab("/take/{work.sample_id}").is_visible("Question 2")
+  })
+}
+
+test "disabling a participant changes nothing in the study" with scenarios {
+  play(() => {
+    (id, ida) = (fieldwork().sample_id, signed_in("ida"))
+    (found, given) = (ida.send(Server.results.get(id)), ida.send(Server.results.answers(id)))
+    expect found.theories[0] == results.Tally { name: "Strict", people: 1 }
+    for is_disabled in [true, false] {
+      set_disabled_by_admin("p1", is_disabled)
+      expect ida.send(Server.studies.one(id)).status is :open
+      expect ida.send(Server.results.get(id)) == found
+      expect ida.send(Server.results.answers(id)) == given
+    }
+
+    signed_in("p1").send(Server.taking_part.withdraw(id))
+    expect ida.send(Server.results.get(id)).theories[0]
+      == results.Tally { name: "Strict", people: 0 }
+  })
+}
+
+test "an admin can't use or read someone's study, even once she's disabled" with scenarios {
+  play(() => {
+    (ida, admin) = (researcher("ida"), signed_in("admin"))
+    id = opened_sample(ida)
+    var study = ida.send(Server.studies.one(id))
+    if each(false, true) {
+      set_disabled_by_admin("ida", true)
+      study.status = :draft
+    }
+
+    retitling = Edit.of(study.details, studies.Details { ..study.details, title: "Mine" })
+    replies = [
+      admin.post_call(Server.studies.open(id)),
+      admin.post_call(Server.studies.close(id)),
+      admin.post_call(Server.studies.edit_details(id, retitling)),
+      admin.post_call(Server.designing.add_theory(id, TheoryText { name: "Mine" })),
+      admin.post_call(Server.studies.duplicate(id)),
+      admin.post_call(Server.studies.delete(Seen.of(study))),
+      admin.post_call(Server.studies.one(id)),
+      admin.post_call(Server.designing.get(id)),
+      admin.post_call(Server.results.get(id)),
+      admin.post_call(Server.results.answers(id)),
+    ]
+    for reply in replies { expect reply.status() == 404 }
+    expect admin.send(Server.studies.mine()).is_empty()
+  })
+}
+
+test "a study stays open if its owner is demoted, and closes if she's then disabled"
+    with scenarios {
+  play(() => {
+    (id, ann) = (opened_sample(invited("ida", each(:researcher, :admin))), joined("ann"))
+    signed_in("admin").send(Server.people.set_role("ida@example.com", :participant))
+    expect ann.send(Server.taking_part.list()).map(it => it.id) == [id]
+    set_disabled_by_admin("ida", true)
+    expect ann.send(Server.taking_part.list()).is_empty()
+  })
+}
+
+test "a study that's opened just as its owner is disabled doesn't stay open" with scenarios {
+  play(() => {
+    (ida, admin, ann) = (researcher("ida"), signed_in("admin"), joined("ann"))
+    opening = Server.studies.open(ida.send(Server.studies.load_sample()))
+    disabling = Server.people.set_disabled("ida@example.com", true)
+    (late, delay) = (each(0, 1), each(0ms, 1ms, 5ms))
+    simulate(only: [], () => {
+      _ = tasks.map_index(2, i => {
+        if i == late { wait(delay) }
+        if i == 0 { _ = ida.post_call(opening) } else { admin.send(disabling) }
+      })
+    })
+
+    expect ann.send(Server.taking_part.list()).is_empty()
+    set_disabled_by_admin("ida", false)
+    expect signed_in("ida").send(Server.studies.mine()).map(it => it.status) == [:draft]
+  })
+}
+
+test "someone can be disabled twice, or before they've accepted an invitation" with scenarios {
+  play(() => {
+    admin = signed_in("admin")
+    admin.send(Server.people.invite("Ann", "ann@example.com", :researcher))
+    for _ in 0..2 { set_disabled_by_admin("ann", true) }
+    expect admin.send(Server.people.list()).map(it => it.is_disabled) == [false, true]
   })
 }

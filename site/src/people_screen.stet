@@ -16,7 +16,10 @@ view PeopleScreen() at "/people" in Shell {
   live table = data_table.table(@everyone, person => person.email, @columns)
 
   <title>"People"</title>
-  <h1>"People"</h1>
+  <hgroup>
+    <h1>"People"</h1>
+    <p>"Disabling someone closes their open studies. Enabling them again reopens none."</p>
+  </hgroup>
   <data_table.DataTable table={@table} label="People">
     view cell(person, field) {
       match field {
