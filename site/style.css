@@ -107,9 +107,9 @@ dialog.editor { width: 36rem }
 .bar-name { overflow-wrap: anywhere }
 .bar-track { height: 1.6rem; border-radius: 0.3rem; background: var(--muted) }
 .bar-fill { height: 100%; border-radius: inherit; background: var(--primary); transition: width 0.4s }
-.at-none { padding-top: 0.6rem; border-top: 1px dashed var(--border) }
-.at-none .bar-name { font-style: italic }
-.at-none .bar-fill { background: var(--muted-foreground) }
+.tied, :not(.tied) + .at-none { padding-top: 0.6rem; border-top: 1px dashed var(--border) }
+:is(.tied, .at-none) .bar-name { font-style: italic }
+:is(.tied, .at-none) .bar-fill { background: var(--muted-foreground) }
 .footnote { font-size: 0.9em; overflow-wrap: anywhere }
 .data-table .wrap { min-width: 12rem; overflow-wrap: anywhere }
 .reason { white-space: pre-wrap }

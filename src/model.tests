@@ -124,6 +124,7 @@ fn Model.apply(edit self, call: Call) -> Bool {
 fn Model.shown(self) -> List<Text> {
   if @is_deleted { return [] }
   var lines = List<Text>(), ended = Map<Text, Int>(), offers = Map<Person, Text>()
+  ended["none"] = 0
   for i, row in @verdicts {
     lines.push("t{i} says {row.map(allows => word(allows)).join(" ")}")
     ended["t{i}"] = 0
@@ -136,14 +137,14 @@ fn Model.shown(self) -> List<Text> {
       standing = "withdrawn "
       progress = "withdrawn"
     } else if next is none {
-      standing = if left is [only] {
-        "finished {only}"
-      } else {
-        "finished None ({left.join(" or ")})"
+      standing = match left {
+        [] => "finished None"
+        [only] => "finished {only}"
+        else => "finished Tied ({left.join(" or ")})"
       }
 
       progress = "finished"
-      ended.get_or_insert(left.join("+"), 0) += 1
+      ended.get_or_insert(if left.is_empty() { "none" } else { left.join("+") }, 0) += 1
     } else if @is_open and next is some(example) {
       progress = "question {taker.said.size + 1}: code {example}"
     }
@@ -260,6 +261,7 @@ fn Real.shown(self) -> List<Text> {
     found = @owner.send(Server.results.get(study.id))
     for tally in found.theories { lines.push("{tally.people} at {tally.name}") }
     for tie in found.ties { lines.push("{tie.people} at {tie.names.join("+")}") }
+    lines.push("{found.at_none} at none")
     for it in found.participants {
       lines.push("{it.number} gave {it.answer_count}: {it.standing.name} {it.ended_at}")
     }

@@ -11,7 +11,7 @@ import ./results
 import ./roles { Role }
 import ./sample
 import ./studies { researcher }
-import ./taking_part { opened_study, take_part }
+import ./taking_part { opened_sample, opened_study, take_part }
 
 // Returns someone whom the admin has invited.
 pub fn invited(name: Str, role: Role = :participant) -> TestClient {
@@ -102,12 +102,6 @@ test "someone who has been disabled can be enabled again" with scenarios, test_t
 
 fn set_disabled_by_admin(name: Str, is_disabled: Bool) {
   signed_in("admin").send(Server.people.set_disabled("{name}@example.com", is_disabled))
-}
-
-fn opened_sample(owner: TestClient) -> Text {
-  id = owner.send(Server.studies.load_sample())
-  owner.send(Server.studies.open(id))
-  id
 }
 
 data Fieldwork { sample_id: Text, unstarted_id: Text, participants: List<TestClient> }

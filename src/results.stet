@@ -8,8 +8,9 @@ import ./state { Sitting, State }
 
 pub type Standing = finished | in_progress | withdrawn
 
-// Theories are given by name. NOTES.md says why a tie is what counts as none.
-pub type Outcome = at_theory(Text) | at_none(tied: List<Text>) | in_progress | withdrawn
+// Theories are given by name. Nobody ends at none today, since either answer to a question leaves
+// some theory standing.
+pub type Outcome = at_theory(Text) | tied(List<Text>) | at_none | in_progress | withdrawn
 
 pub fn outcome_of(frozen: Design, sitting: Sitting) -> Outcome {
   // Nobody is counted at a theory that they contradicted, or while another theory fits them too.
@@ -17,16 +18,27 @@ pub fn outcome_of(frozen: Design, sitting: Sitting) -> Outcome {
     survivors(frozen, sitting.answers) is [only] and only.name == name
   }
 
-  // Nobody who has finished is left out, or is put at none when just one theory fits them.
+  // Nobody who has finished is left out, or is tied unless several theories fit them.
   claim (result is :withdrawn) == sitting.has_withdrawn
-  claim (result is :at_theory(_) | :at_none(_)) == has_finished(frozen, sitting)
+  claim (result is :at_theory(_) | :tied(_) | :at_none) == has_finished(frozen, sitting)
   claim if result is :at_theory(name) { names_left(frozen, sitting) == [name] }
-  claim if result is :at_none(tied) { names_left(frozen, sitting) == tied and tied.size != 1 }
+  claim if result is :tied(names) { names_left(frozen, sitting) == names and names.size > 1 }
+
+  // Nobody whom a theory fits is at none.
+  claim if result is :at_none {
+    every theory in frozen.theories {
+      any answer in sitting.answers { theory.verdicts.get(answer.example_id) != answer.verdict }
+    }
+  }
 
   if sitting.has_withdrawn { return :withdrawn }
   if next_example(frozen, sitting.answers) is not none { return :in_progress }
   left = survivors(frozen, sitting.answers)
-  if left is [theory] { :at_theory(theory.name) } else { :at_none(left.map(it => it.name)) }
+  match left {
+    [] => :at_none
+    [theory] => :at_theory(theory.name)
+    else => :tied(left.map(it => it.name))
+  }
 }
 
 pub data Participant { key number: Int, standing: Standing, ended_at: Text, answer_count: Int }
@@ -37,13 +49,14 @@ pub fn Participant.new(sitting: Sitting, outcome: Outcome) -> Participant {
   Participant {
     number: sitting.number,
     standing: match outcome {
-      :at_theory(_) | :at_none(_) => :finished
+      :at_theory(_) | :tied(_) | :at_none => :finished
       :in_progress => :in_progress
       :withdrawn => :withdrawn
     },
     ended_at: match outcome {
       :at_theory(name) => name
-      :at_none(tied) => "None ({tied.join(" or ")})"
+      :tied(names) => "Tied ({names.join(" or ")})"
+      :at_none => "None"
       :in_progress | :withdrawn => ""
     },
     answer_count: sitting.answers.size,
@@ -52,11 +65,16 @@ pub fn Participant.new(sitting: Sitting, outcome: Outcome) -> Participant {
 
 pub data Tally { name: Text, people: Int }
 
-// Those who ended at none, and were left with just these theories. The names are kept apart, since
+// Those who ended tied, and were left with just these theories. The names are kept apart, since
 // one may have an "or" in it.
 pub data Tie { names: List<Text>, people: Int }
 
-pub data Results { theories: List<Tally>, ties: List<Tie>, participants: List<Participant> }
+pub data Results {
+  theories: List<Tally>,
+  ties: List<Tie>,
+  at_none: Int,
+  participants: List<Participant>,
+}
 
 export query get(user: User, db: State, study_id: Text) -> Results {
   claim succeeds
@@ -74,7 +92,7 @@ fn summarize(frozen: Design, sittings: [Sitting]) -> Results {
   claim is_summary(result, frozen, sittings)
 
   var at_theory: Map<Text, Int> = Map.of(frozen.theories, theory => (theory.name, 0))
-  var at_tie = Map<List<Text>, Int>(), participants = List<Participant>()
+  var at_tie = Map<List<Text>, Int>(), at_none = 0, participants = List<Participant>()
   for done, sitting in sittings {
     invariant every theory in frozen.theories { at_theory.has(theory.name) }
     invariant every name: Text {
@@ -82,23 +100,28 @@ fn summarize(frozen: Design, sittings: [Sitting]) -> Results {
     }
 
     invariant every names: List<Text> {
-      names.size == 1 or (at_tie.get(names) else 0) == ending_with(names, frozen, sittings[..done])
+      names.size <= 1 or (at_tie.get(names) else 0) == ending_with(names, frozen, sittings[..done])
     }
 
-    invariant every names, _ in at_tie { names.size != 1 }
-    invariant at_theory.values().sum() + at_tie.values().sum()
+    invariant every names, _ in at_tie { names.size > 1 }
+    invariant at_theory.values().sum() + at_tie.values().sum() + at_none
       == sittings[..done].count(it => has_finished(frozen, it))
-    invariant at_tie.values().sum() == sittings[..done].count(it => has_ended_at_none(frozen, it))
+    invariant at_tie.values().sum() == sittings[..done].count(it => has_ended_tied(frozen, it))
+    invariant at_none == ending_with([], frozen, sittings[..done])
+    invariant participants.size == done
+    invariant every i, row in participants { describes(row, frozen, sittings[i]) }
 
     outcome = outcome_of(frozen, sitting)
     participants.push(Participant(sitting, outcome))
     if outcome is :at_theory(name) { at_theory.get_or_insert(name, 0) += 1 }
-    if outcome is :at_none(tied) { at_tie.get_or_insert(tied, 0) += 1 }
+    if outcome is :tied(names) { at_tie.get_or_insert(names, 0) += 1 }
+    if outcome is :at_none { at_none += 1 }
   }
 
   Results {
     theories: at_theory.map((name, people) => Tally { name, people }).sorted_by(it => -it.people),
     ties: at_tie.map((names, people) => Tie { names, people }).sorted_by(it => -it.people),
+    at_none,
     participants,
   }
 }
@@ -130,7 +153,7 @@ export query answers(user: User, db: State, study_id: Text) -> List<GivenAnswer>
 
 spec fn is_summary(shown: Results, frozen: Design, sittings: [Sitting]) -> Bool {
   at_a_theory = shown.theories.sum(it => it.people)
-  at_none = shown.ties.sum(it => it.people)
+  tied = shown.ties.sum(it => it.people)
 
   // Every theory is listed, and each count is of just the people who ended there.
   has_every_theory = every theory in frozen.theories {
@@ -142,19 +165,21 @@ spec fn is_summary(shown: Results, frozen: Design, sittings: [Sitting]) -> Bool 
   }
 
   ties_are_right = every tie in shown.ties {
-    tie.names.size != 1 and tie.people == ending_with(tie.names, frozen, sittings)
+    tie.names.size > 1 and tie.people == ending_with(tie.names, frozen, sittings)
   }
 
-  none_is_right = at_none == sittings.count(it => has_ended_at_none(frozen, it))
+  tied_is_right = tied == sittings.count(it => has_ended_tied(frozen, it))
+  none_is_right = shown.at_none == ending_with([], frozen, sittings)
 
   // Nobody who has finished is missed or counted twice, and nobody else is counted.
-  adds_up = at_a_theory + at_none == sittings.count(it => has_finished(frozen, it))
+  adds_up = at_a_theory + tied + shown.at_none == sittings.count(it => has_finished(frozen, it))
 
   lists_everyone = shown.participants.size == sittings.size
     and every i, row in shown.participants { describes(row, frozen, sittings[i]) }
   has_every_theory
     and theories_are_right
     and ties_are_right
+    and tied_is_right
     and none_is_right
     and adds_up
     and lists_everyone
@@ -168,8 +193,8 @@ spec fn names_left(frozen: Design, sitting: Sitting) -> [Text] {
   fitting(frozen, sitting.answers).map(it => it.name)
 }
 
-spec fn has_ended_at_none(frozen: Design, sitting: Sitting) -> Bool {
-  has_finished(frozen, sitting) and names_left(frozen, sitting).size != 1
+spec fn has_ended_tied(frozen: Design, sitting: Sitting) -> Bool {
+  has_finished(frozen, sitting) and names_left(frozen, sitting).size > 1
 }
 
 // How many people have finished with just these theories left.

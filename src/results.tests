@@ -1,5 +1,5 @@
 import calls { Edit }
-import test_tabs { css }
+import test_tabs { BrowserTab, css }
 import server/scenarios { TestClient, becomes_true }
 import ../share/design { Name, design_of }
 import ../share/questioning { Answer, Reason }
@@ -7,7 +7,7 @@ import ./account { joined }
 import ./designing { ExampleText, TheoryText }
 import ./main { play }
 import ./studies { Details, researcher }
-import ./taking_part { opened_study, take_part }
+import ./taking_part { opened_sample, opened_study, take_part }
 
 test "two ties are counted apart, even if their names read the same when joined" {
   var frozen = design_of(["A", "A", "R", "R"])
@@ -24,6 +24,18 @@ test "two ties are counted apart, even if their names read the same when joined"
   ]
 }
 
+// No participant can give these answers, since e1 isn't asked once one theory is left.
+test "only someone who contradicts every theory is at None" {
+  sittings = [Verdict.rejected, :allowed].map(verdict => Sitting {
+    number: 1,
+    answers: [Answer { example_id: "e0", verdict: :allowed }, Answer { example_id: "e1", verdict }],
+  })
+
+  found = summarize(design_of(["AA", "RR"]), sittings)
+  expect found.at_none == 1 and found.ties == [] and found.theories.map(it => it.people) == [1, 0]
+  expect found.participants.map(it => it.ended_at) == ["None", "t0"]
+}
+
 // e0 is asked first. Allowing it leads to e1, which decides between t0 and t1. Rejecting it leads
 // to e2, which decides between t2 and the twins t3 and t4.
 pub fn study_with_answers(owner: TestClient) -> Text {
@@ -36,7 +48,7 @@ pub fn study_with_answers(owner: TestClient) -> Text {
   id
 }
 
-test "each person who has finished is counted at one theory or at none" with scenarios, test_tabs {
+test "each person who has finished is counted at one theory or as tied" with scenarios, test_tabs {
   play(() => {
     ida = researcher("ida")
     id = study_with_answers(ida)
@@ -46,27 +58,26 @@ test "each person who has finished is counted at one theory or at none" with sce
 
     expect tab.texts(css(".stats dt")) == ["Started", "Finished", "In progress", "Withdrawn"]
     expect tab.texts(css(".stats dd")) == ["8", "6", "1", "1"]
-    expect tab.texts(css(".bar-name")) == ["t1", "t0", "t2", "t3", "t4", "None"]
-    expect tab.texts(css(".bars strong")) == ["3", "1", "0", "0", "0", "2"]
-    expect tab.texts(css(".bars .muted")) == ["50%", "17%", "0%", "0%", "0%", "33%"]
-    expect tab.attribute(css(".at-none .bar-fill"), "style") is some(style)
-      and style.contains("33%")
+    expect tab.texts(css(".bar-name")) == ["t1", "t0", "t2", "t3", "t4", "Tied", "None"]
+    expect tab.texts(css(".bars strong")) == ["3", "1", "0", "0", "0", "2", "0"]
+    expect tab.texts(css(".bars .muted")) == ["50%", "17%", "0%", "0%", "0%", "33%", "0%"]
+    expect tab.attribute(css(".tied .bar-fill"), "style") is some(style) and style.contains("33%")
     expect tab.texts(css(".ties li")) == ["t3 or t4: 2 people"]
     expect tab.texts(css("tbody td")).chunks(4).map(row => row.join("|")) == [
       "1|Finished|t1|2",
-      "2|Finished|None (t3 or t4)|2",
+      "2|Finished|Tied (t3 or t4)|2",
       "3|Finished|t1|2",
       "4|Finished|t0|2",
       "5|In progress||1",
       "6|Finished|t1|2",
-      "7|Finished|None (t3 or t4)|2",
+      "7|Finished|Tied (t3 or t4)|2",
       "8|Withdrawn||0",
     ]
   })
 }
 
 // Each figure differs from those that it could be mistaken for.
-test "several ties add up to none, and each stage has its own count" with scenarios, test_tabs {
+test "several ties add up to one bar, and each stage has its own count" with scenarios, test_tabs {
   play(() => {
     ida = researcher("ida")
     id = opened_study(ida, ["AA", "AA", "AR", "RR", "RR"])
@@ -76,9 +87,57 @@ test "several ties add up to none, and each stage has its own count" with scenar
 
     tab = ida.open_tab("/studies/{id}/results")
     expect tab.texts(css(".stats dd")) == ["7", "5", "2", "0"]
-    expect tab.texts(css(".bar-name")) == ["t2", "t0", "t1", "t3", "t4", "None"]
-    expect tab.texts(css(".bars strong")) == ["1", "0", "0", "0", "0", "4"]
+    expect tab.texts(css(".bar-name")) == ["t2", "t0", "t1", "t3", "t4", "Tied", "None"]
+    expect tab.texts(css(".bars strong")) == ["1", "0", "0", "0", "0", "4", "0"]
     expect tab.texts(css(".ties li")) == ["t0 or t1: 3 people", "t3 or t4: 1 person"]
+  })
+}
+
+fn bars_of(tab: BrowserTab) -> List<Text> {
+  tab.texts(css(".bars > li > :not(.bar-track)")).chunks(3).map(bar => bar.join(" "))
+}
+
+test "people whom two theories fit are tied, and aren't at None" with scenarios, test_tabs {
+  play(() => {
+    ida = researcher("ida")
+    id = opened_study(ida, ["AA", "AR", "RR", "RR"])
+    names: List<Name> = ["Loose", "Middle", "Strict", "Nominal"]
+    for i, theory in ida.send(Server.designing.get(id)).theories {
+      renaming = Edit.of(TheoryText { name: theory.name }, TheoryText { name: names[i] })
+      _ = ida.send(Server.designing.edit_theory(id, theory.id, renaming))
+    }
+
+    tab = ida.open_tab("/studies/{id}")
+    expect tab.texts(css(".alert.warning"))
+      == ["No example separates Strict and Nominal, so anyone who fits them ends tied."]
+
+    for i, answers in ["R", "AR", "AA", "R"] { take_part(joined("p{i}"), id, answers) }
+    tab.click("Results")
+    expect bars_of(tab)
+      == ["Loose 1 25%", "Middle 1 25%", "Strict 0 0%", "Nominal 0 0%", "Tied 2 50%", "None 0 0%"]
+    expect tab.texts(css(".ties li")) == ["Strict or Nominal: 2 people"]
+    expect tab.texts(css("tbody td")).chunks(4).map(row => row.join("|")) == [
+      "1|Finished|Tied (Strict or Nominal)|1",
+      "2|Finished|Middle|2",
+      "3|Finished|Loose|2",
+      "4|Finished|Tied (Strict or Nominal)|1",
+    ]
+  })
+}
+
+test "with nobody tied there's no Tied bar, and None is shown and explained"
+    with scenarios, test_tabs {
+  play(() => {
+    ida = researcher("ida")
+    id = opened_sample(ida)
+    take_part(joined("ann"), id, "RR")
+    tab = ida.open_tab("/studies/{id}/results")
+    bars = bars_of(tab)
+    expect bars.size == 7 and bars[0] == "Strict 1 100%" and bars[6] == "None 0 0%"
+    expect not tab.has_text(css("main"), "Tied")
+    expect tab.has_text(css(".footnote"), "None means that no theory matches every answer.")
+    expect tab.has_text(css(".footnote"), "It's 0 because")
+    expect tab.has_text(css(".footnote"), "not that the person would agree with its other verdicts")
   })
 }
 

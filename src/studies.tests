@@ -40,7 +40,7 @@ test "a study opens only once it's ready, and has to stay so" with scenarios, te
     expect tab.has_text(css("body"), "This study can't open yet. It needs 1 more verdict.")
 
     tab.click("e0 is rejected by t2")
-    expect tab.is_visible("No example separates t0 and t1, so anyone who fits them ends at none.")
+    expect tab.is_visible("No example separates t0 and t1, so anyone who fits them ends tied.")
     tab.click("Open to participants")
     expect tab.texts(css(".study-status")) == ["Open"]
 

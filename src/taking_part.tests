@@ -17,6 +17,12 @@ pub fn opened_study(owner: TestClient, rows: [Text], title: Str = "Numbers") -> 
   id
 }
 
+pub fn opened_sample(owner: TestClient) -> Text {
+  id = owner.send(Server.studies.load_sample())
+  owner.send(Server.studies.open(id))
+  id
+}
+
 // Has someone start a study and give these answers, such as "AR".
 pub fn take_part(person: TestClient, id: Str, answers: Str, reason: Reason = "") {
   details = person.send(Server.taking_part.one(id)).details

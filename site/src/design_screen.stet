@@ -35,7 +35,7 @@ view Advice(design: Design) {
     for i, group in readiness.twins(design) key i {
       names = group.map(it => it.name).join(" and ")
       <p class="alert warning">
-        "No example separates {names}, so anyone who fits them ends at none."
+        "No example separates {names}, so anyone who fits them ends tied."
       </p>
     }
   }

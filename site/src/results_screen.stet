@@ -1,4 +1,4 @@
-// How many people ended at each theory or at none.
+// How many people ended at each theory, tied, or at none.
 import extra/data_table
 import ../../src/results { Participant, Results, Standing }
 import ./study_layout { StudyLayout }
@@ -29,6 +29,7 @@ table label_of(standing: Standing) -> Str {
 
 view Endings(found: Results) {
   live finished = found.participants.count(it => it.standing is :finished)
+  live tied = found.ties.sum(it => it.people)
 
   <section>
     <hgroup>
@@ -38,12 +39,21 @@ view Endings(found: Results) {
       for tally in found.theories key tally.name {
         <Bar name={tally.name} people={tally.people} total={@finished}/>
       }
-      <Bar class="at-none" name="None" people={found.ties.sum(it => it.people)} total={@finished}/>
+      if @tied > 0 {
+        <Bar class="tied" name="Tied" people={@tied} total={@finished}/>
+      }
+      <Bar class="at-none" name="None" people={found.at_none} total={@finished}/>
     </ul>
     <div class="footnote muted">
       <p>
-        "None means no single theory: several fit, and no example tells them apart. Nobody can contradict them all, since questioning stops when one is left."
+        "None means that no theory matches every answer. It's 0 because people are only asked about examples that the remaining theories disagree on, so either answer leaves at least one."
       </p>
+      <p>
+        "Ending at a theory means that it fits the answers given, and not that the person would agree with its other verdicts."
+      </p>
+      if @tied > 0 {
+        <p>"Tied means that several theories fit, and no example tells them apart."</p>
+      }
       <ul class="ties">
         for i, tie in found.ties key i {
           <li>
