@@ -304,3 +304,25 @@ test "on a phone, a line that wraps can be told from two lines" with scenarios, 
     expect tab.count(css(".code-lines.has-numbers")) == 1
   })
 }
+
+test "whatever the introduction says, people read how anonymous they are before they start"
+    with scenarios, test_tabs {
+  set_time_limit(3m)
+  play(() => {
+    ida = researcher("ida")
+    id = opened_sample(ida)
+    details = ida.send(Server.studies.one(id)).details
+    rewriting = Edit.of(details, Details { ..details, introduction: "Hello" })
+    _ = ida.send(Server.studies.edit_details(id, rewriting))
+    tab = joined("ann").open_tab("/take/{id}")
+    tab.resize(390, 800)
+
+    expect tab.texts(css(".written")) == ["Hello"] and tab.is_visible("Start")
+    expect tab.texts(css(".terms li"))[1..4] == [
+      "The researcher sees your answers under a number, and not your name.",
+      "But the researcher sees answers as they arrive, so could work out which are yours by knowing when you took part.",
+      "Whoever runs the server can see who gave each answer.",
+    ]
+    expect not tab.overflows_horizontally(css("html, .terms"))
+  })
+}

@@ -43,6 +43,11 @@ view Introduction(study: Questionnaire) {
         <Icon name={icons.hash}/>
         "The researcher sees your answers under a number, and not your name."
       </li>
+      <li>
+        <Icon name={icons.clock}/>
+        "But the researcher sees answers as they arrive, so could work out which are yours by knowing when you took part."
+      </li>
+      <li><Icon name={icons.server}/>"Whoever runs the server can see who gave each answer."</li>
       <li><Icon name={icons.door_open}/>"You can withdraw at any time."</li>
     </ul>
     <button class="primary" on.click={await Server.taking_part.start(study.id, @decision.seen)}>
