@@ -1,4 +1,5 @@
 // The server's routes.
+import system
 import server/backend
 import server/http
 import ./account
@@ -22,11 +23,14 @@ pub fn config() -> http.Config {
 pub fn add(edit router: backend.Router) {
   account.add_routes(edit router)
   designing.add_routes(edit router)
-  people.add_routes(edit router)
   reset.add_routes(edit router)
   results.add_routes(edit router)
   studies.add_routes(edit router)
   taking_part.add_routes(edit router)
+
+  // These are only for admins, who have to be able to disable someone with any number of studies.
+  router.with(http.Options { memory: system.no_limit }, group => people.add_routes(edit group))
+
   backend.add_sign_out(edit router, database)
   router.background(() => account_mail.send_codes(database))
   router.background(() => account_mail.send_links(database))

@@ -3,7 +3,7 @@
 # default. Each has the longest title and introduction.
 import contextlib, http.client, json, os, subprocess, time, uuid
 
-STUDY_COUNT = 10_000
+STUDY_COUNT = 17_000
 PASSWORD = "a-long-password"
 
 
@@ -58,11 +58,15 @@ with server_with_admin("ida@example.com") as ida:
         "now": {"title": "😀" * 100, "introduction": "😀" * 4_000},
     }
     ida.call("studies/edit_details", id=original, change=change)
-    for _ in range(STUDY_COUNT):
-        ida.call("studies/open", id=ida.call("studies/duplicate", id=original))
+    copies = [ida.call("studies/duplicate", id=original) for _ in range(STUDY_COUNT)]
+    for id in copies:
+        ida.call("studies/open", id=id)
 
 with server_with_admin("admin@example.com") as admin:
     admin.call("people/set_disabled", email="ida@example.com", is_disabled=True)
 
 with server_with_admin("admin@example.com") as admin:
-    assert admin.call("taking_part/list") == [], "some of her studies are still open"
+    admin.call("people/set_disabled", email="ida@example.com", is_disabled=False)
+    ida = Client("ida@example.com")
+    for id in copies:
+        assert ida.call("studies/one", id=id)["status"] == "draft", f"{id} is still open"
