@@ -1,12 +1,19 @@
 # Should This Be Allowed
 
-A questionnaire that finds out which of several type rules a programmer intuitively follows. A researcher enters short examples, and records whether each of her theories allows them. Participants judge one example at a time, and each is chosen to split the theories that still fit them as evenly as possible. She sees how many people ended at each theory, or at none. NOTES.md has the rules, and the open questions, such as what "none" means.
+A questionnaire that finds out which of several type rules a programmer intuitively follows. A researcher enters short examples, and records whether each of her theories allows them. Participants judge one example at a time, and each is chosen to split the theories that still fit them as evenly as possible. She sees how many people ended at each theory, tied between several, or at none. NOTES.md has the rules.
 
 ## Starting it
 
     ADMIN_EMAIL=you@example.com ADMIN_PASSWORD=a-long-password stet run --watch
 
-That needs Node 22.15 or later, serves http://127.0.0.1:8081, and prints the mail that it would send. Sign in, load the sample study, open it, and send people its link. Anyone can join as a participant. Admins appoint researchers on the People screen, and can demote or disable each other.
+That needs Node 22.15 or later, serves http://127.0.0.1:8081, and prints the mail that it would send. Sign in, load the sample study, open it, and send people its link. Anyone can join as a participant. Admins appoint researchers on the People screen, and can demote or disable each other. Disabling someone closes their open studies.
+
+## Limits to know before a real study
+- **None is always 0.** It counts people whom no theory fits, but an example is only asked if the remaining theories disagree on it, so either answer leaves one. Even someone who answers at random ends at a theory or tied. Ending at a theory means that it fits the answers given, and not that the person would agree with its other verdicts.
+- **Participants aren't fully anonymous.** The researcher sees them by number, but results are live, so she could work out who is who from when they took part. Whoever runs the server can see who gave each answer. Participants are told both before they start.
+- **Anyone with an email address can join.** A start by anyone freezes a study, and someone with two addresses can be counted twice. To allow only invited people, set `anyone_may_join` to false in share/joining.stet and build again. An admin then invites each person on the People screen. That covers the whole server, and people who have already joined stay until they're disabled.
+- **A disabled participant is still counted,** and has to be enabled again to withdraw.
+- **An earlier release left a disabled researcher's studies open,** and upgrading doesn't close them. To close them, enable her and disable her again.
 
 ## What's proved
 `stet prove` shows these for every input. It takes the store's word for how rows are saved and read, and sign-in's for who is calling. It says nothing of a call that panics, or of the page.
@@ -24,12 +31,16 @@ That needs Node 22.15 or later, serves http://127.0.0.1:8081, and prints the mai
 - A start, an answer or a withdrawal changes nothing but that person's part in that study, and a second start changes nothing.
 
 **The counts** (src/results.stet)
-- A study's owner is never refused its results. They list every theory, with the number of people who finished with just that one left. Each tie's count is right too, and the ties add up to those who finished at no single theory.
-- Everyone who has finished is counted once, and nobody who is in progress or has withdrawn is counted. Everyone who has started is listed once, with the right status.
+- A study's owner is never refused its results. They list every theory, with the number of people who finished with just that one left. Each tie's count is right too, and the ties add up to those who finished with several left. None counts just those who finished with no theory left, so nobody whom a theory fits is there.
+- Everyone who has finished is counted once, at a theory, as tied or at None, and nobody who is in progress or has withdrawn is counted. Everyone who has started is listed once, with the right status.
 - Theories are counted by name, so this rests on their names being different, which is checked as below.
 
+**Disabling an account** (src/people.stet)
+- A disabling that's accepted leaves none of that account's studies open. It changes nothing else about any study, design or answer, and enabling changes none of them at all.
+- The compiler checks that no other code disables anyone.
+
 **Every mutation,** including any that's added later (src/state.stet)
-- Only a researcher or an admin creates a study, and nobody changes someone else's study or answers.
+- Only a researcher or an admin creates a study, and nobody changes someone else's study or answers, except that an admin closes a disabled owner's study. That its owner is disabled is checked on every call.
 - An open study is ready. Once anyone has started a study, it stays, and its theories, examples and verdicts never change.
 - People start and answer only open studies that aren't their own. Each saved answer is to the example that was picked, and is never changed. Whoever withdraws loses them all, and can't start again.
 - A participant gets the next number and keeps it, so no two in a study have the same one.
@@ -51,8 +62,9 @@ The compiler also checks that only the functions listed in src/main.stet can loo
 - The other routes give away no secret, and a study's owner can't tell who a participant is. Tests compare every route's replies with one thing changed: a verdict, a name, a description, a label, an answer, the theory that someone ends at, who gave which answers, or who joined first. Nothing checks timing, so an owner who watches someone start can tell which number they got.
 - An edit to a design saves what was entered, the Answers tab lists what was saved, and the results are in order of size. src/model.tests compares the server with a plain model, on generated studies and calls.
 - An example is refused if it differs from another only in spaces at the ends of its lines, tabs, line endings or how an accent was typed. Letters that merely look alike aren't noticed.
-- Accounts and roles.
-- Everything about the page, including its percentages and its totals for None and for each status. Of its looks, tests check only that the study screens fit their longest text, and that an example's long lines wrap and are numbered.
+- Accounts and roles. That includes that an admin's disabling is accepted, and that the person can then do nothing, even by a call that's already on its way. test/many_studies.py, which needs Python 3.9, disables someone with 17,000 open studies.
+- That None stays at 0, and how a tie or None is worded in the list of participants.
+- Everything about the page, including its percentages and its totals for Tied and for each status, and what it tells participants about anonymity. Of its looks, tests check only that the study screens fit their longest text, and that an example's long lines wrap and are numbered.
 - Races, lost replies, crashes and restarts. Each race gets some dozens of orders, and not all of them.
 
 ## The code
