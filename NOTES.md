@@ -6,8 +6,9 @@ There are none.
 ## Rules that always hold
 Who may see and do what:
 - Only a researcher or an admin can create a study.
-- Only a study's owner can change it, or see its theories, verdicts and results. That shuts out admins and other researchers too. The one exception is that an admin who disables an account thereby closes its open studies.
+- Only a study's owner can change it, or see its theories, verdicts, number of checking questions and results. That shuts out admins and other researchers too. The one exception is that an admin who disables an account thereby closes its open studies.
 - Participants never see the theories' verdicts.
+- Once someone's checks begin, nothing that they're sent depends on whether they agree with them. Nothing marks a question as a check to them.
 - Nobody takes part in their own study, since they know its verdicts.
 - Nobody can answer or withdraw for someone else.
 - Nothing that a study's owner is sent says who a participant is, even if the owner is an admin. So the list of accounts is in order of address, and doesn't show when anyone joined.
@@ -18,28 +19,35 @@ Disabling an account:
 - Disabling or enabling an account changes no design, answer or count, and nothing else about any study. So a disabled participant is still counted, and an admin can't learn their number by watching it drop out.
 
 Studies:
-- Once anyone starts a study, its theories, examples and verdicts never change.
+- Once anyone starts a study, its theories, examples, verdicts and number of checking questions never change.
 - An open study has a verdict from every theory on every example, and at least one example that theories disagree on.
 - Nobody starts or answers a study that isn't open.
 - No two of a study's theories share an id or a name, and no two of its examples share an id, a label or their code.
 - A participant's number never changes, and nobody else in that study has it.
 
 Questioning:
-- A theory survives only if it matches every answer that the person gave.
-- The next example is the one that most evenly splits the surviving theories.
+- A theory survives only if it matches every answer that the person gave, checks included.
+- While some example separates the surviving theories, the next is the one that most evenly splits them.
 - Nobody is asked the same example twice in a study.
-- Questioning stops when no example can separate the survivors, and not before.
+- When no example separates the survivors, those are the theories that the person is checked against. They're then asked the study's number of checks, or as many as there are examples left, even after disagreeing with one. Questioning stops then, and not before.
+- Each check is the unasked example on which the most of the study's theories disagree with those being checked, even if none does.
 - An answer can't be changed, and nobody takes a study twice.
 - Everyone who has finished is counted once: at a theory if it's the only survivor, as tied if there are several, or at None if no theory matches every answer that they gave. Nobody whom a theory fits is at None.
 
 ## Other rules
-- If several examples split the survivors equally well, the one that was added first is asked.
+- If several examples split the survivors equally well, or would be equally good checks, the one that was added first is asked.
+- "Checking questions", on the Design tab, is a whole number from 0 to 10. It's 0 in a new study, the sample and any study that was saved without one, and a copy keeps it.
+- Once a study is ready, the Design tab gives the fewest and the most questions that anyone can be asked, checks included.
+- A check looks like any other question, continues the numbering, and takes a reason. A person is in progress until their last check is answered.
 - Participants aren't shown the theories' names, the examples' labels or where they ended, since those would give verdicts away.
 - The owner sees participants by number, in the order that they started, and not by name.
 - Results are live. So before they start, participants are told that they're shown by number, that the researcher could work out which answers are theirs from when they took part, and that whoever runs the server can see who gave each answer. The owner can't edit this away.
 - After the theories' bars comes Tied, shown only if someone is tied, and then None, always shown. Percentages are of those who have finished, and each tie is listed below with its count.
 - In the list of participants, a tie reads "Tied (Strict or Nominal)", with the names in the design's order.
-- The Results tab says why None is 0, and that ending at a theory doesn't mean agreeing with its other verdicts.
+- The Results tab says that ending at a theory doesn't mean agreeing with its other verdicts. In a study with checks, it says that one disagreement is enough for None. In one without, it says why None is 0, and mentions the setting.
+- In a study with checks, the list of participants has None as "None (checked against Strict or Nominal)". Its Checks column gives how many a finished person agreed with, as in "1 of 2", or "0 of 0" if no example was left.
+- "How the theories held up", in a study with checks, counts only people who finished and had at least one check. For each theory or tie that they were checked against, it gives how many were checked and how many agreed with every check. Under that is each example in the order asked, with the expected verdict and how many disagreed. Those with the most people checked come first, and equals go in the design's order of their first theory.
+- In a study with checks, the Answers tab marks each check "Agrees" or "Disagrees", even if that person is still in progress, and can be filtered to either.
 - The Design tab warns that anyone who fits theories that no example separates ends tied.
 - Every open study is listed for everyone who is signed in.
 - An open study can be edited until someone starts, but an edit that would leave it unready is refused.
