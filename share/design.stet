@@ -1,4 +1,5 @@
-// A study's design is its theories, its examples, and each theory's verdict on each example.
+// A study's design is its theories, its examples, each theory's verdict on each example, and how
+// many checking questions it asks.
 import json { Json }
 import unicode
 
@@ -16,6 +17,8 @@ pub type Description = Text where it.char_count() <= 300, "Keep this to 300 char
 
 pub type Code = Text where not it.is_blank() and it.char_count() <= 2_000
 
+pub type CheckCount = Int where 0 <= it <= 10, "Enter a whole number from 0 to 10."
+
 // `verdicts` is by example id, and has no entry for one that hasn't been recorded yet.
 pub data Theory {
   key id: Text,
@@ -27,7 +30,11 @@ pub data Theory {
 // Participants are shown only the code.
 pub data Example { key id: Text, label: Name, code: Code }
 
-pub data Design { theories: List<Theory> = [], examples: List<Example> = [] }
+pub data Design {
+  theories: List<Theory> = [],
+  examples: List<Example> = [],
+  check_count: CheckCount = 0,
+}
 
 // A study's owner is sent the whole of it.
 pub Design is Json

@@ -1,9 +1,9 @@
-// Which theories still fit a person, and what to ask them next.
+// Which theories still fit a person, and which example best tells those apart.
 import ./design { Design, Example, Theory, Verdict }
 
 pub type Reason = Text where it.char_count() <= 500, "Keep your reason to 500 characters."
 
-pub data Answer { example_id: Text, verdict: Verdict, reason: Reason = "" }
+pub data Answer { example_id: Text, verdict: Verdict, reason: Reason = "", is_check: Bool = false }
 
 pub fn survivors(design: Design, answers: [Answer]) -> List<Theory> {
   // A theory survives if it matches every answer, and only then.
@@ -28,11 +28,11 @@ pub fn smaller_side(theories: [Theory], example: Example) -> Int {
   min(allowing, rejecting)
 }
 
-// Returns none when questioning is over.
+// Returns none once nothing separates the survivors. Any checks come then (checking.stet).
 pub fn next_example(design: Design, answers: [Answer]) -> Example? {
   spec left = survivors(design, answers)
 
-  // Questioning stops when no example separates the survivors, and not before.
+  // It stops when no example separates the survivors, and not before.
   claim (result is none) == is_over(design, answers)
   claim if result is some(asked) { design.examples.has(asked) and separates(left, asked) }
 
