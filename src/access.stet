@@ -43,7 +43,7 @@ pub fn design_to_edit(db: State, user: User, study_id: Str) -> Design {
   saved = own_design(db, user, study_id)
   if db.is_started(study_id) {
     fail calls.forbidden(
-      "Someone has started this study, so its theories, examples and verdicts are frozen."
+      "Someone has started this study, so its theories, examples, verdicts and checks are frozen."
     )
   }
 

@@ -4,7 +4,7 @@ import server/scenarios { Reply, TestClient, anonymous }
 import server/two_worlds
 import ../share/design { Name }
 import ./account { joined, signed_in }
-import ./designing { ExampleText, TheoryText, cell_at, entered_study }
+import ./designing { ExampleText, TheoryText, cell_at, entered_study, set_checks }
 import ./main { play }
 import ./people { invited }
 import ./results
@@ -234,6 +234,7 @@ fn edit_a_draft(owner: TestClient, name: Str) {
   example = ExampleText { label: "e0", code: "code 0" }
   rewriting = Edit.of(example, ExampleText { ..example, code: name })
   _ = owner.send(Server.designing.edit_example(id, saved.examples[0].id, rewriting))
+  set_checks(owner, id, 2)
   owner.send(Server.designing.remove_example(id, Seen.of(saved.examples[2])))
   theory = copy owner.send(Server.designing.get(id)).theories[1]
   owner.send(Server.designing.remove_theory(id, Seen.of(theory)))

@@ -1,10 +1,10 @@
-// Entering a study's theories, examples and verdicts.
+// Entering a study's theories, examples, verdicts and number of checking questions.
 import calls { Edit, Seen }
 import unicode
 import server/backend { Tx, User }
 import server/private_rows { Private }
 import ../share/design {
-  Code, Description, Design, Example, Name, Theory, Verdict, max_examples, max_theories,
+  CheckCount, Code, Description, Design, Example, Name, Theory, Verdict, max_examples, max_theories,
 }
 import ../share/readiness
 import ./access
@@ -28,6 +28,19 @@ export mutation set_verdict(user: User, edit db: State, cell: Cell, verdict: Ver
   position = theory_position(edited, cell.theory_id)
   edited.theories[position].verdicts[cell.example_id] = verdict
   save(edit db, user, cell.study_id, edited)
+}
+
+export mutation set_check_count(
+  user: User,
+  edit db: State,
+  study_id: Text,
+  change: Edit<CheckCount>,
+) -> CheckCount {
+  var edited = access.design_to_edit(db, user, study_id)
+  check_count = change.over(edited.check_count)
+  edited.check_count = check_count
+  save(edit db, user, study_id, edited)
+  check_count
 }
 
 fn save(edit db: State, user: User, study_id: Str, take edited: Design) {

@@ -1,8 +1,10 @@
 import test_tabs { BrowserTab, css }
 import server/scenarios { TestClient }
 import ../share/design { design_of }
+import ./account { joined, signed_in }
 import ./main { play }
 import ./studies { researcher }
+import ./taking_part { opened_sample, take_part }
 
 // Enters a study as its owner would, and returns its id. `design_of` says what the rows mean.
 pub fn entered_study(owner: TestClient, rows: [Text], title: Str = "Numbers") -> Text {
@@ -148,6 +150,56 @@ test "a full study takes no more theories or examples" with scenarios {
       label: "More",
       code: "1",
     })) fails e and e.message == "A study can have up to 100 examples."
+  })
+}
+
+// ## Checking questions
+
+pub fn check_count_of(owner: TestClient, id: Str) -> CheckCount {
+  owner.send(Server.designing.get(id)).check_count
+}
+
+pub fn set_checks(owner: TestClient, id: Str, count: CheckCount) {
+  _ = owner.send(Server.designing.set_check_count(id, Edit.of(check_count_of(owner, id), count)))
+}
+
+test "a study begins with no checks, and takes a whole number from 0 to 10" with scenarios {
+  play(() => {
+    ida = researcher("ida")
+    id = entered_study(ida, [])
+    expect check_count_of(ida, id) == 0 and check_count_of(ida, opened_sample(ida)) == 0
+    for (typed, status, saved) in [
+      ("11", 400, 0), ("-1", 400, 0), ("1.5", 400, 0), ("10", 200, 10),
+    ] {
+      body = "\{\"study_id\":\"{id}\",\"change\":\{\"was\":0,\"now\":{typed}}}"
+      expect ida.post("/_calls/designing/set_check_count", body).status() == status
+      expect check_count_of(ida, id) == saved
+    }
+  })
+}
+
+test "only its owner changes a study's checks, until someone starts, and a copy keeps them"
+    with scenarios {
+  play(() => {
+    (ida, ann) = (researcher("ida"), joined("ann"))
+    id = opened_sample(ida)
+    set_checks(ida, id, 2)
+    for outsider in [signed_in("admin"), researcher("rival")] {
+      expect outsider.send(Server.designing.set_check_count(id, Edit.of(2, 3))) fails e
+        and e.kind is :not_found
+    }
+
+    expect ida.send(Server.designing.set_check_count(id, Edit.of(0, 3))) fails e
+      and e.code == "changed_elsewhere"
+    set_checks(ida, id, 1)
+    take_part(ann, id, "")
+    if each(false, true) { ann.send(Server.taking_part.withdraw(id)) }
+    expect set_checks(ida, id, 2) fails e and e.message.ends_with("are frozen.")
+
+    copy_id = ida.send(Server.studies.duplicate(id))
+    expect check_count_of(ida, copy_id) == 1
+    set_checks(ida, copy_id, 4)
+    expect check_count_of(ida, copy_id) == 4 and check_count_of(ida, id) == 1
   })
 }
 

@@ -143,6 +143,7 @@ test "an open study is ready for participants" {
 test "a design never changes once anyone has started" {
   (rule, id) = ("a design never changes once anyone has started", each("started", "closed"))
   expect saving_design(id, design_of(["A", "R"])) == rule
+  expect saving_design(id, Design { ..design_of(["AAA", "ARR", "RAA"]), check_count: 1 }) == rule
   expect broken_rule("ida", db => db.designs.remove(id)) == rule
   expect broken_rule(each("ida", "ann"), db => db.sittings.remove((id, "ann"))) == rule
 }
