@@ -3,8 +3,8 @@
 import calls
 import server/backend { User }
 import server/private_rows
+import ../share/checking
 import ../share/design { Design }
-import ../share/questioning
 import ./roles { Role }
 import ./state { Sitting, State, Study, unwrap }
 
@@ -104,14 +104,17 @@ pub fn own_sitting(db: State, user: User, study_id: Str) -> Sitting? {
   stored.read(private_rows.read_as(user.id))
 }
 
-pub data NextQuestion { example_id: Text, code: Text }
+pub data NextQuestion { example_id: Text, code: Text, is_check: Bool }
 
 // This is all that comes out of a design for anyone but its owner. It goes by their saved answers,
 // so a caller can't make some up to see where they'd lead.
 pub fn next_question(db: State, user: User, study_id: Str) -> NextQuestion? {
   spec has_started = db.sittings.row((study_id, user.id))?.owner == user.id
-  claim if has_started and db.example_for(study_id, user.id) is some(picked) {
-    result is some(next) and next.example_id == picked.id and next.code == picked.code
+  claim if has_started and db.pick_for(study_id, user.id) is some(picked) {
+    result is some(next)
+      and next.example_id == picked.example.id
+      and next.code == picked.example.code
+      and next.is_check == picked.is_check
   } else {
     result is none
   }
@@ -119,6 +122,6 @@ pub fn next_question(db: State, user: User, study_id: Str) -> NextQuestion? {
   sitting = try own_sitting(db, user, study_id)
   if sitting.has_withdrawn { return none }
   stored = db.designs.get(study_id) else panic("a study that has been started keeps its design")
-  example = try questioning.next_example(unwrap(stored), sitting.answers)
-  NextQuestion { example_id: example.id, code: example.code }
+  pick = try checking.next_pick(unwrap(stored), sitting.answers)
+  NextQuestion { example_id: pick.example.id, code: pick.example.code, is_check: pick.is_check }
 }

@@ -93,6 +93,43 @@ test "nobody can tell which theory they ended at" with scenarios {
   })
 }
 
+// Ann and Bo are checked against t0, which allows e1 in just one world. She has answered that check
+// and has another to come, and he has finished.
+test "nobody can tell whether they agreed with a check" with scenarios {
+  set_time_limit(5m)
+  two_worlds.run(play, worlds => {
+    (ida, ann, bo) = (researcher("ida"), joined("ann"), joined("bo"))
+    id = entered_study(ida, ["ARR", "RRR"])
+    set_checks(ida, id, 2)
+    cells = [cell_at(ida, id, 0, 1), cell_at(ida, id, 1, 1)]
+    _ = worlds.secretly_either(
+      owner: ida,
+      outsiders: [copy ann, copy bo],
+      () => ida.post_call(Server.designing.set_verdict(cells[0], :allowed)),
+      () => ida.post_call(Server.designing.set_verdict(cells[1], :allowed)),
+    )
+    ida.send(Server.studies.open(id))
+    take_part(ann, id, "AA")
+    take_part(bo, id, "AAR")
+  })
+}
+
+// Ann has answered one check, and has one to come whether the study asks for two or for more.
+test "nobody but its owner can tell a study's number of checks" with scenarios {
+  set_time_limit(5m)
+  two_worlds.run(play, worlds => {
+    (ida, ann) = (researcher("ida"), joined("ann"))
+    id = opened_study(ida, ["AAA", "RAA"])
+    _ = worlds.secretly_either(
+      owner: ida,
+      outsiders: [copy ann, signed_in("admin"), anonymous()],
+      () => ida.post_call(Server.designing.set_check_count(id, Edit.of(0, 2))),
+      () => ida.post_call(Server.designing.set_check_count(id, Edit.of(0, 7))),
+    )
+    take_part(ann, id, "AA")
+  })
+}
+
 // Ann is being asked e0, and Bo has ended at t0.
 test "nobody can tell a theory's name or description, or an example's label" with scenarios {
   set_time_limit(5m)

@@ -1,9 +1,9 @@
 // Compares the server with a plain model of one study, which is written from NOTES.md and calls
 // none of the real code.
-import calls { Seen }
+import calls { Edit, Seen }
 import tasks
 import server/scenarios { TestClient, kill, start, wait }
-import ../share/design { Verdict }
+import ../share/design { CheckCount, Verdict }
 import ./account { joined, signed_in }
 import ./designing { Cell, entered_study }
 import ./main { play }
@@ -23,6 +23,7 @@ type Verdicts = [[Bool; 4]; 4]
 
 type Call =
   | set_verdict(theory: Place, example: Place, allows: Bool)
+  | set_checks(was: CheckCount, now: CheckCount)
   | open
   | close
   | delete(looked_open: Bool)
@@ -46,6 +47,7 @@ data Taker { person: Person, said: List<(Int, Bool)> = [], has_withdrawn: Bool =
 
 data Model {
   verdicts: Verdicts,
+  checks: CheckCount = 0,
   is_open: Bool = false,
   is_deleted: Bool = false,
   takers: List<Taker> = [],
@@ -56,7 +58,7 @@ fn Model.left(self, said: [(Int, Bool)]) -> List<Int> {
   [0, 1, 2, 3].filter(theory => said.all(it => @verdicts[theory][it.0] == it.1))
 }
 
-fn Model.next(self, said: [(Int, Bool)]) -> Int? {
+fn Model.most_even(self, said: [(Int, Bool)]) -> Int? {
   left = @left(said)
   var best: Int? = none, best_gap = left.size
   for example in 0..4 {
@@ -70,12 +72,37 @@ fn Model.next(self, said: [(Int, Bool)]) -> Int? {
   best
 }
 
+// How many of these answers came before the checks.
+fn Model.checks_start(self, said: [(Int, Bool)]) -> Size {
+  var count: Size = 0
+  while count < said.size and @most_even(said[..count]) is not none { count += 1 }
+  count
+}
+
+fn Model.checked(self, said: [(Int, Bool)]) -> List<Int> { @left(said[..@checks_start(said)]) }
+
+fn Model.next(self, said: [(Int, Bool)]) -> Int? {
+  if @most_even(said) is some(example) { return example }
+  if said.size - @checks_start(said) == @checks { return none }
+  var best: Int? = none, most = -1
+  for example in 0..4 {
+    disagreeing =
+      @verdicts.count(row => @checked(said).all(it => @verdicts[it][example] != row[example]))
+    if disagreeing > most and said.all(it => it.0 != example) {
+      best = example
+      most = disagreeing
+    }
+  }
+
+  best
+}
+
 fn Model.place_of(self, person: Person) -> Size? { @takers.find_where(it => it.person == person) }
 
 // Returns whether the call is accepted.
 fn Model.apply(edit self, call: Call) -> Bool {
   caller: Account? = match call {
-    :set_verdict(_, _, _) | :open | :close | :delete(_) => :owner
+    :set_verdict(_, _, _) | :set_checks(_, _) | :open | :close | :delete(_) => :owner
     :start(person) | :answer(person, _, _) | :withdraw(person) => :participant(person)
     :set_disabled(_, _) | :demote_owner => none
   }
@@ -85,10 +112,14 @@ fn Model.apply(edit self, call: Call) -> Bool {
     :set_verdict(theory, example, allows) => {
       var edited = copy self
       edited.verdicts[theory][example] = allows
-      if not @takers.is_empty() or (@is_open and edited.next([]) is none) { return false }
+      if not @takers.is_empty() or (@is_open and edited.most_even([]) is none) { return false }
       @verdicts = edited.verdicts
     }
-    :open => if @next([]) is none { return false } else { @is_open = true }
+    :set_checks(was, now) => {
+      if not @takers.is_empty() or was != @checks { return false }
+      @checks = now
+    }
+    :open => if @most_even([]) is none { return false } else { @is_open = true }
     :close => @is_open = false
     :delete(looked_open) => {
       if not @takers.is_empty() or looked_open != @is_open { return false }
@@ -124,6 +155,7 @@ fn Model.apply(edit self, call: Call) -> Bool {
 fn Model.shown(self) -> List<Text> {
   if @is_deleted { return [] }
   var lines = List<Text>(), ended = Map<Text, Int>(), offers = Map<Person, Text>()
+  lines.push("{@checks} checks")
   ended["none"] = 0
   for i, row in @verdicts {
     lines.push("t{i} says {row.map(allows => word(allows)).join(" ")}")
@@ -202,6 +234,8 @@ fn Real.apply(self, call: Call) -> Bool {
   reply = match call {
     :set_verdict(theory, example, allows) =>
       @owner.post_call(Server.designing.set_verdict(@cells[theory][example], verdict_of(allows)))
+    :set_checks(was, now) =>
+      @owner.post_call(Server.designing.set_check_count(id, Edit.of(was, now)))
     :open => @owner.post_call(Server.studies.open(id))
     :close => @owner.post_call(Server.studies.close(id))
     :delete(looked_open) => {
@@ -254,7 +288,9 @@ fn Real.shown(self) -> List<Text> {
 
   if is_signed_out(@owner) { return lines.sorted() }
   for study in @owner.send(Server.studies.mine()) {
-    for theory in @owner.send(Server.designing.get(study.id)).theories {
+    saved = @owner.send(Server.designing.get(study.id))
+    lines.push("{saved.check_count} checks")
+    for theory in saved.theories {
       lines.push("{theory.name} says {theory.verdicts.values().map(it => it.name).join(" ")}")
     }
 
@@ -285,10 +321,15 @@ fn Model.next_call(self, person: Person, allows: Bool) -> Call {
   :answer(person, @takers[place].said.size + 1, allows)
 }
 
-test "the server agrees with a plain model of a study" (verdicts: Verdicts, steps: Steps) {
+test "the server agrees with a plain model of a study" (
+  verdicts: Verdicts,
+  checks: CheckCount,
+  steps: Steps,
+) {
   set_time_limit(2m)
   play(() => {
     var model = Model { verdicts }, real = Real(verdicts)
+    expect agree(edit real, edit model, :set_checks(0, checks))
     expect real.apply(:open) == model.apply(:open)
     for step in steps {
       match step {
@@ -352,12 +393,16 @@ const contested: Verdicts = [
 ]
 
 // Whether the calls, one at a time in some order, would get these replies and leave this shown.
-fn Model.explains(self, outcomes: [(Call, Bool)], shown: [Text]) -> Bool {
-  if outcomes.is_empty() { return @shown() == shown }
+// The calls in `then` come after them all.
+fn Model.explains(self, outcomes: [(Call, Bool)], then: [(Call, Bool)], shown: [Text]) -> Bool {
+  if outcomes.is_empty() {
+    return if then.is_empty() { @shown() == shown } else { @explains(then[..1], then[1..], shown) }
+  }
+
   for i, (call, was_accepted) in outcomes {
     var later = copy self
     if later.apply(call) == was_accepted
-        and later.explains(outcomes[..i] + outcomes[i + 1..], shown) {
+        and later.explains(outcomes[..i] + outcomes[i + 1..], then, shown) {
       return true
     }
   }
@@ -367,7 +412,7 @@ fn Model.explains(self, outcomes: [(Call, Bool)], shown: [Text]) -> Bool {
 
 // Opens a study and makes the earlier calls, and then sends the racing ones together. A simulation
 // of a whole server only gets to try about ten orders, so each call also has a turn at being late.
-fn race(earlier: [Call], racing: [Call]) {
+fn race(earlier: [Call], racing: [Call], then: [Call] = []) {
   late = each(0..=racing.size)
   play(() => {
     var model = Model { verdicts: contested }, real = Real(contested)
@@ -378,7 +423,8 @@ fn race(earlier: [Call], racing: [Call]) {
       (copy racing[i], real.apply(racing[i]))
     }))
 
-    expect model.explains(outcomes, real.shown())
+    later = then.map(call => (copy call, real.apply(call)))
+    expect model.explains(outcomes, later, real.shown())
   })
 }
 
@@ -388,6 +434,22 @@ test "people who start together get different numbers" {
 
 test "an edit races with a start and an answer" {
   race([], [:set_verdict(3, 2, true), :start(:ann), :answer(:ann, 1, true)])
+}
+
+// Ann then finishes after three answers if the change was accepted, and after four if it wasn't.
+test "a change to the number of checks races with the first start" {
+  race(
+    [:set_checks(0, 2)],
+    [:set_checks(2, 1), :start(:ann)],
+    then: [1, 2, 3, 4, 5].map(number => Call.answer(:ann, number, true)),
+  )
+}
+
+test "two answers to a check race with the next one and a close" {
+  race(
+    [:set_checks(0, 2), :start(:ann), :answer(:ann, 1, true), :answer(:ann, 2, true)],
+    [:answer(:ann, 3, true), :answer(:ann, 3, false), :answer(:ann, 4, true), :close],
+  )
 }
 
 test "a start races with a close and a delete" { race([], [:start(:ann), :close, :delete(true)]) }

@@ -1,15 +1,16 @@
 // Where a study's participants have ended, for its owner.
 import fields
 import server/backend { User }
+import ../share/checking { is_complete, next_pick }
 import ../share/design { Design, Verdict }
-import ../share/questioning { fitting, is_over, next_example, survivors }
+import ../share/questioning { fitting, survivors }
 import ./access
 import ./state { Sitting, State }
 
 pub type Standing = finished | in_progress | withdrawn
 
-// Theories are given by name. Nobody ends at none today, since either answer to a question leaves
-// some theory standing.
+// Theories are given by name. Only a check can take someone to none, since either answer to any
+// other question leaves some theory standing.
 pub type Outcome = at_theory(Text) | tied(List<Text>) | at_none | in_progress | withdrawn
 
 pub fn outcome_of(frozen: Design, sitting: Sitting) -> Outcome {
@@ -32,7 +33,7 @@ pub fn outcome_of(frozen: Design, sitting: Sitting) -> Outcome {
   }
 
   if sitting.has_withdrawn { return :withdrawn }
-  if next_example(frozen, sitting.answers) is not none { return :in_progress }
+  if next_pick(frozen, sitting.answers) is not none { return :in_progress }
   left = survivors(frozen, sitting.answers)
   match left {
     [] => :at_none
@@ -186,7 +187,7 @@ spec fn is_summary(shown: Results, frozen: Design, sittings: [Sitting]) -> Bool 
 }
 
 spec fn has_finished(frozen: Design, sitting: Sitting) -> Bool {
-  not sitting.has_withdrawn and is_over(frozen, sitting.answers)
+  not sitting.has_withdrawn and is_complete(frozen, sitting.answers)
 }
 
 spec fn names_left(frozen: Design, sitting: Sitting) -> [Text] {

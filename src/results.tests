@@ -1,11 +1,13 @@
 import calls { Edit }
 import test_tabs { BrowserTab, css }
 import server/scenarios { TestClient, becomes_true }
-import ../share/design { Name, design_of }
+import ../share/checking { answers_of }
+import ../share/design { CheckCount, Name, design_of }
 import ../share/questioning { Answer, Reason }
 import ./account { joined }
 import ./designing { ExampleText, TheoryText }
 import ./main { play }
+import ./sample
 import ./studies { Details, researcher }
 import ./taking_part { opened_sample, opened_study, take_part }
 
@@ -24,7 +26,8 @@ test "two ties are counted apart, even if their names read the same when joined"
   ]
 }
 
-// No participant can give these answers, since e1 isn't asked once one theory is left.
+// With no checks, no participant can give these answers, since e1 isn't asked once one theory is
+// left.
 test "only someone who contradicts every theory is at None" {
   sittings = [Verdict.rejected, :allowed].map(verdict => Sitting {
     number: 1,
@@ -34,6 +37,31 @@ test "only someone who contradicts every theory is at None" {
   found = summarize(design_of(["AA", "RR"]), sittings)
   expect found.at_none == 1 and found.ties == [] and found.theories.map(it => it.people) == [1, 0]
   expect found.participants.map(it => it.ended_at) == ["None", "t0"]
+}
+
+// The sample's counts if someone takes it for each of the 32 ways of judging its examples.
+fn counts_of_every_view(check_count: CheckCount) -> Text {
+  frozen = Design { ..sample.sample_design(), check_count }
+  sittings = List.filled_by(32, number => {
+    views = List.filled_by(5, bit => if ((number >> bit) & 1) == 1 { "A" } else { "R" })
+    Sitting { number, answers: answers_of(frozen, views.join("")) }
+  })
+
+  found = summarize(frozen, sittings)
+  expect found.theories.map(it => it.name)
+    == if check_count < 3 {
+      ["Strict", "Unions", "Numbers widen", "Flow typing", "Whatever runs", "Convert anything"]
+    } else {
+      frozen.theories.map(it => it.name)
+    }
+
+  "{found.theories.map(it => "{it.people}").join(" ")}, None {found.at_none}"
+}
+
+test counts_of_every_view {
+  0 => "8 8 4 4 4 4, None 0"
+  1 => "4 4 2 2 2 2, None 16"
+  3 => "1 1 1 1 1 1, None 26"
 }
 
 // e0 is asked first. Allowing it leads to e1, which decides between t0 and t1. Rejecting it leads

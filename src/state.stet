@@ -5,6 +5,7 @@ import server/members
 import server/private_rows { Private }
 import server/saved_state
 import server/store
+import ../share/checking { Pick }
 import ../share/design { Design, Example }
 import ../share/questioning { Answer }
 import ../share/readiness
@@ -190,7 +191,9 @@ fn State.is_fair_answer(self, study_id: Str, earlier: Sitting, later: Sitting) -
     and not earlier.has_withdrawn
     and not later.has_withdrawn
     and later.answers[..later.answers.size - 1] == earlier.answers
-    and questioning.next_example(frozen, earlier.answers)?.id == added.example_id
+    and checking.next_pick(frozen, earlier.answers) is some(pick)
+    and pick.example.id == added.example_id
+    and pick.is_check == added.is_check
 }
 
 pub fn State.is_started(self, study_id: Str) -> Bool {
@@ -222,11 +225,15 @@ pub spec fn State.sitting_of(self, study_id: Str, user_id: Str) -> Sitting? {
   unwrap(try @sittings.row((study_id, user_id)))
 }
 
-// The example that this person has to judge next, which is none unless they have one.
-pub spec fn State.example_for(self, study_id: Str, user_id: Str) -> Example? {
+// What this person has to judge next, which is none unless they have something.
+pub spec fn State.pick_for(self, study_id: Str, user_id: Str) -> Pick? {
   sitting = try @sitting_of(study_id, user_id)
   if sitting.has_withdrawn { return none }
-  questioning.next_example(try @design_of(study_id), sitting.answers)
+  checking.next_pick(try @design_of(study_id), sitting.answers)
+}
+
+pub spec fn State.example_for(self, study_id: Str, user_id: Str) -> Example? {
+  @pick_for(study_id, user_id)?.example
 }
 
 // No two participants in a study have the same number, or the one that the next will get.

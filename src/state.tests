@@ -1,7 +1,7 @@
 // These tests break each rule and invariant on purpose. The mutations never do, so nothing else
 // would notice if one were weakened or removed. Each names the rule that it expects to be refused
 // by, so that another can't hide its loss.
-import ../share/design { Verdict, design_of }
+import ../share/design { CheckCount, Verdict, design_of }
 
 // Returns the first rule that `user_id` would break by this edit, starting from a State in which
 // Ida has an empty draft, an open study, and two in which Ann has given one answer.
@@ -193,6 +193,28 @@ test "a sitting only gains the answer that was asked for, or is withdrawn" {
   expect saving("ann", each("started", "closed"), withdrawn) is none
   returning = Sitting { ..having_said([("e0", :allowed)]), number: 2 }
   expect saving("gone", "started", returning) == in_order
+}
+
+// Rejecting e0 leaves only t2 in this design, and its first check is e1.
+fn is_fair_after_rejecting(check_count: CheckCount, checks: [Answer]) -> Bool {
+  var db = State {}
+  db.studies.insert("s", Study { ..study_of("ida"), is_open: true })
+  db.designs.insert("s", Private("ida", Design { ..design_of(["AAA", "ARA", "RRA"]), check_count }))
+  answers = [Answer { example_id: "e0", verdict: :rejected }] + checks
+  earlier = Sitting { number: 1, answers: answers[..answers.size - 1] }
+  db.is_fair_answer("s", earlier, Sitting { number: 1, answers })
+}
+
+test "an answer is saved as a check just when it's one, and there are no more than were set" {
+  checks = ["e1", "e2"].map(example_id => Answer { example_id, verdict: :allowed, is_check: true })
+  expect is_fair_after_rejecting(1, checks[..1]) and is_fair_after_rejecting(2, checks)
+  expect not is_fair_after_rejecting(0, checks[..1]) and not is_fair_after_rejecting(1, checks)
+  expect not is_fair_after_rejecting(2, checks[1..])
+  expect not is_fair_after_rejecting(2, [Answer { ..checks[0], is_check: false }])
+
+  var too_early = having_said([("e0", :allowed), ("e1", :rejected)])
+  too_early.answers[1].is_check = true
+  expect saving("ann", "started", too_early) == in_order
 }
 
 test "whoever withdraws leaves no answers behind" {

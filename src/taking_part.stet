@@ -108,9 +108,11 @@ export mutation answer(
   claim succeeds == is_due(old db, user, study_id, number)
   claim if succeeds {
     (old db).sitting_of(study_id, user.id) is some(earlier)
-      and (old db).example_for(study_id, user.id) is some(picked)
+      and (old db).pick_for(study_id, user.id) is some(picked)
       and db.sitting_of(study_id, user.id) is some(later)
-      and later.answers == earlier.answers + [Answer { example_id: picked.id, verdict, reason }]
+      and later.answers
+        == earlier.answers
+          + [Answer { example_id: picked.example.id, verdict, reason, is_check: picked.is_check }]
       and later.number == earlier.number
       and not later.has_withdrawn
   }
@@ -134,7 +136,13 @@ export mutation answer(
     access.next_question(db, user, study_id) else fail calls.invalid("You've finished this study.")
   if number != sitting.answers.size + 1 { fail calls.invalid("You haven't been asked that yet.") }
 
-  sitting.answers.push(Answer { example_id: next.example_id, verdict, reason })
+  sitting.answers.push(Answer {
+    example_id: next.example_id,
+    verdict,
+    reason,
+    is_check: next.is_check,
+  })
+
   db.sittings.put((study_id, user.id), Private(user.id, sitting))
 }
 

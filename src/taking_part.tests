@@ -2,10 +2,12 @@ import calls { Edit }
 import tasks
 import test_tabs { BrowserTab, css, open_tab }
 import server/scenarios { TestClient, anonymous, becomes_true, wait }
+import ../share/design { CheckCount }
 import ./account { join_by_form, joined }
-import ./designing { ExampleText, TheoryText, cell_at, entered_study }
+import ./designing { ExampleText, TheoryText, cell_at, entered_study, set_checks }
 import ./main { play }
 import ./results { GivenAnswer }
+import ./sample
 import ./studies { researcher }
 
 // e2 is asked first. Allowing it leads to e1, and rejecting it leads to e3.
@@ -17,8 +19,9 @@ pub fn opened_study(owner: TestClient, rows: [Text], title: Str = "Numbers") -> 
   id
 }
 
-pub fn opened_sample(owner: TestClient) -> Text {
+pub fn opened_sample(owner: TestClient, checks: CheckCount = 0) -> Text {
   id = owner.send(Server.studies.load_sample())
+  if checks > 0 { set_checks(owner, id, checks) }
   owner.send(Server.studies.open(id))
   id
 }
@@ -155,6 +158,24 @@ test "an answer is saved once, even if the server crashes or its disk fails" wit
   })
 }
 
+test "a check waits through a close and a restart" with scenarios {
+  play(() => {
+    (ida, ann) = (researcher("ida"), joined("ann"))
+    id = opened_sample(ida, checks: 2)
+    take_part(ann, id, "RRR")
+    ida.send(Server.studies.close(id))
+    expect refusal_of_answer(ann, id, 4) == "This study has closed, so your answer wasn't saved."
+    expect progress_of(ann, id) == :paused
+    scenarios.kill()
+    scenarios.start([])
+    ida.send(Server.studies.open(id))
+    expect progress_of(ann, id)
+      == :asked(Question { number: 4, code: sample.sample_design().examples[2].code })
+    expect refusal_of_answer(ann, id, 4) is none
+    expect refusal_of_answer(ann, id, 5) == "You've finished this study."
+  })
+}
+
 // ## Through the page
 
 fn judge(tab: BrowserTab, choice: Str) {
@@ -181,6 +202,32 @@ test "a newcomer follows a link, and is asked what their answers lead to"
     expect tab.is_visible("That's all. Thank you!")
     tab.click("Back to the studies")
     expect tab.texts(css(".offered-studies .badge")) == ["Finished"]
+  })
+}
+
+test "someone who disagrees with a check is shown just what someone who agrees is"
+    with scenarios, test_tabs {
+  play(() => {
+    id = opened_sample(researcher("ida"), checks: 2)
+    var screens = List<List<Text>>()
+    for (name, third) in [("ann", "Reject it"), ("bo", "Allow it")] {
+      tab = joined(name).open_tab("/take/{id}")
+      tab.click("Start")
+      var shown = List<Text>()
+      for i, choice in ["Reject it", "Reject it", third, "Reject it"] {
+        expect tab.is_visible("Question {i + 1}") and tab.is_visible("Why? (optional)")
+        shown.extend(tab.texts(css(".questionnaire")))
+        judge(tab, choice)
+      }
+
+      expect tab.is_visible("That's all. Thank you!")
+      screens.push(shown + tab.texts(css(".questionnaire")))
+    }
+
+    expect screens[0] == screens[1] and not screens[0].join("").lower_ascii().contains("check")
+    for i, line in ["count = 3", "answer = 42", "for item in", "if false:"] {
+      expect screens[0][i].contains(line)
+    }
   })
 }
 
