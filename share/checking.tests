@@ -16,6 +16,13 @@ pub fn answers_of(design: Design, views: Str) -> List<Answer> {
   answers
 }
 
+// The 32 ways of judging five examples.
+pub fn every_view() -> List<Text> {
+  List.filled_by(32, number => {
+    List.filled_by(5, bit => if ((number >> bit) & 1) == 1 { "A" } else { "R" }).join("")
+  })
+}
+
 // A check has a question mark after it.
 fn asked(design: Design, views: Str) -> Text {
   answers_of(design, views).map(it => it.example_id + if it.is_check { "?" } else { "" }).join(" ")

@@ -1,6 +1,6 @@
 // Whether a design can be put to participants, and what its owner should know before it is.
 import ./design { Design, Theory, Verdict }
-import ./questioning { smaller_side }
+import ./questioning { Answer, next_example, smaller_side }
 
 // Returns what's still to be done, or none if the design is ready.
 pub fn obstacle(design: Design) -> Text? {
@@ -36,7 +36,7 @@ pub spec fn is_ready(design: Design) -> Bool {
 
 // Whoever starts a study that's ready has something to judge.
 pub proof fn a_ready_design_has_a_first_question(design: Design) {
-  claim if obstacle(design) is none { questioning.next_example(design, []) is not none }
+  claim if obstacle(design) is none { next_example(design, []) is not none }
 }
 
 // The groups of theories that agree on every example, so that nobody can end at just one of them.
@@ -47,4 +47,19 @@ pub fn twins(design: Design) -> List<List<Theory>> {
   }
 
   groups.values().filter(group => group.size > 1)
+}
+
+// The fewest and the most questions that anyone can be asked, checks included.
+pub fn question_range(design: Design) -> (Int, Int) { range_after(design, []) }
+
+// allow(may-not-terminate): each call splits the surviving theories in two.
+fn range_after(design: Design, answers: [Answer]) -> (Int, Int) {
+  example = next_example(design, answers) else {
+    total = min(answers.size + design.check_count, design.examples.size)
+    return (total, total)
+  }
+
+  allowing = range_after(design, answers + [Answer { example_id: example.id, verdict: :allowed }])
+  rejecting = range_after(design, answers + [Answer { example_id: example.id, verdict: :rejected }])
+  (min(allowing.0, rejecting.0), max(allowing.1, rejecting.1))
 }

@@ -1,5 +1,5 @@
 import test_tabs { BrowserTab, css }
-import server/scenarios { TestClient }
+import server/scenarios { TestClient, becomes_true }
 import ../share/design { design_of }
 import ./account { joined, signed_in }
 import ./main { play }
@@ -273,6 +273,55 @@ test "renaming a theory keeps what it says, and a removal can be canceled"
     fill_dialog(tab, "Edit Strict", [("Name", "Stern")])
     expected.theories[0].name = "Stern"
     expect ida.send(Server.designing.get(id)) == expected
+  })
+}
+
+fn type_checks(tab: BrowserTab, typed: Str) {
+  tab.click("Change checking questions")
+  tab.type(css("dialog input"), typed)
+  tab.click("Save")
+}
+
+test "the Design tab sets the checks, and says how many questions people get"
+    with scenarios, test_tabs {
+  set_time_limit(3m)
+  play(() => {
+    ida = researcher("ida")
+    id = opened_sample(ida)
+    tab = ida.open_tab("/studies/{id}")
+    expect tab.texts(css(".checks > p"))
+      == ["0 checking questions. People are asked 2 to 3 questions in all."]
+    for (count, range) in [(3, "5"), (10, "5"), (2, "4 to 5")] {
+      type_checks(tab, "{count}")
+      expect tab.texts(css(".checks > p"))
+        == ["{count} checking questions. People are asked {range} questions in all."]
+    }
+
+    take_part(joined("ann"), id, "")
+    expect becomes_true(15s, () => not tab.is_visible("Change checking questions"))
+    expect tab.texts(css(".checks > p"))
+      == ["2 checking questions. People are asked 4 to 5 questions in all."]
+  })
+}
+
+test "a bad number of checks is explained, and only a ready study has a range"
+    with scenarios, test_tabs {
+  set_time_limit(3m)
+  play(() => {
+    ida = researcher("ida")
+    id = entered_study(ida, ["A", "."])
+    tab = ida.open_tab("/studies/{id}")
+    type_checks(tab, "1")
+    expect tab.texts(css(".checks > p")) == ["1 checking question."]
+    for typed in ["11", "-1", "1.5"] {
+      type_checks(tab, typed)
+      expect tab.has_text(css("dialog"), "Enter a whole number") and check_count_of(ida, id) == 1
+      tab.click("Cancel")
+    }
+
+    tab.click("e0 is rejected by t1")
+    expect tab.texts(css(".checks > p"))
+      == ["1 checking question. People are asked 1 question in all."]
   })
 }
 

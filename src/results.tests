@@ -1,7 +1,7 @@
 import calls { Edit }
 import test_tabs { BrowserTab, css }
 import server/scenarios { TestClient, becomes_true }
-import ../share/checking { answers_of }
+import ../share/checking { answers_of, every_view }
 import ../share/design { CheckCount, Name, design_of }
 import ../share/questioning { Answer, Reason }
 import ./account { joined }
@@ -42,11 +42,7 @@ test "only someone who contradicts every theory is at None" {
 // The sample's counts if someone takes it for each of the 32 ways of judging its examples.
 fn counts_of_every_view(check_count: CheckCount) -> Text {
   frozen = Design { ..sample.sample_design(), check_count }
-  sittings = List.filled_by(32, number => {
-    views = List.filled_by(5, bit => if ((number >> bit) & 1) == 1 { "A" } else { "R" })
-    Sitting { number, answers: answers_of(frozen, views.join("")) }
-  })
-
+  sittings = every_view().map(views => Sitting { number: 1, answers: answers_of(frozen, views) })
   found = summarize(frozen, sittings)
   expect found.theories.map(it => it.name)
     == if check_count < 3 {

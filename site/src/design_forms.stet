@@ -1,10 +1,10 @@
-// The dialogs that add or edit a theory or an example, and the buttons that lead to them.
+// The dialogs that edit a design, and the buttons that lead to them.
 import editing { Draft }
 import form_state
 import icons { Icon }
 import extra/code_view
 import widgets/dialog
-import ../../share/design { Example, Theory }
+import ../../share/design { CheckCount, Example, Theory }
 import ../../src/designing { ExampleText, TheoryText }
 import ./layout { Field }
 
@@ -102,6 +102,36 @@ pub view ExampleDialog(study_id: Text, example: Example? = none, on.close) {
         <small class="muted">"Tab indents. To leave the field, press Escape and then Tab."</small>
       </div>
       <p class="muted">"Participants see the code exactly as you type it, and never the label."</p>
+      <SaveOrCancel on.close={on.close()}/>
+    </form>
+  </EditorDialog>
+}
+
+pub view CheckCountDialog(study_id: Text, count: CheckCount, on.close) {
+  var draft = Draft.of(count)
+
+  <EditorDialog label="Number of checks" on.close={on.close()}>
+    <form
+      id="editor"
+      edits={edit @draft}
+      key={study_id}
+      on.submit={
+        await Server.designing.set_check_count(study_id, form)
+        on.close()
+      }
+    >
+      <h2>"Number of checks"</h2>
+      <Field
+        label="Checking questions"
+        value={edit @draft}
+        inputmode="numeric"
+        required
+        autofocus
+        autocomplete="off"
+      />
+      <p class="muted">
+        "From 0 to 10. People get fewer if the examples run out, and aren't told which questions are checks."
+      </p>
       <SaveOrCancel on.close={on.close()}/>
     </form>
   </EditorDialog>

@@ -1,4 +1,4 @@
-// Where a researcher enters a study's theories, examples and verdicts.
+// Where a researcher enters a study's theories, examples, verdicts and checking questions.
 import calls
 import icons { Icon }
 import widgets/dialog
@@ -6,7 +6,7 @@ import ../../share/design { Design, Theory }
 import ../../share/readiness
 import ../../src/designing
 import ../../src/studies
-import ./design_forms { EditButtons, ExampleDialog, TheoryDialog }
+import ./design_forms { CheckCountDialog, EditButtons, ExampleDialog, TheoryDialog }
 import ./study_layout { StudyLayout }
 import ./verdict_table { VerdictTable }
 
@@ -25,6 +25,7 @@ view DesignScreen(id: Text) at "/studies/{id}" in StudyLayout {
   }
   <Theories study_id={id} theories={@design.theories} is_frozen={@is_frozen}/>
   <Examples study_id={id} design={@design} is_frozen={@is_frozen}/>
+  <Checks study_id={id} design={@design} is_frozen={@is_frozen}/>
 }
 
 view Advice(design: Design) {
@@ -118,6 +119,41 @@ view Examples(study_id: Text, design: Design, is_frozen: Bool) {
     }
     if @is_adding {
       <ExampleDialog study_id={study_id} on.close={@is_adding = false}/>
+    }
+  </section>
+}
+
+view Checks(study_id: Text, design: Design, is_frozen: Bool) {
+  var is_editing = false
+
+  <section class="checks">
+    <header>
+      <hgroup>
+        <h2>"Checking questions"</h2>
+        <p>
+          "Asked once no example separates the theories that fit someone. Whoever disagrees with one ends at None, so a theory can fail."
+        </p>
+      </hgroup>
+      if not is_frozen {
+        <button aria-label="Change checking questions" on.click={@is_editing = true}>
+          <Icon name={icons.pencil}/>"Change"
+        </button>
+      }
+    </header>
+    <p>
+      <strong>"{design.check_count.with_noun("checking question", "checking questions")}."</strong>
+      if readiness.obstacle(design) is none {
+        (fewest, most) = readiness.question_range(design)
+        lead = if fewest < most { "{fewest} to " } else { "" }
+        " People are asked {lead}{most.with_noun("question", "questions")} in all."
+      }
+    </p>
+    if @is_editing {
+      <CheckCountDialog
+        study_id={study_id}
+        count={design.check_count}
+        on.close={@is_editing = false}
+      />
     }
   </section>
 }
