@@ -236,6 +236,7 @@ test "a participant, a rival and an admin are refused what's for a study's owner
     for outsider in [ann, researcher("rival"), signed_in("admin")] {
       expect outsider.send(Server.designing.get(id)) fails e and e.kind is :not_found
       expect outsider.send(Server.results.get(id)) fails e and e.kind is :not_found
+      expect outsider.send(Server.results.has_checks(id)) fails e and e.kind is :not_found
       expect outsider.send(Server.results.answers(id)) fails e and e.kind is :not_found
       expect outsider.send(Server.studies.duplicate(id)) fails e and e.kind is :not_found
       expect outsider.send(Server.studies.close(id)) fails e and e.kind is :not_found

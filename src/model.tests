@@ -165,16 +165,20 @@ fn Model.shown(self) -> List<Text> {
   for i, taker in @takers {
     (next, left) = (@next(taker.said), @left(taker.said).map(it => "t{it}"))
     var standing: Text = "in_progress ", progress: Text = "paused"
+    checked = @checked(taker.said)
+    checks = taker.said[@checks_start(taker.said)..]
+    agreed = checks.count(check => checked.all(it => @verdicts[it][check.0] == check.1))
     if taker.has_withdrawn {
       standing = "withdrawn "
       progress = "withdrawn"
     } else if next is none {
       standing = match left {
-        [] => "finished None"
+        [] => "finished None (checked against {checked.map(it => "t{it}").join(" or ")})"
         [only] => "finished {only}"
         else => "finished Tied ({left.join(" or ")})"
       }
 
+      lines.push("{i + 1} agreed with {agreed} of {checks.size}")
       progress = "finished"
       ended.get_or_insert(if left.is_empty() { "none" } else { left.join("+") }, 0) += 1
     } else if @is_open and next is some(example) {
@@ -300,6 +304,7 @@ fn Real.shown(self) -> List<Text> {
     lines.push("{found.at_none} at none")
     for it in found.participants {
       lines.push("{it.number} gave {it.answer_count}: {it.standing.name} {it.ended_at}")
+      if it.checks != "" { lines.push("{it.number} agreed with {it.checks}") }
     }
 
     for it in @owner.send(Server.results.answers(study.id)) {

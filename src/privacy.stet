@@ -153,3 +153,10 @@ pub fn the_answers(edit db: State, user: User, id: Text, swap: Swap) -> ProofOnl
 
   is_unnoticed(edit db, user, id, swap, it => results.answers(user, it, id))
 }
+
+pub fn the_setting(edit db: State, user: User, id: Text, swap: Swap) -> ProofOnly<Bool>
+    fails nothing {
+  claim result
+
+  is_unnoticed(edit db, user, id, swap, it => results.has_checks(user, it, id))
+}

@@ -5,6 +5,7 @@ import ../share/checking { is_complete, next_pick }
 import ../share/design { Design, Verdict }
 import ../share/questioning { fitting, survivors }
 import ./access
+import ./holding_up { checks_of }
 import ./state { Sitting, State }
 
 pub type Standing = finished | in_progress | withdrawn
@@ -42,24 +43,36 @@ pub fn outcome_of(frozen: Design, sitting: Sitting) -> Outcome {
   }
 }
 
-pub data Participant { key number: Int, standing: Standing, ended_at: Text, answer_count: Int }
+// `checks` is how many they agreed with, as in "1 of 2". It's blank unless they've finished.
+pub data Participant {
+  key number: Int,
+  standing: Standing,
+  ended_at: Text,
+  checks: Text,
+  answer_count: Int,
+}
 
 pub Participant is fields.Fields
 
-pub fn Participant.new(sitting: Sitting, outcome: Outcome) -> Participant {
+pub fn Participant.new(frozen: Design, sitting: Sitting, outcome: Outcome) -> Participant {
+  standing: Standing = match outcome {
+    :at_theory(_) | :tied(_) | :at_none => :finished
+    :in_progress => :in_progress
+    :withdrawn => :withdrawn
+  }
+
+  checks = checks_of(frozen, sitting)
   Participant {
     number: sitting.number,
-    standing: match outcome {
-      :at_theory(_) | :tied(_) | :at_none => :finished
-      :in_progress => :in_progress
-      :withdrawn => :withdrawn
-    },
+    standing,
     ended_at: match outcome {
       :at_theory(name) => name
       :tied(names) => "Tied ({names.join(" or ")})"
-      :at_none => "None"
+      :at_none if checks.given.is_empty() => "None"
+      :at_none => "None (checked against {checks.against.join(" or ")})"
       :in_progress | :withdrawn => ""
     },
+    checks: if standing is :finished { "{checks.agreed()} of {checks.given.size}" } else { "" },
     answer_count: sitting.answers.size,
   }
 }
@@ -75,6 +88,10 @@ pub data Results {
   ties: List<Tie>,
   at_none: Int,
   participants: List<Participant>,
+}
+
+export query has_checks(user: User, db: State, study_id: Text) -> Bool {
+  access.own_design(db, user, study_id).check_count > 0
 }
 
 export query get(user: User, db: State, study_id: Text) -> Results {
@@ -113,7 +130,7 @@ fn summarize(frozen: Design, sittings: [Sitting]) -> Results {
     invariant every i, row in participants { describes(row, frozen, sittings[i]) }
 
     outcome = outcome_of(frozen, sitting)
-    participants.push(Participant(sitting, outcome))
+    participants.push(Participant(frozen, sitting, outcome))
     if outcome is :at_theory(name) { at_theory.get_or_insert(name, 0) += 1 }
     if outcome is :tied(names) { at_tie.get_or_insert(names, 0) += 1 }
     if outcome is :at_none { at_none += 1 }

@@ -5,7 +5,7 @@ import ../share/checking { answers_of, every_view }
 import ../share/design { CheckCount, Name, design_of }
 import ../share/questioning { Answer, Reason }
 import ./account { joined }
-import ./designing { ExampleText, TheoryText }
+import ./designing { ExampleText, TheoryText, set_checks }
 import ./main { play }
 import ./sample
 import ./studies { Details, researcher }
@@ -121,16 +121,21 @@ fn bars_of(tab: BrowserTab) -> List<Text> {
   tab.texts(css(".bars > li > :not(.bar-track)")).chunks(3).map(bar => bar.join(" "))
 }
 
+fn study_with_twins(owner: TestClient, rows: [Text]) -> Text {
+  id = opened_study(owner, rows)
+  names: List<Name> = ["Loose", "Middle", "Strict", "Nominal"]
+  for i, theory in owner.send(Server.designing.get(id)).theories {
+    renaming = Edit.of(TheoryText { name: theory.name }, TheoryText { name: names[i] })
+    _ = owner.send(Server.designing.edit_theory(id, theory.id, renaming))
+  }
+
+  id
+}
+
 test "people whom two theories fit are tied, and aren't at None" with scenarios, test_tabs {
   play(() => {
     ida = researcher("ida")
-    id = opened_study(ida, ["AA", "AR", "RR", "RR"])
-    names: List<Name> = ["Loose", "Middle", "Strict", "Nominal"]
-    for i, theory in ida.send(Server.designing.get(id)).theories {
-      renaming = Edit.of(TheoryText { name: theory.name }, TheoryText { name: names[i] })
-      _ = ida.send(Server.designing.edit_theory(id, theory.id, renaming))
-    }
-
+    id = study_with_twins(ida, ["AA", "AR", "RR", "RR"])
     tab = ida.open_tab("/studies/{id}")
     expect tab.texts(css(".alert.warning"))
       == ["No example separates Strict and Nominal, so anyone who fits them ends tied."]
@@ -161,6 +166,7 @@ test "with nobody tied there's no Tied bar, and None is shown and explained"
     expect not tab.has_text(css("main"), "Tied")
     expect tab.has_text(css(".footnote"), "None means that no theory matches every answer.")
     expect tab.has_text(css(".footnote"), "It's 0 because")
+    expect tab.has_text(css(".footnote"), "set Checking questions on its Design tab")
     expect tab.has_text(css(".footnote"), "not that the person would agree with its other verdicts")
   })
 }
@@ -192,6 +198,84 @@ test "the owner reads each answer and its reason, unless it's withdrawn" with sc
     expect sorted == rows.sorted_by(row => copy row.split('|').list()[1])
   })
 }
+
+// ## With checks
+
+fn rows_of(tab: BrowserTab, table: Str = "Participants") -> List<Text> {
+  selector = "table[aria-label='{table}']"
+  cells = tab.texts(css("{selector} tbody td"))
+  cells.chunks(tab.count(css("{selector} thead th"))).map(row => row.join("|"))
+}
+
+// The first agrees with Strict, the second disagrees with it once, and the third disagrees with
+// Unions twice. Returns the study's id, and the second.
+fn checked_sample(owner: TestClient) -> (Text, TestClient) {
+  (id, bo) = (opened_sample(owner, checks: 2), joined("bo"))
+  take_part(joined("ann"), id, "RRRR")
+  take_part(bo, id, "RR")
+  bo.send(Server.taking_part.answer(id, 3, :allowed, "A list can hold anything"))
+
+  midway = owner.send(Server.results.get(id))
+  expect midway.at_none == 0
+  expect midway.participants[1]
+    == Participant { number: 2, standing: :in_progress, ended_at: "", checks: "", answer_count: 3 }
+
+  bo.send(Server.taking_part.answer(id, 4, :rejected, ""))
+  take_part(joined("cy"), id, "RAAR")
+  (id, bo)
+}
+
+test "someone who disagrees with a check ends at None, once they've had them all"
+    with scenarios, test_tabs {
+  play(() => {
+    ida = researcher("ida")
+    (id, bo) = checked_sample(ida)
+    tab = ida.open_tab("/studies/{id}/results")
+    expect rows_of(tab) == [
+      "1|Finished|Strict|2 of 2|4",
+      "2|Finished|None (checked against Strict)|1 of 2|4",
+      "3|Finished|None (checked against Unions)|0 of 2|4",
+    ]
+    expect bars_of(tab).filter(it => not it.ends_with(" 0 0%")) == ["Strict 1 33%", "None 2 67%"]
+    expect tab.texts(css(".footnote p"))[0]
+      == "None means that no theory matches every answer. One disagreement with a check is enough for None."
+
+    bo.send(Server.taking_part.withdraw(id))
+    expect becomes_true(15s, () => rows_of(tab)[1] == "2|Withdrawn|||0")
+    expect bars_of(tab).filter(it => not it.ends_with(" 0 0%")) == ["Strict 1 50%", "None 1 50%"]
+  })
+}
+
+test "a tie is checked as one, on as many examples as are left" with scenarios, test_tabs {
+  play(() => {
+    ida = researcher("ida")
+    id = study_with_twins(ida, ["AAA", "ARA", "RRA", "RRA"])
+    set_checks(ida, id, 10)
+    for i, answers in ["RRA", "RRR", "AAA"] { take_part(joined("p{i}"), id, answers) }
+    tab = ida.open_tab("/studies/{id}/results")
+    expect rows_of(tab) == [
+      "1|Finished|Tied (Strict or Nominal)|2 of 2|3",
+      "2|Finished|None (checked against Strict or Nominal)|1 of 2|3",
+      "3|Finished|Loose|1 of 1|3",
+    ]
+    expect bars_of(tab)
+      == ["Loose 1 33%", "Middle 0 0%", "Strict 0 0%", "Nominal 0 0%", "Tied 1 33%", "None 1 33%"]
+    expect tab.texts(css(".ties li")) == ["Strict or Nominal: 1 person"]
+  })
+}
+
+test "someone with no example left finishes unchecked" with scenarios, test_tabs {
+  play(() => {
+    ida = researcher("ida")
+    id = study_with_twins(ida, ["AA", "AR", "RR", "RR"])
+    set_checks(ida, id, 10)
+    take_part(joined("ann"), id, "AA")
+    tab = ida.open_tab("/studies/{id}/results")
+    expect rows_of(tab) == ["1|Finished|Loose|0 of 0|2"]
+  })
+}
+
+// ## Long text
 
 test "a reason keeps its lines, and a long one pushes nothing off the screen"
     with scenarios, test_tabs {

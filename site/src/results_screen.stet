@@ -5,6 +5,7 @@ import ./study_layout { StudyLayout }
 
 view ResultsScreen(id: Text) at "/studies/{id}/results" in StudyLayout {
   live found = await Server.results.get(id)
+  live has_checks = await Server.results.has_checks(id)
 
   if @found.participants.is_empty() {
     <p class="empty">"Nobody has started yet. Results will appear here as people answer."</p>
@@ -16,8 +17,8 @@ view ResultsScreen(id: Text) at "/studies/{id}/results" in StudyLayout {
         <div><dt>{label_of(standing)}</dt><dd>{count.with_commas()}</dd></div>
       }
     </dl>
-    <Endings found={@found}/>
-    <Participants participants={@found.participants}/>
+    <Endings found={@found} has_checks={@has_checks}/>
+    <Participants participants={@found.participants} has_checks={@has_checks}/>
   }
 }
 
@@ -27,7 +28,7 @@ table label_of(standing: Standing) -> Str {
   :withdrawn   => "Withdrawn"
 }
 
-view Endings(found: Results) {
+view Endings(found: Results, has_checks: Bool) {
   live finished = found.participants.count(it => it.standing is :finished)
   live tied = found.ties.sum(it => it.people)
 
@@ -46,7 +47,12 @@ view Endings(found: Results) {
     </ul>
     <div class="footnote muted">
       <p>
-        "None means that no theory matches every answer. It's 0 because people are only asked about examples that the remaining theories disagree on, so either answer leaves at least one."
+        "None means that no theory matches every answer. "
+        if has_checks {
+          "One disagreement with a check is enough for None."
+        } else {
+          "It's 0 because people are only asked about examples that the remaining theories disagree on, so either answer leaves at least one. To let a theory fail, make a copy of this study and set Checking questions on its Design tab."
+        }
       </p>
       <p>
         "Ending at a theory means that it fits the answers given, and not that the person would agree with its other verdicts."
@@ -80,13 +86,14 @@ view Bar(name: Str, people: Int, total: Int, ...li) {
   </li>
 }
 
-view Participants(participants: List<Participant>) {
+view Participants(participants: List<Participant>, has_checks: Bool) {
   live columns = [
     data_table.column("number", "Participant", width: 130),
     data_table.column("standing", "Status", filter: true),
     data_table.column("ended_at", "Ended at", filter: true, cell_class: "wrap"),
+    data_table.column("checks", "Checks"),
     data_table.column("answer_count", "Answers"),
-  ]
+  ].filter(column => has_checks or column.field != "checks")
   live table = data_table.table(participants, it => "{it.number}", @columns)
 
   <section>
