@@ -43,6 +43,12 @@ pub fn Theory.says(self, example_id: Str, verdict: Verdict) -> Bool {
   @verdicts.get(example_id) == verdict
 }
 
+pub fn Design.label_of(self, example_id: Str) -> Text {
+  example = @examples.first_where(it => it.id == example_id)
+    else panic("a frozen design keeps its examples")
+  example.label
+}
+
 // Verdicts and answers are kept by id, and the counts by name. To a participant, the same code
 // under a second label would be a repeated example.
 pub fn Design.has_no_repeats(self) -> Bool {

@@ -191,6 +191,7 @@ fn Model.shown(self) -> List<Text> {
   }
 
   for names, people in ended { lines.push("{people} at {names}") }
+  lines.extend(@held_up())
   if @disabled.has(:owner) { lines.clear() }
 
   for person in Person.all {
@@ -203,6 +204,30 @@ fn Model.shown(self) -> List<Text> {
   }
 
   lines.sorted()
+}
+
+// Each line has its place in the list, so that sorting the lines doesn't hide their order.
+fn Model.held_up(self) -> List<Text> {
+  var groups = Map<List<Int>, List<List<(Int, Bool)>>>()
+  for taker in @takers {
+    checks = taker.said[@checks_start(taker.said)..]
+    if not checks.is_empty() and @next(taker.said) is none {
+      groups.get_or_insert(@checked(taker.said), []).push(checks)
+    }
+  }
+
+  var lines = List<Text>()
+  for place, theories in groups.keys().sorted_by(it => (-(groups.get(it)?.size else 0), it[0])) {
+    (people, expected) = (groups.get(theories) else [], @verdicts[theories[0]])
+    agreed = people.count(checks => checks.all(it => expected[it.0] == it.1))
+    lines.push("held {place}: {theories.map(it => "t{it}").join("+")}, {agreed} of {people.size}")
+    for i, (example, _) in people[0] {
+      disagreed = people.count(checks => checks.has((example, not expected[example])))
+      lines.push("held {place}.{i}: e{example} {word(expected[example])}, {disagreed} disagreed")
+    }
+  }
+
+  lines
 }
 
 // ## The real thing
@@ -302,6 +327,13 @@ fn Real.shown(self) -> List<Text> {
     for tally in found.theories { lines.push("{tally.people} at {tally.name}") }
     for tie in found.ties { lines.push("{tie.people} at {tie.names.join("+")}") }
     lines.push("{found.at_none} at none")
+    for place, group in found.held_up {
+      lines.push("held {place}: {group.names.join("+")}, {group.agreed} of {group.checked}")
+      for i, it in group.examples {
+        lines.push("held {place}.{i}: {it.example} {it.expected.name}, {it.disagreed} disagreed")
+      }
+    }
+
     for it in found.participants {
       lines.push("{it.number} gave {it.answer_count}: {it.standing.name} {it.ended_at}")
       if it.checks != "" { lines.push("{it.number} agreed with {it.checks}") }
@@ -352,6 +384,27 @@ test "the server agrees with a plain model of a study" (
       }
 
       expect real.shown() == model.shown()
+    }
+  })
+}
+
+// Here everyone goes a long way, and answers as they like, so that most reach their checks.
+test "the server agrees with the model on people's checks" (
+  verdicts: Verdicts,
+  checks: CheckCount,
+  answers: [[Bool; 4]; 3],
+) {
+  set_time_limit(2m)
+  play(() => {
+    var model = Model { verdicts }, real = Real(verdicts)
+    expect agree(edit real, edit model, :set_checks(0, checks))
+    _ = agree(edit real, edit model, :open)
+    for person in Person.all {
+      _ = agree(edit real, edit model, :start(person))
+      for allows in answers[Int(person)] {
+        _ = agree(edit real, edit model, model.next_call(person, allows))
+        expect real.shown() == model.shown()
+      }
     }
   })
 }

@@ -5,7 +5,7 @@ import ../share/checking { is_complete, next_pick }
 import ../share/design { Design, Verdict }
 import ../share/questioning { fitting, survivors }
 import ./access
-import ./holding_up { checks_of }
+import ./holding_up { HeldUp, checks_of, held_up }
 import ./state { Sitting, State }
 
 pub type Standing = finished | in_progress | withdrawn
@@ -87,6 +87,7 @@ pub data Results {
   theories: List<Tally>,
   ties: List<Tie>,
   at_none: Int,
+  held_up: List<HeldUp>,
   participants: List<Participant>,
 }
 
@@ -140,6 +141,7 @@ fn summarize(frozen: Design, sittings: [Sitting]) -> Results {
     theories: at_theory.map((name, people) => Tally { name, people }).sorted_by(it => -it.people),
     ties: at_tie.map((names, people) => Tie { names, people }).sorted_by(it => -it.people),
     at_none,
+    held_up: held_up(frozen, sittings),
     participants,
   }
 }
@@ -153,11 +155,9 @@ export query answers(user: User, db: State, study_id: Text) -> List<GivenAnswer>
   var given = List<GivenAnswer>()
   for sitting in access.sittings_in(db, user, study_id) {
     for answer in sitting.answers {
-      example = frozen.examples.first_where(it => it.id == answer.example_id)
-        else panic("a frozen design keeps its examples")
       given.push(GivenAnswer {
         participant: sitting.number,
-        example: example.label,
+        example: frozen.label_of(answer.example_id),
         verdict: answer.verdict,
         reason: answer.reason,
       })

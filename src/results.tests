@@ -1,7 +1,7 @@
 import calls { Edit }
 import test_tabs { BrowserTab, css }
 import server/scenarios { TestClient, becomes_true }
-import ../share/checking { answers_of, every_view }
+import ../share/checking { answers_of, every_view, with_checks }
 import ../share/design { CheckCount, Name, design_of }
 import ../share/questioning { Answer, Reason }
 import ./account { joined }
@@ -163,7 +163,7 @@ test "with nobody tied there's no Tied bar, and None is shown and explained"
     tab = ida.open_tab("/studies/{id}/results")
     bars = bars_of(tab)
     expect bars.size == 7 and bars[0] == "Strict 1 100%" and bars[6] == "None 0 0%"
-    expect not tab.has_text(css("main"), "Tied")
+    expect not tab.has_text(css("main"), "Tied") and tab.count(css(".held-up")) == 0
     expect tab.has_text(css(".footnote"), "None means that no theory matches every answer.")
     expect tab.has_text(css(".footnote"), "It's 0 because")
     expect tab.has_text(css(".footnote"), "set Checking questions on its Design tab")
@@ -207,6 +207,10 @@ fn rows_of(tab: BrowserTab, table: Str = "Participants") -> List<Text> {
   cells.chunks(tab.count(css("{selector} thead th"))).map(row => row.join("|"))
 }
 
+fn groups_of(tab: BrowserTab) -> List<Text> {
+  tab.texts(css(".held-up .stack > :is(h3, p)")).chunks(2).map(group => group.join(": "))
+}
+
 // The first agrees with Strict, the second disagrees with it once, and the third disagrees with
 // Unions twice. Returns the study's id, and the second.
 fn checked_sample(owner: TestClient) -> (Text, TestClient) {
@@ -216,7 +220,7 @@ fn checked_sample(owner: TestClient) -> (Text, TestClient) {
   bo.send(Server.taking_part.answer(id, 3, :allowed, "A list can hold anything"))
 
   midway = owner.send(Server.results.get(id))
-  expect midway.at_none == 0
+  expect midway.at_none == 0 and midway.held_up.map(it => it.checked) == [1]
   expect midway.participants[1]
     == Participant { number: 2, standing: :in_progress, ended_at: "", checks: "", answer_count: 3 }
 
@@ -246,6 +250,37 @@ test "someone who disagrees with a check ends at None, once they've had them all
   })
 }
 
+test "the owner sees how each theory held up, on each example" with scenarios, test_tabs {
+  play(() => {
+    ida = researcher("ida")
+    (id, bo) = checked_sample(ida)
+    tab = ida.open_tab("/studies/{id}/results")
+    unions = "Unions: 1 checked, 0 agreed with every check"
+    expect groups_of(tab) == ["Strict: 2 checked, 1 agreed with every check", unions]
+    expect rows_of(tab, table: "Checks of Strict")
+      == ["Mixed list|Rejected|1", "Mistake that never runs|Rejected|0"]
+    expect rows_of(tab, table: "Checks of Unions")
+      == ["Mistake that never runs|Rejected|1", "Mixed list|Allowed|1"]
+
+    bo.send(Server.taking_part.withdraw(id))
+    expect becomes_true(15s, () => {
+      groups_of(tab) == ["Strict: 1 checked, 1 agreed with every check", unions]
+    })
+  })
+}
+
+test "the most checked come first, and equals go by their first theory, whoever finished first" {
+  frozen = with_checks(["ARA", "RRA", "AAA", "RAA", "ARA"], 1)
+  sittings = ["AAA", "RRR", "RAA", "ARA", "RAR"].map(views => Sitting {
+    number: 1,
+    answers: answers_of(frozen, views),
+  })
+
+  expect summarize(frozen, sittings).held_up
+      .map(it => "{it.names.join("+")} {it.checked} {it.agreed}")
+    == ["t3 2 1", "t0+t4 1 1", "t1 1 0", "t2 1 1"]
+}
+
 test "a tie is checked as one, on as many examples as are left" with scenarios, test_tabs {
   play(() => {
     ida = researcher("ida")
@@ -261,6 +296,11 @@ test "a tie is checked as one, on as many examples as are left" with scenarios, 
     expect bars_of(tab)
       == ["Loose 1 33%", "Middle 0 0%", "Strict 0 0%", "Nominal 0 0%", "Tied 1 33%", "None 1 33%"]
     expect tab.texts(css(".ties li")) == ["Strict or Nominal: 1 person"]
+    expect groups_of(tab) == [
+      "Strict or Nominal: 2 checked, 1 agreed with every check",
+      "Loose: 1 checked, 1 agreed with every check",
+    ]
+    expect rows_of(tab, table: "Checks of Strict or Nominal") == ["e1|Rejected|0", "e2|Allowed|1"]
   })
 }
 
@@ -272,6 +312,7 @@ test "someone with no example left finishes unchecked" with scenarios, test_tabs
     take_part(joined("ann"), id, "AA")
     tab = ida.open_tab("/studies/{id}/results")
     expect rows_of(tab) == ["1|Finished|Loose|0 of 0|2"]
+    expect tab.texts(css(".held-up .empty")) == ["Nobody has been checked yet."]
   })
 }
 

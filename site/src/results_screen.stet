@@ -1,7 +1,9 @@
 // How many people ended at each theory, tied, or at none.
 import extra/data_table
+import ../../src/holding_up { HeldUp }
 import ../../src/results { Participant, Results, Standing }
 import ./study_layout { StudyLayout }
+import ./verdicts { VerdictBadge }
 
 view ResultsScreen(id: Text) at "/studies/{id}/results" in StudyLayout {
   live found = await Server.results.get(id)
@@ -18,6 +20,7 @@ view ResultsScreen(id: Text) at "/studies/{id}/results" in StudyLayout {
       }
     </dl>
     <Endings found={@found} has_checks={@has_checks}/>
+    if @has_checks { <HeldUpList groups={@found.held_up}/> }
     <Participants participants={@found.participants} has_checks={@has_checks}/>
   }
 }
@@ -63,16 +66,20 @@ view Endings(found: Results, has_checks: Bool) {
       <ul class="ties">
         for i, tie in found.ties key i {
           <li>
-            for at, name in tie.names key at {
-              if at > 0 { " or " }
-              <strong>{name}</strong>
-            }
+            <Names names={tie.names}/>
             ": {tie.people.with_noun("person", "people")}"
           </li>
         }
       </ul>
     </div>
   </section>
+}
+
+view Names(names: [Text]) {
+  for at, name in names key at {
+    if at > 0 { " or " }
+    <strong>{name}</strong>
+  }
 }
 
 view Bar(name: Str, people: Int, total: Int, ...li) {
@@ -84,6 +91,41 @@ view Bar(name: Str, people: Int, total: Int, ...li) {
     <strong class="number">{people.with_commas()}</strong>
     <span class="number muted">"{@percent}%"</span>
   </li>
+}
+
+view HeldUpList(groups: [HeldUp]) {
+  <section class="held-up">
+    <hgroup>
+      <h2>"How the theories held up"</h2>
+      <p>"Of the people who finished and had at least one check."</p>
+    </hgroup>
+    if groups.is_empty() { <p class="empty">"Nobody has been checked yet."</p> }
+    for group in groups key group.names[0] { <HeldUpCard group={group}/> }
+  </section>
+}
+
+view HeldUpCard(group: HeldUp) {
+  live columns = [
+    data_table.column("example", "Example", sortable: false, cell_class: "wrap"),
+    data_table.column("expected", "Expected", sortable: false, width: 150),
+    data_table.column("disagreed", "Disagreed", sortable: false, width: 130),
+  ]
+  live table = data_table.table(group.examples, it => it.example, @columns)
+
+  <div class="stack tight">
+    <h3><Names names={group.names}/></h3>
+    <p>
+      "{group.checked.with_commas()} checked, {group.agreed.with_commas()} agreed with every check"
+    </p>
+    <data_table.Table table={@table} label="Checks of {group.names.join(" or ")}">
+      view cell(check, field) {
+        match field {
+          "expected" => <VerdictBadge verdict={check.expected}/>
+          else => "{@table.cell_text(check, field)}"
+        }
+      }
+    </data_table.Table>
+  </div>
 }
 
 view Participants(participants: List<Participant>, has_checks: Bool) {
