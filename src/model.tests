@@ -187,7 +187,18 @@ fn Model.shown(self) -> List<Text> {
 
     offers[taker.person] = progress
     lines.push("{i + 1} gave {taker.said.size}: {standing}")
-    for (example, allows) in taker.said { lines.push("{i + 1} {word(allows)} e{example}") }
+    for at, (example, allows) in taker.said {
+      agrees = checked.all(it => @verdicts[it][example] == allows)
+      mark = if at < @checks_start(taker.said) {
+        ""
+      } else if agrees {
+        "agrees"
+      } else {
+        "disagrees"
+      }
+
+      lines.push("{i + 1} {word(allows)} e{example} {mark}")
+    }
   }
 
   for names, people in ended { lines.push("{people} at {names}") }
@@ -340,7 +351,7 @@ fn Real.shown(self) -> List<Text> {
     }
 
     for it in @owner.send(Server.results.answers(study.id)) {
-      lines.push("{it.participant} {it.verdict.name} {it.example}")
+      lines.push("{it.participant} {it.verdict.name} {it.example} {it.check?.name else ""}")
     }
   }
 

@@ -146,7 +146,16 @@ fn summarize(frozen: Design, sittings: [Sitting]) -> Results {
   }
 }
 
-pub data GivenAnswer { participant: Int, example: Text, verdict: Verdict, reason: Text }
+pub type Agreement = agrees | disagrees
+
+// `check` is none unless the question was a check.
+pub data GivenAnswer {
+  participant: Int,
+  example: Text,
+  verdict: Verdict,
+  check: Agreement? = none,
+  reason: Text,
+}
 
 pub GivenAnswer is fields.Fields
 
@@ -154,11 +163,15 @@ export query answers(user: User, db: State, study_id: Text) -> List<GivenAnswer>
   frozen = access.own_design(db, user, study_id)
   var given = List<GivenAnswer>()
   for sitting in access.sittings_in(db, user, study_id) {
+    checks = checks_of(frozen, sitting).given
     for answer in sitting.answers {
+      example = frozen.label_of(answer.example_id)
+      check = checks.first_where(it => it.example == example)
       given.push(GivenAnswer {
         participant: sitting.number,
-        example: frozen.label_of(answer.example_id),
+        example,
         verdict: answer.verdict,
+        check: check.map(it => if it.is_agreed { Agreement.agrees } else { :disagrees }),
         reason: answer.reason,
       })
     }

@@ -269,6 +269,38 @@ test "the owner sees how each theory held up, on each example" with scenarios, t
   })
 }
 
+test "the Answers tab marks each check, and can be filtered to either mark"
+    with scenarios, test_tabs {
+  play(() => {
+    ida = researcher("ida")
+    tab = ida.open_tab("/studies/{checked_sample(ida).0}/answers")
+    expect rows_of(tab, table: "Answers given")[4..8] == [
+      "2|Integer plus decimal|Rejected||",
+      "2|Reassigned variable|Rejected||",
+      "2|Mixed list|Allowed|Disagrees|A list can hold anything",
+      "2|Mistake that never runs|Rejected|Agrees|",
+    ]
+
+    mark = each("Agrees", "Disagrees")
+    tab.click("Filter by Check")
+    tab.click(mark)
+    expect rows_of(tab, table: "Answers given")
+      == if mark == "Agrees" {
+        [
+          "1|Mixed list|Rejected|Agrees|",
+          "1|Mistake that never runs|Rejected|Agrees|",
+          "2|Mistake that never runs|Rejected|Agrees|",
+        ]
+      } else {
+        [
+          "2|Mixed list|Allowed|Disagrees|A list can hold anything",
+          "3|Mistake that never runs|Allowed|Disagrees|",
+          "3|Mixed list|Rejected|Disagrees|",
+        ]
+      }
+  })
+}
+
 test "the most checked come first, and equals go by their first theory, whoever finished first" {
   frozen = with_checks(["ARA", "RRA", "AAA", "RAA", "ARA"], 1)
   sittings = ["AAA", "RRR", "RAA", "ARA", "RAR"].map(views => Sitting {
@@ -336,12 +368,13 @@ test "a reason keeps its lines, and a long one pushes nothing off the screen"
 // The table of verdicts is left out, since it's meant to scroll sideways.
 test "every screen fits the longest words that anyone can enter" with scenarios, test_tabs {
   set_time_limit(5m)
-  width = each(1280, 390)
+  (width, checks) = (each(1280, 390), each(0, 1))
   play(() => {
     (ida, ann) = (researcher("ida"), joined("ann"))
     id = study_of_long_words(ida)
-    take_part(joined("bo"), id, "A", reason: "W".repeat(500))
-    take_part(joined("cy"), id, "R")
+    set_checks(ida, id, checks)
+    take_part(joined("bo"), id, "AA"[..1 + checks], reason: "W".repeat(500))
+    for i, answers in ["RA", "RR"] { take_part(joined("p{i}"), id, answers[..1 + checks]) }
     visits = [
       (ida, "/"),
       (ida, "/studies/{id}"),
@@ -368,7 +401,7 @@ test "every screen fits the longest words that anyone can enter" with scenarios,
 
 // The last two of its three theories are twins.
 fn study_of_long_words(owner: TestClient) -> Text {
-  id = opened_study(owner, ["A", "R", "R"])
+  id = opened_study(owner, ["AA", "RA", "RA"])
   saved = owner.send(Server.designing.get(id))
   for i, theory in saved.theories {
     long = TheoryText { name: "{i}{"W".repeat(59)}", description: "W".repeat(300) }
@@ -376,11 +409,12 @@ fn study_of_long_words(owner: TestClient) -> Text {
     _ = owner.send(Server.designing.edit_theory(id, theory.id, renaming))
   }
 
-  rewriting = Edit.of(
-    ExampleText { label: "e0", code: "code 0" },
-    ExampleText { label: "W".repeat(60), code: "W".repeat(2_000) },
-  )
-  _ = owner.send(Server.designing.edit_example(id, saved.examples[0].id, rewriting))
+  for i, example in saved.examples {
+    long = ExampleText { label: "{i}{"W".repeat(59)}", code: "{i}{"W".repeat(1_999)}" }
+    rewriting = Edit.of(ExampleText { label: example.label, code: example.code }, long)
+    _ = owner.send(Server.designing.edit_example(id, example.id, rewriting))
+  }
+
   details = Details { title: "W".repeat(100), introduction: "W".repeat(4_000) }
   retitling = Edit.of(owner.send(Server.studies.one(id)).details, details)
   _ = owner.send(Server.studies.edit_details(id, retitling))
