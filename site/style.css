@@ -111,7 +111,7 @@ dialog.editor { width: 36rem }
 :is(.tied, .at-none) .bar-name { font-style: italic }
 :is(.tied, .at-none) .bar-fill { background: var(--muted-foreground) }
 .footnote { font-size: 0.9em; overflow-wrap: anywhere }
-.held-up h3 { font-weight: normal }
+.held-up h3 { font-size: 1.2rem; font-weight: normal }
 .data-table .wrap { min-width: 12rem; overflow-wrap: anywhere }
 .reason { white-space: pre-wrap }
 

@@ -32,7 +32,9 @@ view Advice(design: Design) {
   if readiness.obstacle(design) is some(obstacle) {
     <p class="alert">"This study isn't ready to open. {obstacle}"</p>
   } else {
-    <p class="alert success">"Every verdict is in. They'll freeze as soon as someone starts."</p>
+    <p class="alert success">
+      "Every verdict is in. They'll freeze as soon as someone starts, and so will the number of checking questions below."
+    </p>
     for i, group in readiness.twins(design) key i {
       names = group.map(it => it.name).join(" and ")
       <p class="alert warning">

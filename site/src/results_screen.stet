@@ -112,7 +112,7 @@ view HeldUpCard(group: HeldUp) {
   ]
   live table = data_table.table(group.examples, it => it.example, @columns)
 
-  <div class="stack tight">
+  <div class="card stack tight">
     <h3><Names names={group.names}/></h3>
     <p>
       "{group.checked.with_commas()} checked, {group.agreed.with_commas()} agreed with every check"
