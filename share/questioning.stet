@@ -70,15 +70,15 @@ pub spec fn is_over(design: Design, answers: [Answer]) -> Bool {
   every example in design.examples { not separates(fitting(design, answers), example) }
 }
 
-spec fn matches_all(theory: Theory, answers: [Answer]) -> Bool {
+pub spec fn matches_all(theory: Theory, answers: [Answer]) -> Bool {
   every answer in answers { theory.verdicts.get(answer.example_id) == answer.verdict }
 }
 
-spec fn saying(theories: [Theory], example: Example, verdict: Verdict) -> Int {
+pub spec fn saying(theories: [Theory], example: Example, verdict: Verdict) -> Int {
   theories.count(theory => theory.verdicts.get(example.id) == verdict)
 }
 
-spec fn separates(theories: [Theory], example: Example) -> Bool {
+pub spec fn separates(theories: [Theory], example: Example) -> Bool {
   saying(theories, example, :allowed) > 0 and saying(theories, example, :rejected) > 0
 }
 

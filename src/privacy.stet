@@ -4,18 +4,21 @@ import calls { Seen }
 import server/backend { User }
 import server/private_rows { Private }
 import ../share/design { Design, Verdict }
-import ../share/questioning { Reason }
+import ../share/questioning { Answer, Reason }
+import ./access
 import ./designing
 import ./results
 import ./state { Details, Sitting, State }
 import ./studies
 import ./taking_part
 
-// What's put in place of a study's design, or of one participant's answers. It may be anything.
-pub type Swap = design(Design) | sitting(participant_id: Text, Sitting)
+// What's put in place of a study's design, of another participant's answers, or of the user's own,
+// which say which were checks. It may be anything.
+pub type Swap = design(Design) | sitting(participant_id: Text, Sitting) | own_answers(List<Answer>)
 
-// Whether the user gets the same reply or refusal after the swap. It's true anyway if they own what
-// was swapped, or if it changes the code that they'd be asked about next.
+// Whether the user gets the same reply or refusal after the swap. It's true anyway if they own the
+// study, or if the swap changes their number of answers or the code that they'd be asked about
+// next.
 inline fn is_unnoticed<T: Owned, E: Owned>(
   edit db: State,
   user: User,
@@ -43,6 +46,20 @@ inline fn is_unnoticed<T: Owned, E: Owned>(
       db.sittings.put((study_id, participant_id), Private(participant_id, other))
       after = outcome(() => reply(db))
       proof_only(identical(before, after))
+    }
+    :own_answers(answers) => {
+      sitting = access.own_sitting(db, user, study_id) else return proof_only(true)
+      if answers.size != sitting.answers.size or db.studies.get(study_id)?.owner_id == user.id {
+        return proof_only(true)
+      }
+
+      spec next_code = db.example_for(study_id, user.id)?.code
+      before = outcome(() => reply(db))
+      db.sittings.put((study_id, user.id), Private(user.id, Sitting { ..sitting, answers }))
+      prove db.sitting_of(study_id, user.id)?.answers.size == sitting.answers.size
+      prove db.sitting_of(study_id, user.id)?.has_withdrawn == sitting.has_withdrawn
+      after = outcome(() => reply(db))
+      proof_only(db.example_for(study_id, user.id)?.code != next_code or identical(before, after))
     }
   }
 }
