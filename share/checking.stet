@@ -162,7 +162,6 @@ proof fn checks_go_on(design: Design, answers: [Answer]) {
   claim is_over(design, answers)
 
   prove every example in design.examples { not separates(fitting(design, answers), example) } by {
-    prove not separates(fitting(design, before_checks(answers)), example)
     checks_add_no_theory(design.theories, answers, example, :allowed)
     checks_add_no_theory(design.theories, answers, example, :rejected)
   }
@@ -196,8 +195,6 @@ pub proof fn checks_keep_all_or_none(design: Design, answers: [Answer], checked:
     matches_all(theory, answers)
       == (matches_all(theory, before_checks(answers)) and agrees(checked, answers))
   } by {
-    prove matches_all(theory, answers)
-      == (matches_all(theory, before_checks(answers)) and agrees(theory, answers))
     prove if matches_all(theory, before_checks(answers)) {
       every example in design.examples {
         theory.verdicts.get(example.id) == checked.verdicts.get(example.id)
