@@ -1,22 +1,27 @@
 # Notes
 
 ## Open questions
-There are none.
+- **May someone who has taken part in a study accept it?** The ticket asks only that they're a researcher or an admin, but participants never see the verdicts, and nobody takes part in their own study. So accepting is refused for anyone who has started, even if they've withdrawn. That includes a supervisor who tried the study out. Offering it to them isn't refused, since that would tell the owner who took part.
+- **May a former owner take part?** The ticket doesn't say. She knows the verdicts, so she may not. That covers just the study that she handed over, and not copies of it.
 
 ## Rules that always hold
 Who may see and do what:
 - Only a researcher or an admin can create a study.
-- Only a study's owner can change it, or see its theories, verdicts, number of checking questions and results. That shuts out admins and other researchers too. The one exception is that an admin who disables an account thereby closes its open studies.
+- Only a study's owner can change it, or see its theories, verdicts, number of checking questions and results. That shuts out admins, other researchers, former owners and anyone who has only been offered it. There are two exceptions: an admin who disables an account thereby closes its open studies, and the person who is offered a study can accept or decline it.
 - Participants never see the theories' verdicts.
 - Once someone's checks begin, nothing that they're sent depends on whether they agree with them. Nothing marks a question as a check to them.
-- Nobody takes part in their own study, since they know its verdicts.
+- Nobody takes part in a study that they own or have owned, since they know its verdicts. Nobody who has started a study comes to own it.
 - Nobody can answer or withdraw for someone else.
-- Nothing that a study's owner is sent says who a participant is, even if the owner is an admin. So the list of accounts is in order of address, and doesn't show when anyone joined.
+- Nothing that a study's owner is sent says who a participant is, even if the owner is an admin. So the list of accounts is in order of address, and doesn't show when anyone joined, and offering a study to a participant looks like offering it to anyone else.
 - Only an admin can see the list of accounts, or give out roles.
 
 Disabling an account:
 - It closes every open study that the account owns, in the same step. Nobody starts or answers those until their owner reopens them.
 - Disabling or enabling an account changes no design, answer or count, and nothing else about any study. So a disabled participant is still counted, and an admin can't learn their number by watching it drop out.
+
+Handing over:
+- A study always has exactly one owner. It changes hands only when the person that its owner has offered it to accepts, and they have to be a researcher or an admin then.
+- Handing over changes no verdict, answer, participant number or count.
 
 Studies:
 - Once anyone starts a study, its theories, examples, verdicts and number of checking questions never change.
@@ -49,13 +54,19 @@ Questioning:
 - "How the theories held up", in a study with checks, counts only people who finished and had at least one check. For each theory or tie that they were checked against, it gives how many were checked and how many agreed with every check. Under that is each example in the order asked, with the expected verdict and how many disagreed. Those with the most people checked come first, and equals go in the design's order of their first theory.
 - In a study with checks, the Answers tab marks each check "Agrees" or "Disagrees", even if that person is still in progress, and can be filtered to either.
 - The Design tab warns that anyone who fits theories that no example separates ends tied.
-- Every open study is listed for everyone who is signed in.
+- Every open study is listed under "Take part" for everyone who is signed in, apart from its owner and former owners.
 - An open study can be edited until someone starts, but an edit that would leave it unready is refused.
 - A study's title and introduction can be edited at any time.
 - A closed study can be reopened, and people go on from where they were. Until they finish, they count as in progress.
 - A participant can withdraw at any time, even from a closed study. Their answers leave the results, they can't start again, and the study stays frozen.
 - A study that anyone has started can't be deleted. To revise it, its owner makes a copy, which has no participants.
-- Someone who stops being a researcher keeps their studies, and any that are open stay open, but they can't create or copy one.
+- Someone who stops being a researcher keeps their studies, and any that are open stay open, but they can't create, copy or accept one. They can still offer theirs, and decline an offer.
+- "Hand over", in a study's menu, offers it to one person at a time, whether it's a draft, open or closed. The owner's own address is refused. So is any that isn't an enabled researcher's or admin's, with "No researcher has that address." Case and spaces at either end don't count. No mail is sent.
+- While an offer stands, each of the study's tabs gives the address, with "Take back", and the menu has no "Hand over".
+- Offers are at the top of the Studies screen, the newest study first. Each shows only the study's title and its owner's name, with Accept and Decline.
+- An offer stands until it's accepted, declined or taken back, or the study is deleted, even if either person is disabled or demoted. The owner isn't told why one was declined, or that an Accept was refused.
+- A researcher who has been invited can be offered a study before they first sign in. If the invitation is withdrawn, the offer stays until it's taken back, and doesn't pass to a later account with that address.
+- A study that's handed over keeps its link, status, design and participants, and "A study by" gives the new owner's name. Copies stay with whoever made them, and a copy carries no offer.
 - The People screen says that disabling closes a person's studies. One that nobody has started is then a Draft, as after "Close study". Enabling the account reopens nothing.
 - A study that an earlier release left open when its owner was disabled stays open, until she's enabled and either closes it or is disabled again.
 - A disabled participant has to be enabled again to withdraw.
