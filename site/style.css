@@ -77,6 +77,10 @@ dialog.editor { width: 36rem }
 .study-tile a { color: inherit; text-decoration: none }
 .study-tile a::after { content: ""; position: absolute; inset: 0 }
 
+/* Handing over */
+.offer { display: flex; flex-wrap: wrap; align-items: center; gap: 0.75rem 1rem }
+.offer > :first-child { flex: 1 1 14rem; min-width: 0; overflow-wrap: anywhere }
+
 /* Taking part */
 .questionnaire { width: 100%; max-width: 42rem; margin-inline: auto }
 .questionnaire > .card { padding: clamp(1rem, 4vw, 2rem) }

@@ -2,6 +2,7 @@
 // test the user themselves.
 import calls
 import server/backend { User }
+import server/members { Member }
 import server/private_rows
 import ../share/checking
 import ../share/design { Design }
@@ -64,6 +65,21 @@ pub fn sittings_in(db: State, user: User, study_id: Str) -> List<Sitting> {
   _ = own_study(db, user, study_id)
   sittings = db.sittings.all().under(study_id).values().map(stored => unwrap(stored))
   sittings.sorted_by(sitting => sitting.number)
+}
+
+// ## Handing over
+
+// Whether they've taken part mustn't matter here, or the owner could find out who has.
+pub fn recipient(user: User, found: Member?) -> Member {
+  if found?.id == user.id {
+    fail calls.invalid("That's your own address.", field: "email")
+  }
+
+  if found is some(member) and not member.disabled and member.role >= Role.researcher.rank() {
+    return member
+  }
+
+  fail calls.invalid("No researcher has that address.", field: "email")
 }
 
 // ## Participants

@@ -5,6 +5,7 @@ import server/two_worlds
 import ../share/design { Name }
 import ./account { joined, signed_in }
 import ./designing { ExampleText, TheoryText, cell_at, entered_study, set_checks }
+import ./handing_over { offer_to }
 import ./main { play }
 import ./people { invited }
 import ./results
@@ -251,6 +252,7 @@ fn set_up_users(name: Str) -> Customer {
   leaver = invited("left-{name}", :admin)
   run_a_study(user, name)
   edit_a_draft(user, name)
+  make_offers(user, name)
   _ = leaver.send(Server.studies.create("Left behind"))
   Customer {
     people: [user],
@@ -276,6 +278,15 @@ fn edit_a_draft(owner: TestClient, name: Str) {
   owner.send(Server.designing.remove_example(id, Seen.of(saved.examples[2])))
   theory = copy owner.send(Server.designing.get(id)).theories[1]
   owner.send(Server.designing.remove_theory(id, Seen.of(theory)))
+}
+
+// The offers go to a colleague of her own, since the other researcher could rightly accept one.
+fn make_offers(owner: TestClient, name: Str) {
+  _ = researcher("colleague-{name}")
+  id = owner.send(Server.studies.create(name))
+  offer_to("colleague-{name}", owner, id)
+  owner.send(Server.handing_over.take_back(id, Seen.of("colleague-{name}@example.com")))
+  offer_to("colleague-{name}", owner, id)
 }
 
 // Gives the owner an answer to keep to herself. The study is closed, or the other researcher could

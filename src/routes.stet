@@ -5,6 +5,7 @@ import server/http
 import ./account
 import ./account_mail
 import ./designing
+import ./handing_over
 import ./people
 import ./reset
 import ./results
@@ -23,6 +24,7 @@ pub fn config() -> http.Config {
 pub fn add(edit router: backend.Router) {
   account.add_routes(edit router)
   designing.add_routes(edit router)
+  handing_over.add_routes(edit router)
   reset.add_routes(edit router)
   results.add_routes(edit router)
   studies.add_routes(edit router)

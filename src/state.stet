@@ -24,7 +24,11 @@ pub type Introduction = Text
 // What people read before they decide to take part.
 pub data Details { title: Title, introduction: Introduction }
 
-pub data Study { owner_id: Text, details: Details, is_open: Bool = false }
+// Whom a study's owner wants to hand it over to. An id shows when someone joined, so she's only
+// sent the address.
+pub data Offer { recipient_id: Text, email: Text }
+
+pub data Study { owner_id: Text, details: Details, is_open: Bool = false, offer: Offer? = none }
 
 pub data StudyIndexes { owner: store.Index<Text> }
 

@@ -13,7 +13,13 @@ pub type Details = state.Details
 
 pub type Status = draft | open | closed
 
-pub data OwnStudy { key id: Text, details: Details, status: Status, participant_count: Int }
+pub data OwnStudy {
+  key id: Text,
+  details: Details,
+  status: Status,
+  participant_count: Int,
+  offered_to: Text?,  // an address
+}
 
 fn shown(db: State, id: Str, study: Study) -> OwnStudy {
   OwnStudy {
@@ -21,6 +27,7 @@ fn shown(db: State, id: Str, study: Study) -> OwnStudy {
     details: study.details,
     status: status_of(study.is_open, db.is_started(id)),
     participant_count: db.sittings.count_under(id),
+    offered_to: study.offer?.email,
   }
 }
 

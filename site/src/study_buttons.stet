@@ -9,11 +9,13 @@ import widgets/menus
 import widgets/toasts
 import ../../src/studies { OwnStudy }
 import ./design_forms { EditorDialog, SaveOrCancel }
+import ./handover_views { HandOverDialog }
 import ./layout { Field }
 
 pub view StudyButtons(study: OwnStudy, may_copy: Bool) {
   live decision = calls.deciding_on(study)
   var is_editing = false
+  var is_handing_over = false
 
   action delete() {
     skip if running
@@ -47,12 +49,18 @@ pub view StudyButtons(study: OwnStudy, may_copy: Bool) {
       if may_copy {
         <menus.MenuItem on.click={await open_copy(study.id)}>"Make a copy"</menus.MenuItem>
       }
+      if study.offered_to is none {
+        <menus.MenuItem on.click={@is_handing_over = true}>"Hand over"</menus.MenuItem>
+      }
       if study.participant_count == 0 {
         <menus.MenuItem on.click={delete()}>"Delete study"</menus.MenuItem>
       }
     </menus.Menu>
     if @is_editing {
       <DetailsDialog study={study} on.close={@is_editing = false}/>
+    }
+    if @is_handing_over {
+      <HandOverDialog study_id={study.id} on.close={@is_handing_over = false}/>
     }
   </div>
 }

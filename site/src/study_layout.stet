@@ -2,6 +2,7 @@
 import router
 import widgets/tabs
 import ../../src/studies { Status }
+import ./handover_views { StandingOffer }
 import ./layout { Shell }
 import ./study_buttons { StudyButtons }
 
@@ -29,6 +30,7 @@ pub view StudyLayout(id: Text, children: view()) at "/studies/{id}" in Shell {
     <div class="row"><h1>{@study.details.title}</h1><StatusBadge status={@study.status}/></div>
     <StudyButtons study={@study} may_copy={@may_copy}/>
   </header>
+  if @study.offered_to is some(email) { <StandingOffer study_id={id} email={email}/> }
   <tabs.Tabs id="study" aria-label="Study" items={Tab.all} selected={@tab} on.select={show(value)}>
     view label(item) { {item.label} }
   </tabs.Tabs>

@@ -1,0 +1,41 @@
+// What each side sees while a study is being handed over.
+import calls
+import ../../src/handing_over
+import ./design_forms { EditorDialog }
+import ./layout { Field }
+
+pub view HandOverDialog(study_id: Text, on.close) {
+  <EditorDialog label="Hand over this study" on.close={on.close()}>
+    <form
+      id="editor"
+      on.submit={
+        await Server.handing_over.offer(study_id, form)
+        on.close()
+      }
+    >
+      <hgroup>
+        <h2>"Hand over this study"</h2><p>"Offer it to another researcher, or to an admin."</p>
+      </hgroup>
+      <Field label="Their email" name="email" type="email" required autofocus autocomplete="off"/>
+      <p class="muted">
+        "It's yours until they accept. Then it's theirs, with its results and answers, and you can no longer see or change it."
+      </p>
+      <p class="muted">"No mail is sent, so tell them to look at their Studies screen."</p>
+      <footer>
+        <button type="button" on.click={on.close()}>"Cancel"</button>
+        <button class="primary">"Offer study"</button>
+      </footer>
+    </form>
+  </EditorDialog>
+}
+
+pub view StandingOffer(study_id: Text, email: Text) {
+  live decision = calls.deciding_on(email)
+
+  <div class="alert offer">
+    <p>"Offered to " <strong>{email}</strong> ". It's yours until they accept."</p>
+    <button on.click={await Server.handing_over.take_back(study_id, @decision.seen)}>
+      "Take back"
+    </button>
+  </div>
+}
