@@ -78,6 +78,8 @@ dialog.editor { width: 36rem }
 .study-tile a::after { content: ""; position: absolute; inset: 0 }
 
 /* Handing over */
+.incoming-offers > ul { padding: 0 }
+.incoming-offers h3 { font-size: 1.25rem }
 .offer { display: flex; flex-wrap: wrap; align-items: center; gap: 0.75rem 1rem }
 .offer > :first-child { flex: 1 1 14rem; min-width: 0; overflow-wrap: anywhere }
 

@@ -69,6 +69,8 @@ pub fn sittings_in(db: State, user: User, study_id: Str) -> List<Sitting> {
 
 // ## Handing over
 
+pub fn no_such_offer() -> calls.CallError { calls.not_found("That offer no longer stands.") }
+
 // Whether they've taken part mustn't matter here, or the owner could find out who has.
 pub fn recipient(user: User, found: Member?) -> Member {
   if found?.id == user.id {
@@ -80,6 +82,16 @@ pub fn recipient(user: User, found: Member?) -> Member {
   }
 
   fail calls.invalid("No researcher has that address.", field: "email")
+}
+
+// The ids of the studies that their owners want to hand to the user, newest first.
+pub fn incoming_ids(db: State, user: User) -> List<Text> {
+  db.studies.all_with_key(it => it.recipient, user.id).reversed().keys()
+}
+
+pub fn incoming_study(db: State, user: User, id: Str) -> Study {
+  if db.studies.get(id) is some(study) and study.offer?.recipient_id == user.id { return study }
+  fail no_such_offer()
 }
 
 // ## Participants

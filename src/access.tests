@@ -5,7 +5,7 @@ import server/two_worlds
 import ../share/design { Name }
 import ./account { joined, signed_in }
 import ./designing { ExampleText, TheoryText, cell_at, entered_study, set_checks }
-import ./handing_over { offer_to }
+import ./handing_over { offer_to, only_offer }
 import ./main { play }
 import ./people { invited }
 import ./results
@@ -252,10 +252,11 @@ fn set_up_users(name: Str) -> Customer {
   leaver = invited("left-{name}", :admin)
   run_a_study(user, name)
   edit_a_draft(user, name)
-  make_offers(user, name)
+  colleague = researcher("colleague-{name}")
+  make_offers(user, colleague, name)
   _ = leaver.send(Server.studies.create("Left behind"))
   Customer {
-    people: [user],
+    people: [user, colleague],
     staff: [copy admin],
     staff_only: ["/_calls/people/*"],
     refused: [(signed_out, "/_calls/account/my_name")],
@@ -281,11 +282,12 @@ fn edit_a_draft(owner: TestClient, name: Str) {
 }
 
 // The offers go to a colleague of her own, since the other researcher could rightly accept one.
-fn make_offers(owner: TestClient, name: Str) {
-  _ = researcher("colleague-{name}")
+fn make_offers(owner: TestClient, colleague: TestClient, name: Str) {
   id = owner.send(Server.studies.create(name))
   offer_to("colleague-{name}", owner, id)
   owner.send(Server.handing_over.take_back(id, Seen.of("colleague-{name}@example.com")))
+  offer_to("colleague-{name}", owner, id)
+  colleague.send(Server.handing_over.decline(only_offer(colleague)))
   offer_to("colleague-{name}", owner, id)
 }
 

@@ -1,10 +1,13 @@
 import test_tabs { css }
-import server/scenarios { TestClient, checkpoint, wait }
+import server/scenarios { TestClient, becomes_true, checkpoint, wait }
 import ./account { joined, signed_in }
 import ./main { play }
 import ./people { invited }
+import ./sample
 import ./studies { researcher }
 import ./taking_part { opened_sample }
+import ./designing
+import ./results
 
 with scenarios, test_tabs
 
@@ -18,6 +21,27 @@ fn refusal_of_offer(owner: TestClient, id: Str, email: Str) -> Text? {
 }
 
 fn offered_to(owner: TestClient, id: Str) -> Text? { owner.send(Server.studies.one(id)).offered_to }
+
+pub fn only_offer(recipient: TestClient) -> Seen<Incoming> {
+  offers = recipient.send(Server.handing_over.incoming())
+  expect offers.size == 1
+  Seen.of(offers[0])
+}
+
+fn has_no_offer(person: TestClient) -> Bool {
+  person.send(Server.handing_over.incoming()).is_empty()
+}
+
+fn is_refused_the_tabs(person: TestClient, id: Str) -> Bool {
+  replies = [
+    person.post_call(Server.studies.one(id)),
+    person.post_call(Server.designing.get(id)),
+    person.post_call(Server.results.get(id)),
+    person.post_call(Server.results.has_checks(id)),
+    person.post_call(Server.results.answers(id)),
+  ]
+  replies.all(reply => reply.status() == 404)
+}
 
 // ## Offering
 
@@ -95,5 +119,70 @@ test "a screen that's out of date doesn't take back a later offer" {
     offer_to("admin", ida, id)
     expect ida.send(taking_back) fails _
     expect offered_to(ida, id) == "admin@example.com"
+  })
+}
+
+// ## Being offered a study
+
+test "offers are at the top of the Studies screen, with only a title and a name" {
+  play(() => {
+    (ida, eve, col) = (researcher("ida"), researcher("eve"), researcher("col"))
+    tab = col.open_tab("/")
+    expect tab.texts(css("h2")) == ["Your research", "Take part"]
+    (older, newer) = (opened_sample(ida), eve.send(Server.studies.create("Effects")))
+    offer_to("col", eve, newer)
+    offer_to("col", ida, older)
+    offer_to("eve", ida, ida.send(Server.studies.create("For Eve")))
+    expect becomes_true(15s, () => tab.count(css(".offer")) == 2)
+    expect tab.texts(css("h2")) == ["Offered to you", "Your research", "Take part"]
+    expect tab.texts(css(".offer :is(h3, p)")) == ["Effects", "From eve", sample.title, "From ida"]
+    expect is_refused_the_tabs(col, older) and is_refused_the_tabs(col, newer)
+    expect has_no_offer(ida) and has_no_offer(signed_in("admin"))
+  })
+}
+
+test "declining removes the offer for both, and it can be made again" {
+  play(() => {
+    (ida, col) = (researcher("ida"), researcher("col"))
+    id = opened_sample(ida)
+    offer_to("col", ida, id)
+    (hers, theirs) = (ida.open_tab("/studies/{id}"), col.open_tab("/"))
+    expect hers.is_visible("Take back")
+    theirs.click("Decline")
+    expect not theirs.is_visible("Offered to you")
+    expect becomes_true(15s, () => not hers.is_visible("Take back"))
+    offer_to("col", ida, id)
+    expect only_offer(col).value.study_id == id
+  })
+}
+
+test "an offer waits for someone who is only invited, or is disabled for a while" {
+  play(() => {
+    (ida, admin) = (researcher("ida"), signed_in("admin"))
+    admin.send(Server.people.invite("col", "col@example.com", :researcher))
+    id = opened_sample(ida)
+    offer_to("col", ida, id)
+    _ = researcher("col")
+    for is_disabled in [true, false] {
+      admin.send(Server.people.set_disabled("col@example.com", is_disabled))
+      expect offered_to(ida, id) == "col@example.com"
+    }
+
+    expect only_offer(signed_in("col")).value.study_id == id
+  })
+}
+
+test "an offer doesn't pass to a later account with the same address" {
+  play(() => {
+    (ida, admin) = (researcher("ida"), signed_in("admin"))
+    admin.send(Server.people.invite("col", "col@example.com", :researcher))
+    id = opened_sample(ida)
+    offer_to("col", ida, id)
+    admin.send(Server.people.withdraw("col@example.com"))
+    col = researcher("col")
+    expect has_no_offer(col)
+    ida.send(Server.handing_over.take_back(id, Seen.of("col@example.com")))
+    offer_to("col", ida, id)
+    expect only_offer(col).value.study_id == id
   })
 }

@@ -30,10 +30,13 @@ pub data Offer { recipient_id: Text, email: Text }
 
 pub data Study { owner_id: Text, details: Details, is_open: Bool = false, offer: Offer? = none }
 
-pub data StudyIndexes { owner: store.Index<Text> }
+pub data StudyIndexes { owner: store.Index<Text>, recipient: store.Index<Text> }
 
 pub StudyIndexes is store.Indexes<Text, Study> {
-  fn add_keys(edit self, _id: Text, study: Study) { @owner.add(study.owner_id) }
+  fn add_keys(edit self, _id: Text, study: Study) {
+    @owner.add(study.owner_id)
+    if study.offer is some(offer) { @recipient.add(offer.recipient_id) }
+  }
 }
 
 // One person's go at a study. Its owner knows them only by `number`.
@@ -90,13 +93,15 @@ pub State is saved_state.Stored {
       tx.keeps_rule("only a researcher creates a study, and in their own name", by_researchers)
     proved require kept_by_researchers
 
-    // The one exception is that an admin closes the studies of someone who is disabled.
+    // The exceptions are that an admin closes the studies of someone who is disabled, and that
+    // whoever is offered a study answers the offer.
     studies_by_owner = studies.all_changes(before.studies, (_, old_study, new_study) => {
       study = old_study else return true
       study.owner_id == tx.user_id
         or (tx.role >= Role.admin.rank()
           and tx.members.get(study.owner_id)?.disabled == true
           and new_study == Study { ..study, is_open: false })
+        or (study.offer?.recipient_id == tx.user_id and new_study == Study { ..study, offer: none })
     })
 
     by_owner = studies_by_owner

@@ -153,6 +153,40 @@ test "a study is never deleted once anyone has started" {
     == "a study is never deleted once anyone has started"
 }
 
+// ## Handing over
+
+const offer_to_bo = Offer { recipient_id: "bo", email: "bo@example.com" }
+
+// Returns the rule that `user_id` would break by this edit, starting from a State in which Ida has
+// offered Bo a study that Ann has started.
+fn broken_after_offer(user_id: Str, role: Role, make_edit: fn(edit State)) -> Text? {
+  var before = State {}
+  before.studies.insert("s", Study { ..study_of("ida"), is_open: true, offer: offer_to_bo })
+  before.designs.insert("s", Private("ida", design_of(["A", "R"])))
+  before.sittings.insert(("s", "ann"), Private("ann", having_said([])))
+
+  var after = copy before, tx = saved_state.fake_tx(user_id, Moment.epoch(), role.rank())
+  make_edit(edit after)
+  saved_state.run_rules(before, after, edit tx)
+  tx.broken_rule.map(error => Text(error.text()))
+}
+
+fn set_offer(edit db: State, offer: Offer?) {
+  expect db.studies.update("s", study => { study.offer = offer })
+}
+
+test "whoever is offered a study may decline it, but not change it" {
+  rule = "only its owner changes a study"
+  expect broken_after_offer(each("ida", "bo"), :participant, db => set_offer(edit db, none)) is none
+  expect broken_after_offer("cy", :admin, db => set_offer(edit db, none)) == rule
+  passed_on = Offer { ..offer_to_bo, recipient_id: "cy" }
+  expect broken_after_offer("bo", :admin, db => set_offer(edit db, passed_on)) == rule
+  expect broken_after_offer("bo", :admin, db => {
+    set_offer(edit db, none)
+    set_open(edit db, "s", false)
+  }) == rule
+}
+
 // ## Sittings
 
 const withdrawn = Sitting { number: 1, has_withdrawn: true }

@@ -1,6 +1,6 @@
 // What each side sees while a study is being handed over.
 import calls
-import ../../src/handing_over
+import ../../src/handing_over { Incoming }
 import ./design_forms { EditorDialog }
 import ./layout { Field }
 
@@ -38,4 +38,24 @@ pub view StandingOffer(study_id: Text, email: Text) {
       "Take back"
     </button>
   </div>
+}
+
+pub view IncomingOffers(offers: [Incoming]) {
+  <section class="incoming-offers">
+    <h2>"Offered to you"</h2>
+    <ul class="stack">
+      for offer in offers { <IncomingOffer offer={offer}/> }
+    </ul>
+  </section>
+}
+
+view IncomingOffer(offer: Incoming) {
+  live decision = calls.deciding_on(offer)
+
+  <li class="card offer">
+    <div><h3>{offer.title}</h3><p class="muted">"From {offer.owner_name}"</p></div>
+    <div class="row">
+      <button on.click={await Server.handing_over.decline(@decision.seen)}>"Decline"</button>
+    </div>
+  </li>
 }

@@ -1,16 +1,20 @@
 // The first screen lists a researcher's own studies, and those that the user can take part in.
 import router
+import ../../src/handing_over
 import ../../src/studies { OwnStudy }
 import ../../src/taking_part { Questionnaire }
+import ./handover_views { IncomingOffers }
 import ./layout { Shell }
 import ./study_layout { StatusBadge }
 
 view Home() at "/" in Shell {
   live may_create = await Server.studies.may_create()
+  live incoming = await Server.handing_over.incoming()
   live own = await Server.studies.mine()
   live offered = await Server.taking_part.list()
 
   <h1>"Studies"</h1>
+  if not @incoming.is_empty() { <IncomingOffers offers={@incoming}/> }
   if @may_create or not @own.is_empty() {
     <section class="own-studies">
       <header>
