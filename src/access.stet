@@ -3,7 +3,7 @@
 import calls
 import server/backend { User }
 import server/members { Member }
-import server/private_rows
+import server/private_rows { Private }
 import ../share/checking
 import ../share/design { Design }
 import ./roles { Role }
@@ -92,6 +92,23 @@ pub fn incoming_ids(db: State, user: User) -> List<Text> {
 pub fn incoming_study(db: State, user: User, id: Str) -> Study {
   if db.studies.get(id) is some(study) and study.offer?.recipient_id == user.id { return study }
   fail no_such_offer()
+}
+
+// The design of a study that the user may accept, as a row of their own.
+pub fn design_to_accept(db: State, user: User, study_id: Str) -> Private<Design> {
+  _ = incoming_study(db, user, study_id)
+  if user.role < Role.researcher.rank() {
+    fail calls.forbidden("Only a researcher can accept a study.")
+  }
+
+  if db.sittings.has((study_id, user.id)) {
+    fail calls.forbidden(
+      "You've taken part in this study, so you can't accept it. Participants never see its verdicts."
+    )
+  }
+
+  stored = db.designs.get(study_id) else panic("a study has a design")
+  Private(user.id, unwrap(stored))
 }
 
 // ## Participants

@@ -213,6 +213,23 @@ fn follow_link_in_turn(first: Str, second: Str, id: Str, witness: TestClient) ->
   witness.post_call(Server.studies.create(first))
 }
 
+// Either Col or Di has started, and whichever has is refused the study if they try to accept it.
+test "offering a study doesn't tell its owner who has taken part" with scenarios {
+  set_time_limit(5m)
+  two_worlds.run(play, worlds => {
+    (ida, col, di) = (researcher("ida"), researcher("col"), researcher("di"))
+    id = opened_study(ida, ["A", "R"])
+    starting = Server.taking_part.start(id, Seen.of(ida.send(Server.studies.one(id)).details))
+    _ = worlds.secretly_either(
+      owner: col,
+      outsiders: [copy ida],
+      () => col.post_call(starting),
+      () => di.post_call(starting),
+    )
+    offer_to("col", ida, id)
+  })
+}
+
 test "nobody but a study's owner can tell what someone answered" with scenarios {
   set_time_limit(5m)
   two_worlds.run(play, worlds => {
@@ -289,6 +306,8 @@ fn make_offers(owner: TestClient, colleague: TestClient, name: Str) {
   offer_to("colleague-{name}", owner, id)
   colleague.send(Server.handing_over.decline(only_offer(colleague)))
   offer_to("colleague-{name}", owner, id)
+  colleague.send(Server.handing_over.accept(only_offer(colleague)))
+  offer_to("colleague-{name}", owner, owner.send(Server.studies.create(name)))
 }
 
 // Gives the owner an answer to keep to herself. The study is closed, or the other researcher could

@@ -39,6 +39,15 @@ export query incoming(user: User, db: State) -> List<Incoming> {
   access.incoming_ids(db, user).map(id => shown(db, id, access.incoming_study(db, user, id)))
 }
 
+export mutation accept(user: User, edit db: State, seen: Seen<Incoming>) {
+  id = seen.value.study_id
+  study = access.incoming_study(db, user, id)
+  theirs = access.design_to_accept(db, user, id)
+  seen.check_unchanged(shown(db, id, study))
+  db.studies.put(id, study.handed_to(user.id))
+  db.designs.put(id, theirs)
+}
+
 export mutation decline(user: User, edit db: State, seen: Seen<Incoming>) {
   id = seen.value.study_id
   study = access.incoming_study(db, user, id)

@@ -1,13 +1,14 @@
+import calls { Edit }
 import test_tabs { css }
-import server/scenarios { TestClient, becomes_true, checkpoint, wait }
+import server/scenarios { TestClient, becomes_true, checkpoint, kill, start, wait }
 import ./account { joined, signed_in }
 import ./main { play }
 import ./people { invited }
 import ./sample
 import ./studies { researcher }
-import ./taking_part { opened_sample }
-import ./designing
-import ./results
+import ./taking_part { opened_sample, take_part }
+import ./designing { cell_at, entered_study }
+import ./results { bars_of, rows_of }
 
 with scenarios, test_tabs
 
@@ -26,6 +27,12 @@ pub fn only_offer(recipient: TestClient) -> Seen<Incoming> {
   offers = recipient.send(Server.handing_over.incoming())
   expect offers.size == 1
   Seen.of(offers[0])
+}
+
+pub fn hand_over(id: Str, owner: TestClient, name: Str) {
+  offer_to(name, owner, id)
+  recipient = signed_in(name)
+  recipient.send(Server.handing_over.accept(only_offer(recipient)))
 }
 
 fn has_no_offer(person: TestClient) -> Bool {
@@ -184,5 +191,190 @@ test "an offer doesn't pass to a later account with the same address" {
     ida.send(Server.handing_over.take_back(id, Seen.of("col@example.com")))
     offer_to("col", ida, id)
     expect only_offer(col).value.study_id == id
+  })
+}
+
+// ## Accepting
+
+data Fieldwork { id: Text, ida: TestClient, col: TestClient, paused: TestClient }
+
+// Ida has offered Col the sample, with two checks. One person has finished, one is halfway, and one
+// has withdrawn.
+fn offered_fieldwork() -> Fieldwork {
+  (ida, paused, leaver) = (researcher("ida"), joined("p2"), joined("p3"))
+  id = opened_sample(ida, checks: 2)
+  take_part(joined("p1"), id, "RRRR")
+  take_part(paused, id, "RR")
+  take_part(leaver, id, "")
+  leaver.send(Server.taking_part.withdraw(id))
+  col = researcher("col")
+  offer_to("col", ida, id)
+  Fieldwork { id, ida, col, paused }
+}
+
+test "a study is its owner's until it's accepted, and then the colleague's just as it was" {
+  play(() => {
+    Fieldwork { id, ida, col, .. } = offered_fieldwork()
+    tab = col.open_tab("/")
+    expect tab.texts(css(".offer :is(h3, p)")) == ["What counts as a type error?", "From ida"]
+    expect is_refused_the_tabs(col, id) and offered_to(ida, id) == "col@example.com"
+    (saved, found) = (ida.send(Server.designing.get(id)), ida.send(Server.results.get(id)))
+    given = ida.send(Server.results.answers(id))
+
+    tab.click("Accept")
+    expect tab.count(css(".offer")) == 0
+    expect tab.texts(css(".study-tile > *")) == [sample.title, "3 participants", "Open"]
+    expect col.send(Server.designing.get(id)) == saved and col.send(Server.results.get(id)) == found
+    expect col.send(Server.results.answers(id)) == given and given.size == 6
+
+    tab.click(sample.title)
+    expect tab.has_text(css("main"), "this design is frozen") and not tab.is_visible("Take back")
+    tab.click("Results")
+    expect tab.texts(css(".stats :is(dt, dd)"))
+      == ["Started", "3", "Finished", "1", "In progress", "1", "Withdrawn", "1"]
+    expect bars_of(tab).filter(it => not it.ends_with(" 0 0%")) == ["Strict 1 100%"]
+  })
+}
+
+test "participants go on at the same link, under the new owner's name" {
+  play(() => {
+    Fieldwork { id, col, paused, .. } = offered_fieldwork()
+    col.send(Server.handing_over.accept(only_offer(col)))
+    tab = paused.open_tab("/take/{id}")
+    expect tab.is_visible("A study by col") and tab.is_visible("Question 3")
+    expect tab.has_text(css(".example-code"), "for item in [1, \"two\", 3]:")
+    paused.send(Server.taking_part.answer(id, 3, :allowed, ""))
+    paused.send(Server.taking_part.answer(id, 4, :rejected, ""))
+    take_part(joined("p4"), id, "")
+    expect rows_of(col.open_tab("/studies/{id}/results")) == [
+      "1|Finished|Strict|2 of 2|4",
+      "2|Finished|None (checked against Strict)|1 of 2|4",
+      "3|Withdrawn|||0",
+      "4|In progress|||0",
+    ]
+  })
+}
+
+test "the former owner can't see or change the study, even from a tab that she left open" {
+  play(() => {
+    Fieldwork { id, ida, col, .. } = offered_fieldwork()
+    (tab, study) = (ida.open_tab("/studies/{id}/results"), ida.send(Server.studies.one(id)))
+    expect rows_of(tab).size == 3
+    col.send(Server.handing_over.accept(only_offer(col)))
+    take_part(joined("p4"), id, "")
+    expect becomes_true(15s, () => tab.is_visible("That study isn't available."))
+    expect tab.count(css("table")) == 0
+
+    expect ida.send(Server.studies.mine()).is_empty() and is_refused_the_tabs(ida, id)
+    retitling = Edit.of(study.details, studies.Details { ..study.details, title: "Mine" })
+    replies = [
+      ida.post_call(Server.studies.close(id)),
+      ida.post_call(Server.studies.edit_details(id, retitling)),
+      ida.post_call(Server.studies.duplicate(id)),
+      ida.post_call(Server.handing_over.offer(id, "admin@example.com")),
+      ida.post_call(Server.handing_over.take_back(id, Seen.of("col@example.com"))),
+    ]
+    for reply in replies { expect reply.status() == 404 }
+  })
+}
+
+test "disabling the former owner leaves the study open, and disabling the new one closes it" {
+  play(() => {
+    Fieldwork { id, col, paused, .. } = offered_fieldwork()
+    col.send(Server.handing_over.accept(only_offer(col)))
+    signed_in("admin").send(Server.people.set_disabled("ida@example.com", true))
+    expect col.send(Server.studies.one(id)).status is :open
+    signed_in("admin").send(Server.people.set_disabled("col@example.com", true))
+    expect paused.send(Server.taking_part.one(id)).progress is :paused
+  })
+}
+
+test "an admin can't make, take back or answer someone else's offer" {
+  play(() => {
+    (Fieldwork { id, ida, col, .. }, admin) = (offered_fieldwork(), signed_in("admin"))
+    replies = [
+      admin.post_call(Server.handing_over.offer(opened_sample(ida), "col@example.com")),
+      admin.post_call(Server.handing_over.take_back(id, Seen.of("col@example.com"))),
+      admin.post_call(Server.handing_over.accept(only_offer(col))),
+      admin.post_call(Server.handing_over.decline(only_offer(col))),
+      ida.post_call(Server.handing_over.accept(only_offer(col))),
+    ]
+    for reply in replies { expect reply.status() == 404 }
+    expect offered_to(ida, id) == "col@example.com"
+  })
+}
+
+test "Accept is refused on a screen that still shows an offer that was taken back" {
+  play(() => {
+    Fieldwork { id, ida, col, .. } = offered_fieldwork()
+    tab = col.open_tab("/")
+    tab.set_network(:offline)
+    ida.send(Server.handing_over.take_back(id, Seen.of("col@example.com")))
+    tab.click("Accept")
+    tab.set_network(:ok)
+    expect becomes_true(30s, () => tab.is_visible("That offer no longer stands."))
+    expect is_refused_the_tabs(col, id) and offered_to(ida, id) is none
+  })
+}
+
+test "an offer outlasts its owner's account and a restart" {
+  play(() => {
+    (ida, col, newcomer) = (researcher("ida"), researcher("col"), joined("newcomer"))
+    id = opened_sample(ida)
+    take_part(joined("ann"), id, "RR", reason: "No")
+    offer_to("col", ida, id)
+    signed_in("admin").send(Server.people.set_disabled("ida@example.com", true))
+    kill()
+    start([])
+
+    col.send(Server.handing_over.accept(only_offer(col)))
+    expect col.send(Server.studies.one(id)).status is :closed
+    expect col.send(Server.results.answers(id)).map(it => it.reason) == ["No", "No"]
+    col.send(Server.studies.open(id))
+    take_part(newcomer, id, "A")
+  })
+}
+
+test "a draft goes to someone only while they're a researcher, and its copy stays behind" {
+  play(() => {
+    (ida, col, admin) = (researcher("ida"), researcher("col"), signed_in("admin"))
+    id = entered_study(ida, ["A", "."])
+    offer_to("col", ida, id)
+    copy_id = ida.send(Server.studies.duplicate(id))
+    accepting = Server.handing_over.accept(only_offer(col))
+    admin.send(Server.people.set_role("col@example.com", :participant))
+    expect col.send(accepting) fails e and e.message == "Only a researcher can accept a study."
+    admin.send(Server.people.set_role("col@example.com", :researcher))
+    col.send(accepting)
+    col.send(Server.designing.set_verdict(cell_at(col, id, 1, 0), :rejected))
+    expect col.send(Server.designing.get(id)).theories[1].verdicts.values() == [:rejected]
+
+    expect ida.send(Server.studies.mine()).map(it => it.id) == [copy_id]
+    expect ida.send(Server.designing.get(copy_id)).theories[1].verdicts.is_empty()
+    expect offered_to(ida, copy_id) is none and is_refused_the_tabs(col, copy_id)
+
+    offer_to("ida", col, id)
+    expect only_offer(ida).value == Incoming { study_id: id, title: "Numbers", owner_name: "col" }
+    col.send(Server.studies.delete(Seen.of(col.send(Server.studies.one(id)))))
+    expect has_no_offer(ida)
+  })
+}
+
+test "someone who has started a study can decline it, but not accept it" {
+  play(() => {
+    (ida, col) = (researcher("ida"), researcher("col"))
+    id = opened_sample(ida)
+    is_offered_first = each(false, true)
+    if is_offered_first { offer_to("col", ida, id) }
+    take_part(col, id, each("", "RR"))
+    if each(false, true) { col.send(Server.taking_part.withdraw(id)) }
+    if not is_offered_first { offer_to("col", ida, id) }
+
+    tab = col.open_tab("/")
+    tab.click("Accept")
+    expect tab.has_text(css("body"), "You've taken part in this study, so you can't accept it.")
+    expect is_refused_the_tabs(col, id) and offered_to(ida, id) == "col@example.com"
+    tab.click("Decline")
+    expect offered_to(ida, id) is none
   })
 }

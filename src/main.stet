@@ -22,6 +22,7 @@ import ./state { database }
 // Only these functions can look inside a private row.
 claim never uses private_rows.read_as except [
   access.own_design,
+  access.design_to_accept,
   access.sittings_in,
   access.own_sitting,
   access.next_question,

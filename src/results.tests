@@ -117,7 +117,7 @@ test "several ties add up to one bar, and each stage has its own count" with sce
   })
 }
 
-fn bars_of(tab: BrowserTab) -> List<Text> {
+pub fn bars_of(tab: BrowserTab) -> List<Text> {
   tab.texts(css(".bars > li > :not(.bar-track)")).chunks(3).map(bar => bar.join(" "))
 }
 
@@ -201,7 +201,7 @@ test "the owner reads each answer and its reason, unless it's withdrawn" with sc
 
 // ## With checks
 
-fn rows_of(tab: BrowserTab, table: Str = "Participants") -> List<Text> {
+pub fn rows_of(tab: BrowserTab, table: Str = "Participants") -> List<Text> {
   selector = "table[aria-label='{table}']"
   cells = tab.texts(css("{selector} tbody td"))
   cells.chunks(tab.count(css("{selector} thead th"))).map(row => row.join("|"))

@@ -30,6 +30,10 @@ pub data Offer { recipient_id: Text, email: Text }
 
 pub data Study { owner_id: Text, details: Details, is_open: Bool = false, offer: Offer? = none }
 
+pub fn Study.handed_to(self, new_owner_id: Str) -> Study {
+  Study { ..self, owner_id: new_owner_id, offer: none }
+}
+
 pub data StudyIndexes { owner: store.Index<Text>, recipient: store.Index<Text> }
 
 pub StudyIndexes is store.Indexes<Text, Study> {
@@ -101,16 +105,50 @@ pub State is saved_state.Stored {
         or (tx.role >= Role.admin.rank()
           and tx.members.get(study.owner_id)?.disabled == true
           and new_study == Study { ..study, is_open: false })
-        or (study.offer?.recipient_id == tx.user_id and new_study == Study { ..study, offer: none })
+        or (study.offer?.recipient_id == tx.user_id
+          and (new_study == Study { ..study, offer: none }
+            or new_study == study.handed_to(tx.user_id)))
+    })
+
+    designs_by_owner = designs.all_changes(before.designs, (id, old_design, new_design) => {
+      stored = old_design else return true
+      stored.owner == tx.user_id
+        or (before.studies.get(id)?.offer?.recipient_id == tx.user_id
+          and only_changes_hands(old_design, new_design))
     })
 
     by_owner = studies_by_owner
-      and designs.all_old_rows(before.designs, stored => stored.owner == tx.user_id)
+      and designs_by_owner
       and designs.all_new_values(before.designs, stored => stored.owner, id => id == tx.user_id)
     kept_by_owner = tx.keeps_rule("only its owner changes a study", by_owner)
     proved require kept_by_owner
 
-    is_frozen = designs.all_changes(before.designs, (id, _, _) => not after.is_started(id))
+    // This follows from the two rules above, and is here in case either is ever loosened.
+    when_accepted = studies.all_changes(before.studies, (_, old_study, new_study) => {
+      earlier = old_study else return true
+      later = new_study else return true
+      later.owner_id == earlier.owner_id
+        or (earlier.offer?.recipient_id == tx.user_id and later.owner_id == tx.user_id)
+    })
+
+    kept_when_accepted =
+      tx.keeps_rule("a study changes hands only when its offer is accepted", when_accepted)
+    proved require kept_when_accepted
+
+    not_to_participant = studies.all_changes(before.studies, (id, old_study, new_study) => {
+      later = new_study else return true
+      old_study?.owner_id == later.owner_id or not sittings.has((id, later.owner_id))
+    })
+
+    kept_not_to_participant =
+      tx.keeps_rule("nobody comes to own a study that they've started", not_to_participant)
+    proved require kept_not_to_participant
+
+    designs_are_frozen = designs.all_changes(before.designs, (id, old_design, new_design) => {
+      not after.is_started(id) or only_changes_hands(old_design, new_design)
+    })
+
+    is_frozen = designs_are_frozen
       and sittings.all_changes(before.sittings, (_, _, sitting) => sitting is not none)
     kept_frozen = tx.keeps_rule("a design never changes once anyone has started", is_frozen)
     proved require kept_frozen
@@ -173,14 +211,23 @@ pub State is saved_state.Stored {
       checks.keeps_rule("a study and its design go together, and have the same owner", is_paired)
     proved require kept_paired
 
-    ready_if_open = designs.all_changes(before.designs, (id, _, _) => after.is_ready_if_open(id))
-      and studies.all_changes(before.studies, (id, old_study, _) => {
-        old_study?.is_open == true or after.is_ready_if_open(id)
-      })
+    edits_are_ready = designs.all_changes(before.designs, (id, old_design, new_design) => {
+      only_changes_hands(old_design, new_design) or after.is_ready_if_open(id)
+    })
+
+    ready_if_open = edits_are_ready and studies.all_changes(before.studies, (id, old_study, _) => {
+      old_study?.is_open == true or after.is_ready_if_open(id)
+    })
 
     kept_ready = checks.keeps_rule("an open study is ready for participants", ready_if_open)
     proved require kept_ready
   }
+}
+
+fn only_changes_hands(old_design: Private<Design>?, new_design: Private<Design>?) -> Bool {
+  earlier = old_design else return false
+  later = new_design else return false
+  earlier.owner != later.owner and unwrap(earlier) == unwrap(later)
 }
 
 fn Sitting.is_withdrawal(self) -> Bool { @has_withdrawn and @answers.is_empty() }

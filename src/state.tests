@@ -158,12 +158,17 @@ test "a study is never deleted once anyone has started" {
 const offer_to_bo = Offer { recipient_id: "bo", email: "bo@example.com" }
 
 // Returns the rule that `user_id` would break by this edit, starting from a State in which Ida has
-// offered Bo a study that Ann has started.
-fn broken_after_offer(user_id: Str, role: Role, make_edit: fn(edit State)) -> Text? {
+// offered Bo a study that someone has started.
+fn broken_after_offer(
+  user_id: Str,
+  role: Role,
+  participant_id: Str = "ann",
+  make_edit: fn(edit State),
+) -> Text? {
   var before = State {}
   before.studies.insert("s", Study { ..study_of("ida"), is_open: true, offer: offer_to_bo })
   before.designs.insert("s", Private("ida", design_of(["A", "R"])))
-  before.sittings.insert(("s", "ann"), Private("ann", having_said([])))
+  before.sittings.insert(("s", participant_id), Private(participant_id, having_said([])))
 
   var after = copy before, tx = saved_state.fake_tx(user_id, Moment.epoch(), role.rank())
   make_edit(edit after)
@@ -185,6 +190,46 @@ test "whoever is offered a study may decline it, but not change it" {
     set_offer(edit db, none)
     set_open(edit db, "s", false)
   }) == rule
+}
+
+fn hand_over(edit db: State, new_owner_id: Str, handed: Design = design_of(["A", "R"])) {
+  expect db.studies.update("s", study => { study = study.handed_to(new_owner_id) })
+  db.designs.put("s", Private(new_owner_id, handed))
+}
+
+test "a study goes only to the researcher who was offered it, by their own act" {
+  by_researchers = "only a researcher creates a study, and in their own name"
+  expect broken_after_offer("bo", each(:researcher, :admin), db => hand_over(edit db, "bo")) is none
+  expect broken_after_offer("bo", :participant, db => hand_over(edit db, "bo")) == by_researchers
+  expect broken_after_offer("ida", :admin, db => hand_over(edit db, "bo")) == by_researchers
+  expect broken_after_offer("cy", :admin, db => hand_over(edit db, "cy"))
+    == "only its owner changes a study"
+}
+
+test "a study changes hands whole, and as it was" {
+  by_owner = "only its owner changes a study"
+  expect broken_after_offer("bo", :admin, db => hand_over(edit db, "bo", design_of(["R", "A"])))
+    == by_owner
+  expect broken_after_offer("bo", :admin, db => {
+    hand_over(edit db, "bo")
+    set_open(edit db, "s", false)
+  }) == by_owner
+
+  paired = "a study and its design go together, and have the same owner"
+  for (owner_id, rule) in [("bo", paired), ("cy", by_owner)] {
+    taken = Private(owner_id, design_of(["A", "R"]))
+    expect broken_after_offer(owner_id, :admin, db => db.designs.put("s", taken)) == rule
+  }
+
+  expect broken_after_offer("bo", :admin, db => {
+    hand_over(edit db, "bo")
+    db.designs.put("s", Private("ida", design_of(["A", "R"])))
+  }) == paired
+}
+
+test "nobody comes to own a study that they've started" {
+  expect broken_after_offer("bo", :admin, participant_id: "bo", db => hand_over(edit db, "bo"))
+    == "nobody comes to own a study that they've started"
 }
 
 // ## Sittings

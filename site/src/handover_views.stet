@@ -42,7 +42,10 @@ pub view StandingOffer(study_id: Text, email: Text) {
 
 pub view IncomingOffers(offers: [Incoming]) {
   <section class="incoming-offers">
-    <h2>"Offered to you"</h2>
+    <hgroup>
+      <h2>"Offered to you"</h2>
+      <p>"Accepting makes a study yours. You can't accept one that you've taken part in."</p>
+    </hgroup>
     <ul class="stack">
       for offer in offers { <IncomingOffer offer={offer}/> }
     </ul>
@@ -55,6 +58,9 @@ view IncomingOffer(offer: Incoming) {
   <li class="card offer">
     <div><h3>{offer.title}</h3><p class="muted">"From {offer.owner_name}"</p></div>
     <div class="row">
+      <button class="primary" on.click={await Server.handing_over.accept(@decision.seen)}>
+        "Accept"
+      </button>
       <button on.click={await Server.handing_over.decline(@decision.seen)}>"Decline"</button>
     </div>
   </li>
