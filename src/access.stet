@@ -114,7 +114,7 @@ pub fn design_to_accept(db: State, user: User, study_id: Str) -> Private<Design>
 // ## Participants
 
 fn is_offered(db: State, user: User, id: Str, study: Study) -> Bool {
-  study.owner_id != user.id and (study.is_open or db.sittings.has((id, user.id)))
+  not study.was_ever_owned_by(user.id) and (study.is_open or db.sittings.has((id, user.id)))
 }
 
 // The studies that the user may start or has started, by id and newest first.
@@ -136,6 +136,10 @@ pub fn offered_study(db: State, user: User, id: Str) -> Study {
   study = db.studies.get(id) else fail no_such_study()
   if study.owner_id == user.id {
     fail calls.forbidden("You can't take part in your own study, since you know its verdicts.")
+  }
+
+  if study.former_owner_ids.has(user.id) {
+    fail calls.forbidden("You can't take part in a study that was yours, since you know its verdicts.")
   }
 
   if not is_offered(db, user, id, study) { fail no_such_study() }

@@ -378,3 +378,22 @@ test "someone who has started a study can decline it, but not accept it" {
     expect offered_to(ida, id) is none
   })
 }
+
+test "no former owner can take part, however many hands the study has passed through" {
+  play(() => {
+    (ida, col, di) = (researcher("ida"), researcher("col"), researcher("di"))
+    id = opened_sample(ida)
+    starting = Server.taking_part.start(id, Seen.of(ida.send(Server.studies.one(id)).details))
+    hand_over(id, ida, "col")
+    hand_over(id, col, "di")
+    refusal = "You can't take part in a study that was yours, since you know its verdicts."
+    for former in [copy ida, copy col] {
+      expect former.send(Server.taking_part.list()).is_empty()
+      expect former.send(starting) fails e and e.message == refusal
+      expect former.open_tab("/take/{id}").is_visible(refusal)
+    }
+
+    hand_over(id, di, "ida")
+    expect ida.send(Server.results.get(id)).participants.is_empty()
+  })
+}

@@ -28,10 +28,21 @@ pub data Details { title: Title, introduction: Introduction }
 // sent the address.
 pub data Offer { recipient_id: Text, email: Text }
 
-pub data Study { owner_id: Text, details: Details, is_open: Bool = false, offer: Offer? = none }
+pub data Study {
+  owner_id: Text,
+  details: Details,
+  is_open: Bool = false,
+  offer: Offer? = none,
+  former_owner_ids: List<Text> = [],  // They know its verdicts, so they can't take part.
+}
+
+pub fn Study.was_ever_owned_by(self, user_id: Str) -> Bool {
+  @owner_id == user_id or @former_owner_ids.has(user_id)
+}
 
 pub fn Study.handed_to(self, new_owner_id: Str) -> Study {
-  Study { ..self, owner_id: new_owner_id, offer: none }
+  former_owner_ids = @former_owner_ids + [@owner_id]
+  Study { ..self, owner_id: new_owner_id, offer: none, former_owner_ids }
 }
 
 pub data StudyIndexes { owner: store.Index<Text>, recipient: store.Index<Text> }
@@ -144,6 +155,17 @@ pub State is saved_state.Stored {
       tx.keeps_rule("nobody comes to own a study that they've started", not_to_participant)
     proved require kept_not_to_participant
 
+    remembers_owners = studies.all_changes(before.studies, (_, old_study, new_study) => {
+      earlier = old_study else return true
+      later = new_study else return true
+      later.was_ever_owned_by(earlier.owner_id)
+        and later.former_owner_ids.starts_with(earlier.former_owner_ids)
+    })
+
+    kept_remembers_owners =
+      tx.keeps_rule("a study never forgets who has owned it", remembers_owners)
+    proved require kept_remembers_owners
+
     designs_are_frozen = designs.all_changes(before.designs, (id, old_design, new_design) => {
       not after.is_started(id) or only_changes_hands(old_design, new_design)
     })
@@ -235,7 +257,7 @@ fn Sitting.is_withdrawal(self) -> Bool { @has_withdrawn and @answers.is_empty() 
 fn State.is_fair_start(self, study_id: Str, user_id: Str, sitting: Sitting) -> Bool {
   study = @studies.get(study_id) else return false
   study.is_open
-    and study.owner_id != user_id
+    and not study.was_ever_owned_by(user_id)
     and sitting.answers.is_empty()
     and not sitting.has_withdrawn
 }

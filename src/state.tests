@@ -158,7 +158,7 @@ test "a study is never deleted once anyone has started" {
 const offer_to_bo = Offer { recipient_id: "bo", email: "bo@example.com" }
 
 // Returns the rule that `user_id` would break by this edit, starting from a State in which Ida has
-// offered Bo a study that someone has started.
+// offered Bo a study that was once Eve's, and that someone has started.
 fn broken_after_offer(
   user_id: Str,
   role: Role,
@@ -166,7 +166,13 @@ fn broken_after_offer(
   make_edit: fn(edit State),
 ) -> Text? {
   var before = State {}
-  before.studies.insert("s", Study { ..study_of("ida"), is_open: true, offer: offer_to_bo })
+  before.studies.insert("s", Study {
+    ..study_of("ida"),
+    is_open: true,
+    offer: offer_to_bo,
+    former_owner_ids: ["eve"],
+  })
+
   before.designs.insert("s", Private("ida", design_of(["A", "R"])))
   before.sittings.insert(("s", participant_id), Private(participant_id, having_said([])))
 
@@ -230,6 +236,18 @@ test "a study changes hands whole, and as it was" {
 test "nobody comes to own a study that they've started" {
   expect broken_after_offer("bo", :admin, participant_id: "bo", db => hand_over(edit db, "bo"))
     == "nobody comes to own a study that they've started"
+}
+
+test "a study never forgets who has owned it, and they can't start it" {
+  expect broken_after_offer("ida", :admin, db => {
+    expect db.studies.update("s", study => { study.former_owner_ids = [] })
+  }) == "a study never forgets who has owned it"
+
+  for (user_id, rule) in [("cy", none), ("eve", some(in_order))] {
+    stored = Private(user_id, Sitting { number: 2 })
+    expect broken_after_offer(user_id, :admin, db => db.sittings.put(("s", user_id), stored))
+      == rule
+  }
 }
 
 // ## Sittings

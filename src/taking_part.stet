@@ -75,10 +75,10 @@ fn progress(db: State, user: User, study_id: Str, study: Study) -> Progress {
 
 // `seen` is the introduction that the person has agreed to.
 export mutation start(user: User, edit db: State, study_id: Text, seen: Seen<Details>) {
-  // Anyone but its owner can start an open study.
+  // Anyone who has never owned it can start an open study.
   claim if (old db).studies.row(study_id) is some(study)
       and study.is_open
-      and study.owner_id != user.id
+      and is_outsider(user, study)
       and seen.value == study.details {
     succeeds and db.sittings.row((study_id, user.id)) is not none
   }
@@ -170,10 +170,14 @@ fn started_sitting(db: State, user: User, study_id: Str) -> Sitting {
 
 // ## What the claims mean
 
-// It's someone else's study, and is open or the user has started it.
+spec fn is_outsider(user: User, study: Study) -> Bool {
+  study.owner_id != user.id and every id in study.former_owner_ids { id != user.id }
+}
+
+// It has never been the user's study, and is open or they've started it.
 spec fn may_read(db: State, user: User, study_id: Str) -> Bool {
   db.studies.row(study_id) is some(study)
-    and study.owner_id != user.id
+    and is_outsider(user, study)
     and (study.is_open or db.sittings.row((study_id, user.id)) is not none)
 }
 
@@ -186,7 +190,7 @@ spec fn changes_only_sitting(before: State, after: State, user: User, study_id: 
 spec fn is_due(db: State, user: User, study_id: Str, number: Int) -> Bool {
   db.studies.row(study_id) is some(study)
     and study.is_open
-    and study.owner_id != user.id
+    and is_outsider(user, study)
     and db.sittings.row((study_id, user.id))?.owner == user.id
     and db.sitting_of(study_id, user.id) is some(sitting)
     and number == sitting.answers.size + 1

@@ -18,7 +18,7 @@ pub view HandOverDialog(study_id: Text, on.close) {
       </hgroup>
       <Field label="Their email" name="email" type="email" required autofocus autocomplete="off"/>
       <p class="muted">
-        "It's yours until they accept. Then it's theirs, with its results and answers, and you can no longer see or change it."
+        "It's yours until they accept. Then it's theirs, with its results and answers, and you can't see its tabs, change it or take part in it."
       </p>
       <p class="muted">"No mail is sent, so tell them to look at their Studies screen."</p>
       <footer>
