@@ -6,6 +6,7 @@ import server/scenarios { TestClient, kill, start, wait }
 import ../share/design { CheckCount, Verdict }
 import ./account { joined, signed_in }
 import ./designing { Cell, entered_study }
+import ./handing_over { Incoming }
 import ./main { play }
 import ./people
 import ./results
@@ -15,12 +16,13 @@ import ./taking_part
 with scenarios
 
 type Person = ann | bo | cy
-type Account = owner | participant(Person)
+type Account = ida | participant(Person)
 type Place = Int where 0 <= it < 4
 
 // For each of four theories, whether it allows each of four examples.
 type Verdicts = [[Bool; 4]; 4]
 
+// The calls that name nobody are Ida's, and she's the study's first owner.
 type Call =
   | set_verdict(theory: Place, example: Place, allows: Bool)
   | set_checks(was: CheckCount, now: CheckCount)
@@ -31,7 +33,16 @@ type Call =
   | answer(Person, number: Int, allows: Bool)
   | withdraw(Person)
   | set_disabled(Account, Bool)
-  | demote_owner
+  | set_researcher(Account, Bool)
+  | offer(by: Account, to: Account)
+  | take_back(by: Account, from: Account)
+  | accept(by: Account, from: Account)
+  | decline(by: Account, from: Account)
+  | reopen(by: Account)
+
+const accounts: List<Account> = [:ida, :participant(:ann), :participant(:bo), :participant(:cy)]
+
+fn Account.email(self) -> Text { "{@user_name()}@example.com" }
 
 fn Account.user_name(self) -> Str {
   if self is :participant(person) { person.name } else { "ida" }
@@ -52,6 +63,10 @@ data Model {
   is_deleted: Bool = false,
   takers: List<Taker> = [],
   disabled: List<Account> = [],
+  researchers: List<Account> = [:ida],
+  owner: Account = :ida,
+  ever_owners: List<Account> = [:ida],
+  offered_to: Account? = none,
 }
 
 fn Model.left(self, said: [(Int, Bool)]) -> List<Int> {
@@ -101,13 +116,16 @@ fn Model.place_of(self, person: Person) -> Size? { @takers.find_where(it => it.p
 
 // Returns whether the call is accepted.
 fn Model.apply(edit self, call: Call) -> Bool {
-  caller: Account? = match call {
-    :set_verdict(_, _, _) | :set_checks(_, _) | :open | :close | :delete(_) => :owner
-    :start(person) | :answer(person, _, _) | :withdraw(person) => :participant(person)
-    :set_disabled(_, _) | :demote_owner => none
+  (caller, is_for_owner): (Account?, Bool) = match call {
+    :set_verdict(_, _, _) | :set_checks(_, _) | :open | :close | :delete(_) => (:ida, true)
+    :offer(account, _) | :take_back(account, _) | :reopen(account) => (account, true)
+    :accept(account, _) | :decline(account, _) => (account, false)
+    :start(person) | :answer(person, _, _) | :withdraw(person) => (:participant(person), false)
+    :set_disabled(_, _) | :set_researcher(_, _) => (none, false)
   }
 
   if caller is some(account) and (@is_deleted or @disabled.has(account)) { return false }
+  if is_for_owner and caller != @owner { return false }
   match call {
     :set_verdict(theory, example, allows) => {
       var edited = copy self
@@ -119,14 +137,17 @@ fn Model.apply(edit self, call: Call) -> Bool {
       if not @takers.is_empty() or was != @checks { return false }
       @checks = now
     }
-    :open => if @most_even([]) is none { return false } else { @is_open = true }
+    :open | :reopen(_) => if @most_even([]) is none { return false } else { @is_open = true }
     :close => @is_open = false
     :delete(looked_open) => {
-      if not @takers.is_empty() or looked_open != @is_open { return false }
+      if not @takers.is_empty() or looked_open != @is_open or @offered_to is not none {
+        return false
+      }
+
       @is_deleted = true
     }
     :start(person) => if @place_of(person) is none {
-      if not @is_open { return false }
+      if not @is_open or @ever_owners.has(:participant(person)) { return false }
       @takers.push(Taker { person })
     }
     :answer(person, number, allows) => {
@@ -142,10 +163,28 @@ fn Model.apply(edit self, call: Call) -> Bool {
     }
     :set_disabled(account, true) => {
       @disabled.push(account)
-      if account is :owner { @is_open = false }
+      if account == @owner { @is_open = false }
     }
     :set_disabled(account, false) => @disabled.retain(it => it != account)
-    :demote_owner => {}
+    :set_researcher(account, true) => @researchers.push(account)
+    :set_researcher(account, false) => @researchers.retain(it => it != account)
+    :offer(_, to) => {
+      if @offered_to is not none or to == @owner { return false }
+      if not @researchers.has(to) or @disabled.has(to) { return false }
+      @offered_to = to
+    }
+    :take_back(_, from) => if @offered_to != from { return false } else { @offered_to = none }
+    :accept(account, from) => {
+      if @offered_to != account or from != @owner or not @researchers.has(account) { return false }
+      if account is :participant(person) and @place_of(person) is not none { return false }
+      @owner = account
+      @ever_owners.push(account)
+      @offered_to = none
+    }
+    :decline(account, from) => {
+      if @offered_to != account or from != @owner { return false }
+      @offered_to = none
+    }
   }
 
   true
@@ -155,6 +194,7 @@ fn Model.apply(edit self, call: Call) -> Bool {
 fn Model.shown(self) -> List<Text> {
   if @is_deleted { return [] }
   var lines = List<Text>(), ended = Map<Text, Int>(), offers = Map<Person, Text>()
+  lines.push("{@owner.user_name()} owns it, and offers it to {@offered_to?.email() else "nobody"}")
   lines.push("{@checks} checks")
   ended["none"] = 0
   for i, row in @verdicts {
@@ -203,14 +243,17 @@ fn Model.shown(self) -> List<Text> {
 
   for names, people in ended { lines.push("{people} at {names}") }
   lines.extend(@held_up())
-  if @disabled.has(:owner) { lines.clear() }
+  if @disabled.has(@owner) { lines.clear() }
+  if @offered_to is some(account) and not @disabled.has(account) {
+    lines.push("{account.user_name()} is offered it by {@owner.user_name()}")
+  }
 
   for person in Person.all {
-    if @disabled.has(:participant(person)) { continue }
+    if @disabled.has(:participant(person)) or @ever_owners.has(:participant(person)) { continue }
     if offers.get(person) is some(progress) {
-      lines.push("{person.name}: {progress}")
+      lines.push("{person.name}: {progress}, by {@owner.user_name()}")
     } else if @is_open {
-      lines.push("{person.name}: not started")
+      lines.push("{person.name}: not started, by {@owner.user_name()}")
     }
   }
 
@@ -245,7 +288,7 @@ fn Model.held_up(self) -> List<Text> {
 
 data Real {
   admin: TestClient,
-  owner: TestClient,
+  ida: TestClient,
   people: List<TestClient>,
   study: OwnStudy,
   cells: List<List<Cell>>,
@@ -257,7 +300,7 @@ fn Real.new(verdicts: Verdicts) -> Real {
   saved = owner.send(Server.designing.get(id))
   Real {
     admin: signed_in("admin"),
-    owner,
+    ida: owner,
     people: Person.all.map(person => joined(person.name)),
     study: owner.send(Server.studies.one(id)),
     cells: saved.theories.map(theory => saved.examples.map(example => Cell {
@@ -273,14 +316,13 @@ fn Real.apply(self, call: Call) -> Bool {
   id = @study.id
   reply = match call {
     :set_verdict(theory, example, allows) =>
-      @owner.post_call(Server.designing.set_verdict(@cells[theory][example], verdict_of(allows)))
-    :set_checks(was, now) =>
-      @owner.post_call(Server.designing.set_check_count(id, Edit.of(was, now)))
-    :open => @owner.post_call(Server.studies.open(id))
-    :close => @owner.post_call(Server.studies.close(id))
+      @ida.post_call(Server.designing.set_verdict(@cells[theory][example], verdict_of(allows)))
+    :set_checks(was, now) => @ida.post_call(Server.designing.set_check_count(id, Edit.of(was, now)))
+    :open => @ida.post_call(Server.studies.open(id))
+    :close => @ida.post_call(Server.studies.close(id))
     :delete(looked_open) => {
       seen = OwnStudy { ..@study, status: if looked_open { :open } else { :draft } }
-      @owner.post_call(Server.studies.delete(Seen.of(seen)))
+      @ida.post_call(Server.studies.delete(Seen.of(seen)))
     }
     :start(person) =>
       @people[Int(person)].post_call(Server.taking_part.start(id, Seen.of(@study.details)))
@@ -288,12 +330,37 @@ fn Real.apply(self, call: Call) -> Bool {
       @people[Int(person)].post_call(Server.taking_part.answer(id, number, verdict_of(allows), ""))
     :withdraw(person) => @people[Int(person)].post_call(Server.taking_part.withdraw(id))
     :set_disabled(account, is_disabled) =>
-      @admin.post_call(Server.people.set_disabled("{account.user_name()}@example.com", is_disabled))
-    :demote_owner => @admin.post_call(Server.people.set_role("ida@example.com", :participant))
+      @admin.post_call(Server.people.set_disabled(account.email(), is_disabled))
+    :set_researcher(account, is_researcher) => @admin.post_call(
+      Server.people.set_role(
+        account.email(),
+        if is_researcher { :researcher } else { :participant },
+      )
+    )
+    :offer(account, to) => @client(account).post_call(Server.handing_over.offer(id, to.email()))
+    :take_back(account, from) =>
+      @client(account).post_call(Server.handing_over.take_back(id, Seen.of(from.email())))
+    :accept(account, from) =>
+      @client(account).post_call(Server.handing_over.accept(@offer_of(from)))
+    :decline(account, from) =>
+      @client(account).post_call(Server.handing_over.decline(@offer_of(from)))
+    :reopen(account) => @client(account).post_call(Server.studies.open(id))
   }
 
   expect reply.status() < 500
   reply.status() < 300
+}
+
+fn Real.client(self, account: Account) -> TestClient {
+  if account is :participant(person) { @people[Int(person)] } else { @ida }
+}
+
+fn Real.offer_of(self, owner: Account) -> Seen<Incoming> {
+  Seen.of(Incoming {
+    study_id: @study.id,
+    title: @study.details.title,
+    owner_name: owner.user_name(),
+  })
 }
 
 fn verdict_of(allows: Bool) -> Verdict {
@@ -302,7 +369,7 @@ fn verdict_of(allows: Bool) -> Verdict {
 
 fn Real.sign_in_again(edit self, account: Account) {
   client = signed_in(account.user_name())
-  if account is :participant(person) { @people[Int(person)] = client } else { @owner = client }
+  if account is :participant(person) { @people[Int(person)] = client } else { @ida = client }
 }
 
 fn is_signed_out(client: TestClient) -> Bool {
@@ -322,19 +389,32 @@ fn Real.shown(self) -> List<Text> {
         :withdrawn => "withdrawn"
       }
 
-      lines.push("{person.name}: {progress}")
+      lines.push("{person.name}: {progress}, by {offered.researcher}")
     }
   }
 
-  if is_signed_out(@owner) { return lines.sorted() }
-  for study in @owner.send(Server.studies.mine()) {
-    saved = @owner.send(Server.designing.get(study.id))
+  for account in accounts {
+    if not is_signed_out(@client(account)) {
+      lines.extend(research_of(account.user_name(), @client(account)))
+    }
+  }
+
+  lines.sorted()
+}
+
+// What someone is shown of the studies that they own or are offered.
+fn research_of(name: Str, user: TestClient) -> List<Text> {
+  offers = user.send(Server.handing_over.incoming())
+  var lines = offers.map(it => "{name} is offered it by {it.owner_name}")
+  for study in user.send(Server.studies.mine()) {
+    lines.push("{name} owns it, and offers it to {study.offered_to else "nobody"}")
+    saved = user.send(Server.designing.get(study.id))
     lines.push("{saved.check_count} checks")
     for theory in saved.theories {
       lines.push("{theory.name} says {theory.verdicts.values().map(it => it.name).join(" ")}")
     }
 
-    found = @owner.send(Server.results.get(study.id))
+    found = user.send(Server.results.get(study.id))
     for tally in found.theories { lines.push("{tally.people} at {tally.name}") }
     for tie in found.ties { lines.push("{tie.people} at {tie.names.join("+")}") }
     lines.push("{found.at_none} at none")
@@ -350,12 +430,12 @@ fn Real.shown(self) -> List<Text> {
       if it.checks != "" { lines.push("{it.number} agreed with {it.checks}") }
     }
 
-    for it in @owner.send(Server.results.answers(study.id)) {
+    for it in user.send(Server.results.answers(study.id)) {
       lines.push("{it.participant} {it.verdict.name} {it.example} {it.check?.name else ""}")
     }
   }
 
-  lines.sorted()
+  lines
 }
 
 // ## One call at a time
@@ -435,11 +515,60 @@ test "the server agrees with the model as accounts are disabled and enabled" (tu
         :toggle(account) => :set_disabled(account, not model.disabled.has(account))
         :reopen => :open
         :withdraw(person) => :withdraw(person)
-        :demote_owner => :demote_owner
+        :demote_owner => :set_researcher(:ida, false)
       }
 
       _ = agree(edit real, edit model, call)
       expect real.shown() == model.shown()
+    }
+  })
+}
+
+// Here everyone begins as a researcher, and the study changes hands often.
+type Move =
+  | hand_to(Account)
+  | offer_to(Account)
+  | accept
+  | decline
+  | take_back
+  | go_on(Person, allows: Bool)
+  | toggle(Account)
+  | toggle_role(Account)
+  | reopen
+  | call(Call)
+
+type Moves = List<Move> where it.size <= 16
+
+fn Model.calls_for(self, move: Move) -> List<Call> {
+  recipient = @offered_to else :ida
+  match move {
+    :hand_to(account) => [:offer(@owner, account), :accept(account, @owner)]
+    :offer_to(account) => [:offer(@owner, account)]
+    :accept => [:accept(recipient, @owner)]
+    :decline => [:decline(recipient, @owner)]
+    :take_back => [:take_back(@owner, recipient)]
+    :go_on(person, allows) => [@next_call(person, allows)]
+    :toggle(account) => [:set_disabled(account, not @disabled.has(account))]
+    :toggle_role(account) => [:set_researcher(account, not @researchers.has(account))]
+    :reopen => [:reopen(@owner)]
+    :call(call) => [call]
+  }
+}
+
+test "the server agrees with the model as a study is handed over" (moves: Moves) {
+  set_time_limit(3m)
+  play(() => {
+    var model = Model { verdicts: contested }, real = Real(contested)
+    expect agree(edit real, edit model, :open)
+    for account in accounts {
+      expect agree(edit real, edit model, :set_researcher(account, true))
+    }
+
+    for move in moves {
+      for call in model.calls_for(move) {
+        _ = agree(edit real, edit model, call)
+        expect real.shown() == model.shown()
+      }
     }
   })
 }
@@ -535,9 +664,39 @@ test "answers race with a withdrawal and a close" {
 }
 
 test "a disabling races with the owner's opening of her study" {
-  race([:close], [:open, :set_disabled(:owner, true)])
+  race([:close], [:open, :set_disabled(:ida, true)])
 }
 
 test "a disabling races with a start and an answer" {
-  race([:start(:ann)], [:answer(:ann, 1, true), :set_disabled(:owner, true), :start(:bo)])
+  race([:start(:ann)], [:answer(:ann, 1, true), :set_disabled(:ida, true), :start(:bo)])
+}
+
+const ann: Account = :participant(:ann)
+const offering_to_ann: List<Call> = [:set_researcher(ann, true), :offer(:ida, ann)]
+
+test "of taking back, accepting and declining together, just one succeeds" {
+  racing: List<Call> = [:take_back(:ida, ann), :accept(ann, :ida), :decline(ann, :ida)]
+  race(offering_to_ann, racing[..each(2, 3)])
+}
+
+test "of two offers that are made together, just one stands" {
+  bo: Account = :participant(:bo)
+  race(
+    [:set_researcher(ann, true), :set_researcher(bo, true)],
+    [:offer(:ida, ann), :offer(:ida, bo)],
+  )
+}
+
+test "nobody both starts a study and accepts it" {
+  race(offering_to_ann, [:start(:ann), :accept(ann, :ida)])
+}
+
+test "accepting races with an answer and the owner's close" {
+  race(offering_to_ann + [Call.start(:bo)], [:accept(ann, :ida), :answer(:bo, 1, true), :close])
+}
+
+test "accepting races with a demotion or a disabling of either person" {
+  account = each(Account.ida, ann)
+  change = each(Call.set_disabled(account, true), Call.set_researcher(account, false))
+  race(offering_to_ann, [:accept(ann, :ida), change])
 }
