@@ -96,6 +96,12 @@ pub fn incoming_study(db: State, user: User, id: Str) -> Study {
 
 // The design of a study that the user may accept, as a row of their own.
 pub fn design_to_accept(db: State, user: User, study_id: Str) -> Private<Design> {
+  claim if succeeds {
+    db.studies.row(study_id)?.offer?.recipient_id == user.id
+      and db.sittings.row((study_id, user.id)) is none
+      and result.owner == user.id
+  }
+
   _ = incoming_study(db, user, study_id)
   if user.role < Role.researcher.rank() {
     fail calls.forbidden("Only a researcher can accept a study.")
@@ -139,7 +145,9 @@ pub fn offered_study(db: State, user: User, id: Str) -> Study {
   }
 
   if study.former_owner_ids.has(user.id) {
-    fail calls.forbidden("You can't take part in a study that was yours, since you know its verdicts.")
+    fail calls.forbidden(
+      "You can't take part in a study that was yours, since you know its verdicts."
+    )
   }
 
   if not is_offered(db, user, id, study) { fail no_such_study() }

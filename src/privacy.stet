@@ -7,6 +7,7 @@ import ../share/design { Design, Verdict }
 import ../share/questioning { Answer, Reason }
 import ./access
 import ./designing
+import ./handing_over { Incoming }
 import ./results
 import ./state { Details, Sitting, State }
 import ./studies
@@ -176,4 +177,40 @@ pub fn the_setting(edit db: State, user: User, id: Text, swap: Swap) -> ProofOnl
   claim result
 
   is_unnoticed(edit db, user, id, swap, it => results.has_checks(user, it, id))
+}
+
+// ## What someone calls about an offer
+// `offer` and `take_back` claim that they refuse anyone but the owner.
+
+pub fn the_offers(edit db: State, user: User, id: Text, swap: Swap) -> ProofOnly<Bool>
+    fails nothing {
+  claim result
+
+  is_unnoticed(edit db, user, id, swap, it => handing_over.incoming(user, it))
+}
+
+pub fn accepting(edit db: State, user: User, swap: Swap, seen: Seen<Incoming>) -> ProofOnly<Bool>
+    fails nothing {
+  claim result
+
+  is_unnoticed(
+    edit db,
+    user,
+    seen.value.study_id,
+    swap,
+    it => dry_run(it, scratch => handing_over.accept(user, edit scratch, seen)),
+  )
+}
+
+pub fn declining(edit db: State, user: User, swap: Swap, seen: Seen<Incoming>) -> ProofOnly<Bool>
+    fails nothing {
+  claim result
+
+  is_unnoticed(
+    edit db,
+    user,
+    seen.value.study_id,
+    swap,
+    it => dry_run(it, scratch => handing_over.decline(user, edit scratch, seen)),
+  )
 }

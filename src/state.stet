@@ -211,6 +211,7 @@ pub State is saved_state.Stored {
     proved require kept_numbered
     if not tx.skips_proof {
       proved require if before.numbers_differ() { after.numbers_differ() }
+      proved require if before.owners_stay_out() { after.owners_stay_out() }
     }
   }
 
@@ -332,3 +333,14 @@ spec fn State.numbers_differ(self) -> Bool {
 }
 
 pub proof fn numbers_differ_at_first() { claim State {}.numbers_differ() }
+
+// Nobody who has been able to read a study's verdicts is among its participants.
+spec fn State.owners_stay_out(self) -> Bool {
+  every key: (Text, Text) {
+    if @sittings.row(key) is not none and @studies.row(key.0) is some(study) {
+      study.owner_id != key.1 and not study.former_owner_ids.has(key.1)
+    }
+  }
+}
+
+pub proof fn owners_stay_out_at_first() { claim State {}.owners_stay_out() }
