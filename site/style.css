@@ -13,6 +13,7 @@ h1, h2, h3 { overflow-wrap: anywhere }
 .logo { width: 2rem; height: 2rem; flex: none }
 .logo rect { fill: var(--primary) }
 .logo path { fill: none; stroke: var(--primary-foreground); stroke-width: 2.4; stroke-linecap: round }
+.own-name { max-width: 20vw; overflow: hidden; text-overflow: ellipsis; white-space: nowrap }
 .short-form { max-width: 28rem }
 
 .tiles {
@@ -41,6 +42,7 @@ dialog.editor { width: 36rem }
 /* A study's tabs */
 .study-panel, .study-panel > section { display: grid; grid-template-columns: minmax(0, 1fr); gap: 1rem }
 .study-panel > section { margin-top: 1rem }
+.study-panel > .alert { overflow-wrap: anywhere }
 
 /* Designing */
 .theories { grid-template-columns: repeat(auto-fill, minmax(min(13rem, 100%), 1fr)); gap: 0.75rem }
@@ -74,6 +76,7 @@ dialog.editor { width: 36rem }
 .study-tile { position: relative; display: grid; grid-template: 1fr auto / 1fr auto; gap: 1.25rem 0.5rem }
 .study-tile:hover { border-color: var(--primary) }
 .study-tile h3 { grid-column: 1 / -1; font-size: 1.25rem }
+.study-tile p { overflow-wrap: anywhere }
 .study-tile a { color: inherit; text-decoration: none }
 .study-tile a::after { content: ""; position: absolute; inset: 0 }
 
@@ -81,7 +84,7 @@ dialog.editor { width: 36rem }
 .incoming-offers > ul { padding: 0 }
 .incoming-offers h3 { font-size: 1.25rem }
 .offer { display: flex; flex-wrap: wrap; align-items: center; gap: 0.75rem 1rem }
-.offer > :first-child { flex: 1 1 14rem; min-width: 0; overflow-wrap: anywhere }
+.offer > :first-child { flex: 1 1 14rem; min-width: 0; max-width: none; margin: 0; overflow-wrap: anywhere }
 
 /* Taking part */
 .questionnaire { width: 100%; max-width: 42rem; margin-inline: auto }

@@ -8,7 +8,7 @@ import ./sample
 import ./studies { researcher }
 import ./taking_part { opened_sample, take_part }
 import ./designing { cell_at, entered_study }
-import ./results { bars_of, rows_of }
+import ./results { bars_of, rows_of, study_of_long_words }
 
 with scenarios, test_tabs
 
@@ -395,5 +395,28 @@ test "no former owner can take part, however many hands the study has passed thr
 
     hand_over(id, di, "ida")
     expect ida.send(Server.results.get(id)).participants.is_empty()
+  })
+}
+
+// ## On a phone
+
+test "the dialog and both sides of an offer fit a long title, name and address" {
+  set_time_limit(3m)
+  width = each(1280, 320)
+  play(() => {
+    (owner_name, name) = ("w".repeat(64), "m".repeat(64))
+    (owner, recipient) = (researcher(owner_name), researcher(name))
+    hers = owner.open_tab("/studies/{study_of_long_words(owner)}")
+    hers.resize(width, 800)
+    for step in ["More", "Hand over"] { hers.click(step) }
+    hers.type("Their email", "{name}@example.com")
+    expect not hers.overflows_horizontally(css("html, dialog"))
+    hers.click("Offer study")
+
+    theirs = recipient.open_tab("/")
+    theirs.resize(width, 800)
+    expect hers.is_visible("Take back") and theirs.is_visible("Accept")
+    expect not hers.overflows_horizontally(css("html, .offer"))
+    expect not theirs.overflows_horizontally(css("html, .offer"))
   })
 }

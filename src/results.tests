@@ -400,7 +400,7 @@ test "every screen fits the longest words that anyone can enter" with scenarios,
 }
 
 // The last two of its three theories are twins.
-fn study_of_long_words(owner: TestClient) -> Text {
+pub fn study_of_long_words(owner: TestClient) -> Text {
   id = opened_study(owner, ["AA", "RA", "RA"])
   saved = owner.send(Server.designing.get(id))
   for i, theory in saved.theories {

@@ -32,7 +32,7 @@ pub view HandOverDialog(study_id: Text, on.close) {
 pub view StandingOffer(study_id: Text, email: Text) {
   live decision = calls.deciding_on(email)
 
-  <div class="alert offer">
+  <div class="card offer">
     <p>"Offered to " <strong>{email}</strong> ". It's yours until they accept."</p>
     <button on.click={await Server.handing_over.take_back(study_id, @decision.seen)}>
       "Take back"
