@@ -2,7 +2,7 @@
 # Takes people through a study with the most theories, examples and checks, and the longest text.
 # Each theory allows just one example, so whoever rejects everything is asked as much as anyone can be.
 import sys
-from serving import server_with_admin
+from serving import Client, server_with_admin
 
 PEOPLE = int(sys.argv[1]) if len(sys.argv) > 1 else 4
 
@@ -49,5 +49,18 @@ with server_with_admin("ida@example.com") as ida:
     assert group["names"] == [longest(19, 60)]
     assert (group["checked"], group["agreed"]) == (PEOPLE, PEOPLE - dissenters)
     assert [it["disagreed"] for it in group["examples"]] == [dissenters] + [0] * 9
-    marks = [it.get("check") for it in ida.call("results/answers", study_id=id)]
+    answers = ida.call("results/answers", study_id=id)
+    marks = [it.get("check") for it in answers]
     assert len(marks) == 29 * PEOPLE and marks.count("disagrees") == dissenters
+    design = ida.call("designing/get", study_id=id)
+
+# Handing it over changes none of that.
+with server_with_admin("col@example.com") as col:
+    Client("ida@example.com").call("handing_over/offer", study_id=id, email="col@example.com")
+    [offer] = col.call("handing_over/incoming")
+    col.call("handing_over/accept", seen=offer)
+
+with server_with_admin("col@example.com") as col:
+    assert col.call("designing/get", study_id=id) == design
+    assert col.call("results/get", study_id=id) == results
+    assert col.call("results/answers", study_id=id) == answers

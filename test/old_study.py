@@ -25,3 +25,14 @@ with server_with_admin("ida@example.com") as ida:
     for person in [ann, bo, cy]:
         assert person.call("taking_part/one", study_id=id)["progress"] == "finished"
     assert counts(ida.call("results/get", study_id=id)) == {"Strict": 2, "Unions": 1}
+
+# A study from before there were offers has none, and can be handed over.
+with server_with_admin("col@example.com") as col:
+    ida = Client("ida@example.com")
+    assert ida.call("studies/one", id=id).get("offered_to") is None
+    ida.call("handing_over/offer", study_id=id, email="col@example.com")
+
+with server_with_admin("col@example.com") as col:
+    [offer] = col.call("handing_over/incoming")
+    col.call("handing_over/accept", seen=offer)
+    assert counts(col.call("results/get", study_id=id)) == {"Strict": 2, "Unions": 1}
