@@ -74,4 +74,5 @@ Questioning:
 - Two names or labels count as the same if they differ only in case, or in spaces at either end. For code, case counts, but spaces at the end of a line don't, and a tab counts as four spaces.
 - Changing an example's code keeps the verdicts on it.
 - A dialog with unsaved typing asks before Escape or a click outside closes it. Cancel doesn't ask.
+- A name that's too long for the top bar is cut short there.
 - An example's lines are numbered, and a long one wraps.

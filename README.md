@@ -6,13 +6,16 @@ A questionnaire that finds out which of several type rules a programmer intuitiv
 
     ADMIN_EMAIL=you@example.com ADMIN_PASSWORD=a-long-password stet run --watch
 
-That needs Node 22.15 or later, serves http://127.0.0.1:8081, and prints the mail that it would send. Sign in, load the sample study, set its checking questions, open it, and send people its link. Anyone can join as a participant. Admins appoint researchers on the People screen, and can demote or disable each other. Disabling someone closes their open studies.
+That needs Node 22.15 or later, serves http://127.0.0.1:8081, and prints the mail that it would send. Sign in, load the sample study, set its checking questions, open it, and send people its link. Anyone can join as a participant. Admins appoint researchers on the People screen, and can demote or disable each other. Disabling someone closes their open studies, and nobody else can read those. So before a researcher leaves, she should offer each study to a colleague, with "Hand over" in its menu. They can accept it on their Studies screen, even after she's been disabled.
 
 ## Limits to know before a real study
 - **Without checking questions, None is always 0.** A study has none until its owner sets them, which she can only do before anyone starts. None counts people whom no theory fits, but any other example is only asked if the remaining theories disagree on it, so either answer leaves one. Even someone who answers at random ends at a theory or tied. Ending at a theory means that it fits the answers given, and not that the person would agree with its other verdicts.
 - **With them, one slip is enough for None.** The Checks column and the reasons help to tell a slip from a different rule. Someone at None is only compared with the theories that they were checked against.
 - **Participants aren't fully anonymous.** The researcher sees them by number, but results are live, so she could work out who is who from when they took part. Whoever runs the server can see who gave each answer. Participants are told both before they start.
 - **Anyone with an email address can join.** A start by anyone freezes a study, and someone with two addresses can be counted twice. To allow only invited people, set `anyone_may_join` to false in share/joining.stet and build again. An admin then invites each person on the People screen. That covers the whole server, and people who have already joined stay until they're disabled.
+- **Nobody can accept a study that they've started,** even if they withdrew, and a former owner can't take part. So a supervisor who may take a study over should try out a copy. A copy is a study of its own, and nothing stops someone who knows its verdicts from the original from taking part in it.
+- **Participants aren't told of a handover,** beyond the name on the study. The new owner reads the answers that were given before it.
+- **Anyone who owns a study can find out whether an address is a researcher's or an admin's,** by offering it.
 - **A disabled participant is still counted,** and has to be enabled again to withdraw.
 - **An earlier release left a disabled researcher's studies open,** and upgrading doesn't close them. To close them, enable her and disable her again.
 
@@ -33,8 +36,8 @@ That needs Node 22.15 or later, serves http://127.0.0.1:8081, and prints the mai
 
 **Taking part** (src/taking_part.stet)
 - A participant is sent the code of the example that was picked. Their answer is saved against that example, with the verdict and reason that they gave, and as a check just when it was one.
-- A question that's due is sent, and an answer is accepted just when it's to that question. Anyone but its owner can start an open study, and anyone who has started can withdraw.
-- Someone's list has just the studies of others that are open or that they've started. They're told that they've withdrawn just when they have.
+- A question that's due is sent, and an answer is accepted just when it's to that question. Anyone who has never owned it can start an open study, and anyone who has started can withdraw.
+- Someone's list has just the studies that were never theirs, and that are open or that they've started. They're told that they've withdrawn just when they have.
 - A start, an answer or a withdrawal changes nothing but that person's part in that study, and a second start changes nothing.
 
 **The counts** (src/results.stet)
@@ -46,34 +49,43 @@ That needs Node 22.15 or later, serves http://127.0.0.1:8081, and prints the mai
 - A disabling that's accepted leaves none of that account's studies open. It changes nothing else about any study, design or answer, and enabling changes none of them at all.
 - The compiler checks that no other code disables anyone.
 
+**Handing over** (src/handing_over.stet)
+- An offer is made just when the caller owns the study, no other offer stands, and the address is that of someone else who is an enabled researcher or admin. So whether they've taken part has no say in it.
+- Someone's list of offers has just those that stand for them, each with the study's title and its owner's name.
+- Only the owner can take an offer back, and only the person who was offered it can decline or accept. They can accept just when they're a researcher or an admin and haven't started the study. Each of these is also refused if the address, title or name on the caller's screen is out of date.
+- Offering, taking back and declining change nothing but that study's offer. Accepting changes the owner of the study and its design, removes the offer, and records the former owner. It changes no verdict, answer or participant number, which are what the counts come from, and no other study.
+
 **Every mutation,** including any that's added later (src/state.stet)
-- Only a researcher or an admin creates a study, and nobody changes someone else's study or answers, except that an admin closes a disabled owner's study. That its owner is disabled is checked on every call.
+- Only a researcher or an admin creates a study, and nobody changes someone else's study or answers, except that an admin closes a disabled owner's study, and whoever is offered a study accepts or declines it. That its owner is disabled is checked on every call.
+- A study and its design have one owner, which changes only by a call from the researcher or admin who was offered it.
+- No owner or former owner of a study is among its participants, whichever they became first.
 - An open study is ready. Once anyone has started a study, it stays, and its theories, examples, verdicts and number of checks never change.
-- People start and answer only open studies that aren't their own. Each saved answer is to the example that was picked, and is never changed. Whoever withdraws loses them all, and can't start again.
+- People start and answer only open studies that were never their own. Each saved answer is to the example that was picked, and is never changed. Whoever withdraws loses them all, and can't start again.
 - A participant gets the next number and keeps it, so no two in a study have the same one.
 
 These are checked on every change as well. Of rows that another release saved, a start checks only that an open study is ready, that a study and its design have one owner, and that a design has no repeats.
 
 **Secrets** (src/privacy.stet)
-- Swap a study's verdicts, names, descriptions, labels, examples and number of checks for any others. If someone who doesn't own it would be asked about the same code next, they get the same reply or refusal when they read the study, start, answer, withdraw, or ask for its design, results or answers.
+- Swap a study's verdicts, names, descriptions, labels, examples and number of checks for any others. If someone who doesn't own it would be asked about the same code next, they get the same reply or refusal when they read the study, start, answer, withdraw, list their offers, accept or decline it, or ask for its design, results or answers. Once they've accepted, they own it.
 - The same goes for swapping another participant's answers, or their own for as many others. So no such reply says that a question is a check, or whether they agreed with one. An entry in the list of studies shows no more than reading that study does.
 - Which code comes next, and when questioning stops, do depend on the verdicts and the number of checks, as they have to.
 
-The compiler also checks that only the functions listed in src/main.stet can look inside a saved design or a participant's answers. The one that reads a design for a participant is proved to give only the example that their own saved answers lead to, and whether to save it as a check.
+The compiler also checks that only the functions listed in src/main.stet can look inside a saved design or a participant's answers. The one that reads a design for a participant is proved to give only the example that their own saved answers lead to, and whether to save it as a check. The one that reads a design for a new owner is proved to do so only for someone who was offered it and hasn't started it.
 
 ## What's checked on every change, and tested
 - No two of a study's theories share an id or a name, and no two of its examples share an id, a label or their code.
 - Only an admin sets someone else's name.
 
 ## What's only tested
-- The other routes give away no secret, and a study's owner can't tell who a participant is. Tests compare every route's replies with one thing changed: a verdict, a name, a description, a label, the number of checks, an answer, whether someone agreed with a check, the theory that someone ends at, who gave which answers, or who joined first. Nothing checks timing, so an owner who watches someone start can tell which number they got.
+- The other routes give away no secret, and a study's owner can't tell who a participant is. Tests compare every route's replies with one thing changed: a verdict, a name, a description, a label, the number of checks, an answer, whether someone agreed with a check, the theory that someone ends at, who gave which answers, who joined first, or whether the person who is offered a study has started it. Nothing checks timing, so an owner who watches someone start can tell which number they got.
 - An edit to a design saves what was entered, the Answers tab lists what was saved, and the results are in order of size. src/model.tests compares the server with a plain model, on generated studies and calls.
 - An example is refused if it differs from another only in spaces at the ends of its lines, tabs, line endings or how an accent was typed. Letters that merely look alike aren't noticed.
 - Accounts and roles. That includes that an admin's disabling is accepted, and that the person can then do nothing, even by a call that's already on its way. test/many_studies.py, which needs Python 3.9, disables someone with 17,000 open studies.
+- That a copy carries no offer, that an offer lasts until it's answered, taken back or deleted with its study, and that the owner is shown the address. The plain model covers handing over too, and its calls are raced against each other, a start and a disabling.
 - That None stays at 0 without checks, and how a tie or None is worded in the list of participants.
 - The Checks column, "How the theories held up", the marks on the Answers tab, and the fewest and most questions on the Design tab.
-- That a study saved before there were checks has none, and keeps its counts (test/old_study.py). test/largest_study.py takes people through the largest study.
-- Everything about the page, including its percentages and its totals for Tied and for each status, and what it tells participants about anonymity. Of its looks, tests check only that the study screens fit their longest text, and that an example's long lines wrap and are numbered.
+- That a study saved before there were checks has none, and keeps its counts (test/old_study.py). test/largest_study.py takes people through the largest study. Both then hand their study over.
+- Everything about the page, including its percentages and its totals for Tied and for each status, and what it tells participants about anonymity. Of its looks, tests check only that the study screens and offers fit their longest text, and that an example's long lines wrap and are numbered.
 - Races, lost replies, crashes and restarts. Each race gets some dozens of orders, and not all of them.
 
 ## The code
@@ -88,7 +100,7 @@ For a hosting service, run `stet release --verify --target x86_64-linux-gnu` and
 - HOST=0.0.0.0 serves other machines, and PORT is 8080 by default. HOSTS lists the names that people call it by, separated by commas, such as notes.example.com or a router's nas.lan or nas.fritz.box. The server refuses any other, apart from an address or a local name such as localhost.
 - STET_BEHIND_PROXY=https says that a proxy in front of it handles TLS. With no proxy, as on a local network, set it to `none`. Passwords and cookies then travel unencrypted.
 - DATA is the folder that it saves in, which has to be on a disk that lasts. After the first start, set DATA_THERE=1, so that it won't start empty if that disk is missing. Back it up with `out/backup --from FOLDER --to NEW_FOLDER`, and never with cp.
-- A release from before checking questions won't start on data that uses them, so back up before you upgrade.
+- A release from before checking questions or handing over won't start on data that uses them, so back up before you upgrade.
 - DATA, its backups and the server's log show who took part and when, and withdrawn answers can stay in the first two. Keep them from the researchers.
 - ADMIN_EMAIL and ADMIN_PASSWORD add an admin. Use an address that's yours, since its mail can reset the password. If no admin can sign in, a new address adds another.
 - SMTP is the mail relay's HOST:PORT, and SMTP_LOGIN is user:password@HOST if it needs a login. MAIL_FROM is the sender's address, and SITE_URL is where a mail's links lead.
