@@ -20,30 +20,33 @@ That needs Node 22.15 or later, serves http://127.0.0.1:8081, and prints the mai
 - **An earlier release left a disabled researcher's studies open,** and upgrading doesn't close them. To close them, enable her and disable her again.
 
 ## What's proved
-`stet prove` shows these for every input. It takes the store's word for how rows are saved and read, and sign-in's for who is calling. It says nothing of a call that panics, or of the page.
+`stet prove` shows these for every input, with three gaps that they share:
+- They're about the server, and not the page. They trust the store to save and read rows, and sign-in to say who is calling and to shut out anyone who is disabled.
+- They say nothing of a call that panics, or that exceeds the server's limits on memory or time.
+- A copy counts as a separate study, though it has the same verdicts. So someone who is taking part in a study can accept a copy of it and read them, and someone who has owned a study can take part in a copy.
 
 **Questioning** (share/)
 - A theory survives if it matches every answer, and only then.
 - A design is ready just when every verdict is in and two theories disagree on some example.
 - With every verdict in, no example splits the survivors more evenly than the one that's picked. Of equally good examples it's the earliest, and it's never one that has been answered.
-- Such an example is picked just when one separates the survivors. Either answer to it agrees with some survivor and contradicts another.
+- That goes on for as long as some example separates the survivors. Either answer to such a question keeps at least one survivor, and rules out at least one.
 
 **Checks** (share/checking.stet)
-- Checks begin when no example separates the survivors, and not before. A person has finished just when they've then had the study's number of checks, or every example. No check is an example that has been answered.
+- Checks begin when no example separates the survivors, and not before. A person finishes when they've then had the study's number of checks, or the examples have run out, and no sooner. No check repeats an example.
 - With every verdict in, a check is the unasked example on which the most theories disagree with those being checked. Of equals it's the earliest.
 - Someone who agrees with every check keeps all the theories that they were checked against, and anyone else keeps none.
 - Once checks have begun, what comes next, and whether anything does, is the same whatever verdicts and reasons were given for them.
 
 **Taking part** (src/taking_part.stet)
 - A participant is sent the code of the example that was picked. Their answer is saved against that example, with the verdict and reason that they gave, and as a check just when it was one.
-- A question that's due is sent, and an answer is accepted just when it's to that question. Anyone who has never owned it can start an open study, and anyone who has started can withdraw.
+- A question that's due is sent, and an answer is accepted just when it's to that question. Anyone who has never owned it can start an open study, unless its title or introduction has changed since they read it. Anyone who has started can withdraw.
 - Someone's list has just the studies that were never theirs, and that are open or that they've started. They're told that they've withdrawn just when they have.
 - A start, an answer or a withdrawal changes nothing but that person's part in that study, and a second start changes nothing.
 
 **The counts** (src/results.stet)
 - A study's owner is never refused its results. They list every theory, with the number of people who finished with just that one left. Each tie's count is right too, and the ties add up to those who finished with several left. None counts just those who finished with no theory matching every answer, checks included, so nobody whom a theory fits is there.
 - Everyone who has finished is counted once, at a theory, as tied or at None, and nobody who is in progress or has withdrawn is counted. Everyone who has started is listed once, with the right status.
-- Theories are counted by name, so this rests on their names being different, which is checked as below.
+- Theories are counted by name. That no two have the same name isn't proved, but is checked on every change.
 
 **Disabling an account** (src/people.stet)
 - A disabling that's accepted leaves none of that account's studies open. It changes nothing else about any study, design or answer, and enabling changes none of them at all.
@@ -56,21 +59,25 @@ That needs Node 22.15 or later, serves http://127.0.0.1:8081, and prints the mai
 - Offering, taking back and declining change nothing but that study's offer. Accepting changes the owner of the study and its design, removes the offer, and records the former owner. It changes no verdict, answer or participant number, which are what the counts come from, and no other study.
 
 **Every mutation,** including any that's added later (src/state.stet)
-- Only a researcher or an admin creates a study, and nobody changes someone else's study or answers, except that an admin closes a disabled owner's study, and whoever is offered a study accepts or declines it. That its owner is disabled is checked on every call.
+- Only a researcher or an admin creates a study, and nobody changes someone else's answers.
+- Only its owner changes a study, with two exceptions. Whoever is offered it can accept or decline it, and an admin may close it if its owner is disabled. That the owner is disabled isn't proved, but is checked on every call.
 - A study and its design have one owner, which changes only by a call from the researcher or admin who was offered it.
 - No owner or former owner of a study is among its participants, whichever they became first.
 - An open study is ready. Once anyone has started a study, it stays, and its theories, examples, verdicts and number of checks never change.
-- People start and answer only open studies that were never their own. Each saved answer is to the example that was picked, and is never changed. Whoever withdraws loses them all, and can't start again.
+- People start and answer only open studies that were never their own. Each saved answer is to the example that was picked, and is never changed. Withdrawing removes all of that person's answers, and they can't start again.
 - A participant gets the next number and keeps it, so no two in a study have the same one.
 
-These are checked on every change as well. Of rows that another release saved, a start checks only that an open study is ready, that a study and its design have one owner, and that a design has no repeats.
+These are checked on every change as well. Data that another release saved is taken on trust, except that the server checks as it starts up that an open study is ready, that a study and its design have one owner, and that a design has no repeats.
 
 **Secrets** (src/privacy.stet)
-- Swap a study's verdicts, names, descriptions, labels, examples and number of checks for any others. If someone who doesn't own it would be asked about the same code next, they get the same reply or refusal when they read the study, start, answer, withdraw, list their offers, accept or decline it, or ask for its design, results or answers. Once they've accepted, they own it.
-- The same goes for swapping another participant's answers, or their own for as many others. So no such reply says that a question is a check, or whether they agreed with one. An entry in the list of studies shows no more than reading that study does.
-- Which code comes next, and when questioning stops, do depend on the verdicts and the number of checks, as they have to.
+- Someone who doesn't own a study learns nothing of its design from a reply about it, except the code that they're asked about next, or that there's none. Its verdicts, names, descriptions, labels, other examples and number of checks could be anything else, and they'd get the same reply or refusal.
+- Nor does such a reply show them anyone else's answers, that a question is a check, or whether they agreed with one.
+- That's proved for listing and reading studies, starting, answering and withdrawing, for listing, accepting and declining offers, and for asking for a design, results or answers. The other routes are only tested. Once someone has accepted a study they own it, and see all of it.
+- Which code comes next, and when questioning stops, do depend on the verdicts and the number of checks, as they have to. So someone could work out part of a design by comparing several people's questions.
 
-The compiler also checks that only the functions listed in src/main.stet can look inside a saved design or a participant's answers. The one that reads a design for a participant is proved to give only the example that their own saved answers lead to, and whether to save it as a check. The one that reads a design for a new owner is proved to do so only for someone who was offered it and hasn't started it.
+The compiler also checks that only the functions listed in src/main.stet can look inside a saved design or a participant's answers. Two of them read a design on behalf of someone who doesn't own it:
+- For a participant, one is proved to give only the example that their own saved answers lead to, and whether to save it as a check.
+- For a new owner, the other is proved to give it only to someone who was offered the study and hasn't started it.
 
 ## What's checked on every change, and tested
 - No two of a study's theories share an id or a name, and no two of its examples share an id, a label or their code.
