@@ -32,3 +32,35 @@ All of it was on the built server, and the page was in Chromium.
 - **Odd text.** Blank, invisible, control and right-to-left characters, HTML and mixed line endings in names or code, and case, accents and `+` in addresses.
 
 Not tried: real mail, a proxy, backups, and data from an earlier release.
+
+## 2027-01-09, a second review of the same code
+This one looked where the first didn't. It found one bug, in releasing the app, and none in the running server or its page.
+
+### Bug: the app can't be released as invitation-only by README.md's steps
+- **Input.** In a clean checkout, set `anyone_may_join` to false in share/joining.stet, as README.md's limits say to. Then run `stet release --verify`, as under "Putting it online".
+- **Right answer.** A release that only invited people can join. README.md offers that as the way to keep strangers from freezing a study or being counted twice. With the setting unchanged, `stet release` passes.
+- **What it did.** It exited with 1 and said "The release wasn't built." Two tests fail, and they're the only ones that do in `stet test src share`:
+  - "the list of people is in order of address, and not of joining" (src/people.tests:70)
+  - "someone who has been disabled can be enabled again" (src/people.tests:91)
+
+The server from `stet build` does work with that setting. It refused a stranger, and let an invited person in.
+
+### For the owner to decide
+Each of these was seen, and none is counted as a bug or is in the first review's list.
+1. **The theories' names scroll out of sight while verdicts are entered.** With ten two-line examples in a window of 1200 by 900, the last rows are unlabeled ticks and crosses, and a button's tooltip doesn't name its theory either. A verdict in the wrong column is frozen by the first start. Narrow screens do name the theory beside each verdict.
+2. **An open study that nobody has started offers "Add theory" and "Add example", but always refuses them,** since their verdicts would be missing. It says "Close it first" only on Save, and closing it from that tab means leaving the dialog and its typing.
+3. **An admin who is added by ADMIN_EMAIL is named "Admin" for good.** No screen changes the name of someone who has signed in. README.md's first steps have her run the study from that account, so participants read "A study by Admin".
+4. **An admin's invitations outlast her being disabled.** One that gave the role of admin was accepted afterwards. It's on the People screen, but nothing says who sent it.
+5. **A study that an earlier release left open goes on taking answers that nobody can read,** if its owner was disabled then. README.md's limits say so. Someone new took one to its end after the upgrade, and was told nothing.
+
+### What was tried
+All of it was on built servers, and the page was in Chromium.
+- **Mail, through a local relay.** Joining, invitations and resets, with links that were used twice, replaced, or sent to someone who was then disabled. Recipients that were refused, deferred or hung didn't hold up a good one, and a deferred code arrived after a kill.
+- **Accounts.** 150 races of two admins demoting each other, which always left one. ADMIN_EMAIL naming an existing, demoted or disabled account. A session that ends during an edit, followed by the same person or another signing in, and a change of user in a second tab.
+- **Strangers.** Calls and a frame from another origin, a wrong host name, and a participant asking for live updates of the owner's results. All were refused.
+- **Upgrades.** Data from the releases before handing over and before disabling closed studies. An upgrade with tabs open kept a half-typed reason. The release before handing over refuses data that uses it, and loses nothing.
+- **Stored data.** Each file cut in half, changed or removed. The server either refused to start or gave the same results. A second server on the same folder was refused, and a linked folder worked.
+- **A proxy with TLS.** 200 people from one address joined and took a study with the most theories, examples and checks, while Results and Answers were open. Both tabs ended with the right totals. An answer that was sent while the server was down was saved when it came back.
+- **The page.** Lost replies to copying, adding, answering, offering and accepting. 30 verdicts set offline or on a slow network, and then opening the study, leaving or reloading. Back with a dialog or a confirmation open, one question or example in two tabs, and an edit that a start interrupts. Sorting, searching and paging the tables, the code field, and text just over its limit.
+
+Not tried: backups, since `stet deploy backup` can't make out/backup with this copy of Stet. Nor were a relay that needs TLS or a login, a full disk, or a browser other than Chromium.
