@@ -53,6 +53,7 @@ Questioning:
 - In a study with checks, the list of participants has None as "None (checked against Strict or Nominal)". Its Checks column gives how many a finished person agreed with, as in "1 of 2", or "0 of 0" if no example was left.
 - "How the theories held up", in a study with checks, counts only people who finished and had at least one check. For each theory or tie that they were checked against, it gives how many were checked and how many agreed with every check. Under that is each example in the order asked, with the expected verdict and how many disagreed. Those with the most people checked come first, and equals go in the design's order of their first theory.
 - In a study with checks, the Answers tab marks each check "Agrees" or "Disagrees", even if that person is still in progress, and can be filtered to either.
+- Wherever a verdict is in view on the Design tab, so is its theory's name, also once the study is frozen. The verdicts come last on that tab, and scroll under the names and beside the examples, each level with its example's label. On a narrow screen the name is beside each verdict.
 - The Design tab warns that anyone who fits theories that no example separates ends tied.
 - Every open study is listed under "Take part" for everyone who is signed in, apart from its owner and former owners.
 - An open study can be edited until someone starts, but an edit that would leave it unready is refused.

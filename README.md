@@ -92,7 +92,7 @@ The compiler also checks that only the functions listed in src/main.stet can loo
 - That None stays at 0 without checks, and how a tie or None is worded in the list of participants.
 - The Checks column, "How the theories held up", the marks on the Answers tab, and the fewest and most questions on the Design tab.
 - That a study saved before there were checks has none, and keeps its counts (test/old_study.py). test/largest_study.py takes people through the largest study. Both then hand their study over.
-- Everything about the page, including its percentages and its totals for Tied and for each status, and what it tells participants about anonymity. Of its looks, tests check only that the study screens and offers fit their longest text, and that an example's long lines wrap and are numbered.
+- Everything about the page, including its percentages and its totals for Tied and for each status, and what it tells participants about anonymity. Of its looks, tests check only that the study screens and offers fit their longest text, that an example's long lines wrap and are numbered, and that a verdict in view has its theory's name and its example's label in view too.
 - Races, lost replies, crashes and restarts. Each race gets some dozens of orders, and not all of them.
 
 ## The code

@@ -48,8 +48,40 @@ dialog.editor { width: 36rem }
 .theories { grid-template-columns: repeat(auto-fill, minmax(min(13rem, 100%), 1fr)); gap: 0.75rem }
 .theories > li { padding: 0.75rem 1rem; overflow-wrap: anywhere }
 .theories > li > p { margin-top: 0.25rem; font-size: 0.9em }
+.verdict-table { --example-width: min(20rem, 70vw); --columns-start: calc(var(--example-width) + 1.5rem) }
 .verdict-table th { white-space: normal }
-.example-cell { display: grid; gap: 0.3rem; min-width: min(20rem, 70vw); padding-block: 0.5rem }
+.example-cell { display: grid; gap: 0.3rem; min-width: var(--example-width); padding-block: 0.5rem }
+
+/* On a narrower screen each row is a card, which has a name beside each verdict. */
+@media screen and (width > 48rem) {
+  /* The names stay at the top of this box. It's last on the page, and leaves room for its footer
+     and the page's margin, so its top never scrolls under the bar. */
+  .verdict-table {
+    max-height: calc(100dvh - var(--look-bars) - 8rem);
+    margin-inline: 0;
+    padding-inline: 0;
+
+    /* The keyboard doesn't stop on a verdict that's under the names or the examples. */
+    scroll-padding-block-start: 13rem;
+    scroll-padding-inline-start: var(--columns-start);
+  }
+
+  .verdict-table th { padding-block: 0.4rem; vertical-align: bottom }
+
+  /* However long an example is, its verdicts are level with its label. */
+  .verdict-table td { vertical-align: top }
+  .verdict-table td:not(:first-child) { padding-top: 0.75rem }
+
+  /* As a column slides under the examples, its name is the last of it to go. */
+  .verdict-table th:not(:first-child) > span {
+    position: sticky;
+    inset-inline-start: var(--columns-start);
+    display: block;
+    width: max-content;
+    max-width: 6.5rem;
+    overflow-wrap: anywhere;
+  }
+}
 
 .verdict-picker {
   display: inline-flex;

@@ -24,8 +24,10 @@ view DesignScreen(id: Text) at "/studies/{id}" in StudyLayout {
     <Advice design={@design}/>
   }
   <Theories study_id={id} theories={@design.theories} is_frozen={@is_frozen}/>
-  <Examples study_id={id} design={@design} is_frozen={@is_frozen}/>
   <Checks study_id={id} design={@design} is_frozen={@is_frozen}/>
+
+  // This has to be last, or the page could scroll the theories' names away (see style.css).
+  <Examples study_id={id} design={@design} is_frozen={@is_frozen}/>
 }
 
 view Advice(design: Design) {
