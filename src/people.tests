@@ -43,6 +43,13 @@ test "an admin invites a researcher, demotes them, and disables them" with scena
   })
 }
 
+// With joining off, every scene's people are invited, so this has to work for all of their names.
+test "someone whose address has capitals can be invited" with scenarios {
+  play(() => {
+    expect invited("Max").send(Server.account.my_name()) == "Max"
+  })
+}
+
 test "a researcher can't list, invite or change anyone" with scenarios {
   play(() => {
     (ann, _) = (invited("ann", :researcher), invited("bo"))
