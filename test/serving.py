@@ -1,4 +1,4 @@
-# Starts the built server and calls it, for the scripts in this folder.
+# Starts the built server and calls it, for the scripts in this folder and in slow/.
 import contextlib, http.client, json, os, subprocess, time, uuid
 
 PASSWORD = "a-long-password"
@@ -28,10 +28,16 @@ def server_with_admin(email):
         server.wait()
 
 
+class Refused(Exception):
+    pass
+
+
+# With no address, this is a visitor.
 class Client:
-    def __init__(self, email):
+    def __init__(self, email=None):
         self.connection, self.cookie = connect(), ""
-        self.call("account/sign_in", email=email, password=PASSWORD)
+        if email:
+            self.call("account/sign_in", email=email, password=PASSWORD)
 
     def call(self, export, **arguments):
         headers = {
@@ -43,6 +49,7 @@ class Client:
         self.connection.request("POST", f"/_calls/{export}", json.dumps(arguments), headers)
         reply = self.connection.getresponse()
         body = reply.read()
-        assert reply.status == 200, f"{export} got {reply.status}: {body}"
+        if reply.status != 200:
+            raise Refused(f"{export} got {reply.status}: {body}")
         self.cookie = reply.getheader("set-cookie", self.cookie).split(";")[0]
         return json.loads(body) if body else None
