@@ -12,7 +12,7 @@ That needs Node 22.15 or later, serves http://127.0.0.1:8081, and prints the mai
 - **Without checking questions, None is always 0.** A study has none until its owner sets them, which she can only do before anyone starts. None counts people whom no theory fits, but any other example is only asked if the remaining theories disagree on it, so either answer leaves one. Even someone who answers at random ends at a theory or tied. Ending at a theory means that it fits the answers given, and not that the person would agree with its other verdicts.
 - **With them, one slip is enough for None.** The Checks column and the reasons help to tell a slip from a different rule. Someone at None is only compared with the theories that they were checked against.
 - **Participants aren't fully anonymous.** The researcher sees them by number, but results are live, so she could work out who is who from when they took part. Whoever runs the server can see who gave each answer. Participants are told both before they start.
-- **Anyone with an email address can join.** A start by anyone freezes a study, and someone with two addresses can be counted twice. To allow only invited people, set `anyone_may_join` to false in share/joining.stet and build again. An admin then invites each person on the People screen. That covers the whole server, and people who have already joined stay until they're disabled.
+- **Anyone with an email address can join.** A start by anyone freezes a study, and someone with two addresses can be counted twice. To allow only invited people, set `anyone_may_join` to false in share/joining.stet, and make a release as under "Putting it online". An admin then invites each person on the People screen. That covers the whole server, and people who have already joined stay until they're disabled.
 - **Nobody can accept a study that they've started,** even if they withdrew, and a former owner can't take part. So a supervisor who may take a study over should try out a copy. A copy is a study of its own, and nothing stops someone who knows its verdicts from the original from taking part in it.
 - **Participants aren't told of a handover,** beyond the name on the study. The new owner reads the answers that were given before it.
 - **Anyone who owns a study can find out whether an address is a researcher's or an admin's,** by offering it.
@@ -88,6 +88,7 @@ The compiler also checks that only the functions listed in src/main.stet can loo
 - An edit to a design saves what was entered, the Answers tab lists what was saved, and the results are in order of size. src/model.tests compares the server with a plain model, on generated studies and calls.
 - An example is refused if it differs from another only in spaces at the ends of its lines, tabs, line endings or how an accent was typed. Letters that merely look alike aren't noticed.
 - Accounts and roles. That includes that an admin's disabling is accepted, and that the person can then do nothing, even by a call that's already on its way. test/many_studies.py, which needs Python 3.9, disables someone with 17,000 open studies.
+- That a release can be made with joining off, and then lets in only those who are invited. slow/invitation_only.py checks that on the last commit. It takes minutes, so run it by hand after a change to accounts or to the tests.
 - That a copy carries no offer, that an offer lasts until it's answered, taken back or deleted with its study, and that the owner is shown the address. The plain model covers handing over too, and its calls are raced against each other, a start and a disabling.
 - That None stays at 0 without checks, and how a tie or None is worded in the list of participants.
 - The Checks column, "How the theories held up", the marks on the Answers tab, and the fewest and most questions on the Design tab.
