@@ -84,6 +84,37 @@ test "an example isn't taken twice because of a space that nobody can see" with 
   })
 }
 
+fn refusal_of_adding(owner: TestClient, id: Str, label: Name, code: Str) -> Text? {
+  adding = Server.designing.add_example(id, ExampleText { label, code })
+  owner.send(adding) catch e { return e.message }
+  none
+}
+
+// Has the owner change the code of the study's last example.
+fn refusal_of_editing(owner: TestClient, id: Str, code: Str) -> Text? {
+  last = owner.send(Server.designing.get(id)).examples.last() else panic("it has an example")
+  was = ExampleText { label: last.label, code: last.code }
+  editing = Server.designing.edit_example(id, last.id, Edit.of(was, ExampleText { ..was, code }))
+  _ = owner.send(editing) catch e { return e.message }
+  none
+}
+
+test "pasted spaces don't make an example new, and are saved as they were entered" with scenarios {
+  play(() => {
+    ida = researcher("ida")
+    id = entered_study(ida, [])
+    accepted: List<Text> = ["x = 1\nprint(x)", "x  = 1\nprint(x)", "X = 1\nprint(x)", "y\u{a0}= 2"]
+    for i, code in accepted { expect refusal_of_adding(ida, id, "e{i}", code) is none }
+    for line in ["x = 1\u{a0}", "x = 1\u{3000}", "x\u{a0}= 1", "x\u{200b} = 1", "x = 1 \u{2060}"] {
+      code = "{line}\nprint(x)"
+      expect refusal_of_adding(ida, id, "New", code) == "Another example has the same code."
+      expect refusal_of_editing(ida, id, code) == "Another example has the same code."
+    }
+
+    expect ida.send(Server.designing.get(id)).examples.map(it => Text(it.code)) == accepted
+  })
+}
+
 // What a participant sees of a line of code, and the ways of typing it that they can't tell apart.
 data Look { is_indented: Bool, is_capital: Bool }
 data Typing { uses_tab: Bool, has_spaces_after: Bool, has_crlf: Bool, has_loose_accent: Bool }
