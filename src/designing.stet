@@ -44,6 +44,12 @@ export mutation set_check_count(
 }
 
 fn save(edit db: State, user: User, study_id: Str, take edited: Design) {
+  // Every edit is saved here, so none can add an example, or change one, to look like another.
+  proved require db.design_of(study_id) is some(earlier) and every example in edited.examples {
+    earlier.examples.has(example)
+      or edited.examples.count(it => as_seen(it.code) == as_seen(example.code)) <= 1
+  }
+
   claim if succeeds { db.is_ready_if_open(study_id) }
 
   if access.own_study(db, user, study_id).is_open and readiness.obstacle(edited) is not none {

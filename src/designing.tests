@@ -1,8 +1,11 @@
 import test_tabs { BrowserTab, css }
+import server/backend { fake_user }
+import server/saved_state { fake_tx }
 import server/scenarios { TestClient, becomes_true }
 import ../share/design { design_of }
 import ./account { joined, signed_in }
 import ./main { play }
+import ./state { Details, Study }
 import ./studies { researcher }
 import ./taking_part { opened_sample, take_part }
 
@@ -115,41 +118,85 @@ test "pasted spaces don't make an example new, and are saved as they were entere
   })
 }
 
+// Unicode's space separators, and the characters that take no room.
+const spaces: List<Text> = [
+  " ", "\u{a0}", "\u{1680}", "\u{2000}", "\u{2001}", "\u{2002}", "\u{2003}", "\u{2004}", "\u{2005}",
+  "\u{2006}", "\u{2007}", "\u{2008}", "\u{2009}", "\u{200a}", "\u{202f}", "\u{205f}", "\u{3000}",
+]
+
+const unseen: List<Text> = ["\u{200b}", "\u{2060}", "\u{feff}"]
+
+type SpaceKind = Int where 0 <= it < 17
+type UnseenKind = Int where 0 <= it < 3
+type Gap = Int where 0 <= it <= 2
+
 // What a participant sees of a line of code, and the ways of typing it that they can't tell apart.
-data Look { is_indented: Bool, is_capital: Bool }
-data Typing { uses_tab: Bool, has_spaces_after: Bool, has_crlf: Bool, has_loose_accent: Bool }
+data Look { is_indented: Bool, is_capital: Bool, gap: Gap }
+
+data Typing {
+  uses_tab: Bool,
+  has_spaces_after: Bool,
+  has_crlf: Bool,
+  has_loose_accent: Bool,
+  space: SpaceKind,
+  unseen_at: List<(u8, UnseenKind)>,
+}
 
 fn typed(looks: [Look], typings: [Typing]) -> Text {
   var code: Text = "if a:\n"
   for i, look in looks {
+    (typing, space) = (typings[i], spaces[typings[i].space])
+    var parts = List<Text>()
     if look.is_indented {
-      code.add(if typings[i].uses_tab { "\t" } else { "    " })
+      parts.push(if typing.uses_tab { "\t" } else { space.repeat(4) })
     }
 
-    code.add(if look.is_capital { "Caf" } else { "caf" })
-    code.add(if typings[i].has_loose_accent { "e\u{301}" } else { "\u{e9}" })
-    if typings[i].has_spaces_after { code.add(" \t") }
-    code.add(if typings[i].has_crlf { "\r\n" } else { "\n" })
+    parts.push(if look.is_capital { "Caf" } else { "caf" })
+    parts.extend(if typing.has_loose_accent { ["e", "\u{301}"] } else { ["\u{e9}"] })
+    parts.extend(List.filled(look.gap, space) + ["()"])
+    if typing.has_spaces_after { parts.extend([space, "\t"]) }
+    parts.extend(if typing.has_crlf { ["\r", "\n"] } else { ["\n"] })
+    for (at, kind) in typing.unseen_at { parts.insert(at % (parts.size + 1), unseen[kind]) }
+    code.add(parts.join(""))
   }
 
   code
+}
+
+// Saves `code` as the second example of Ida's draft, by adding one or by editing the one that's
+// there. Returns what's then saved.
+fn saving_second(first: Code, code: Str, is_edit: Bool) -> Text {
+  var db = State {}, draft = design_of([if is_edit { ".." } else { "." }])
+  draft.examples[0].code = first
+  details = Details { title: "Numbers", introduction: "" }
+  db.studies.insert("draft", Study { owner_id: "ida", details })
+  db.designs.insert("draft", Private("ida", draft))
+
+  (ida, text) = (fake_user("ida"), ExampleText { label: "e1", code })
+  if is_edit {
+    change = Edit.of(ExampleText { label: "e1", code: "code 1" }, text)
+    _ = edit_example(ida, edit db, "draft", "e1", change)
+  } else {
+    var tx = fake_tx("ida", Moment.epoch())
+    add_example(ida, edit db, edit tx, "draft", text)
+  }
+
+  get(ida, db, "draft").examples[1].code
 }
 
 test "a second example is refused just when it looks like the first" (
   looks: [Look; 2],
   other_looks: [Look; 2],
   typings: [[Typing; 2]; 2],
+  is_edit: Bool,
 ) {
   second_looks = each(looks, other_looks)
-  var edited = design_of([".."])
-  edited.examples[0].code = typed(looks, typings[0])
-  edited.examples[1].code = typed(second_looks, typings[1])
-  second = ExampleText { label: "e1", code: edited.examples[1].code }
+  (first, second) = (typed(looks, typings[0]), typed(second_looks, typings[1]))
   if second_looks == looks {
-    expect check_example_is_unique(edited, second) fails e
+    expect saving_second(first, second, is_edit) fails calls.CallError(e)
       and e.message == "Another example has the same code."
   } else {
-    check_example_is_unique(edited, second)
+    expect saving_second(first, second, is_edit) == second
   }
 }
 
