@@ -28,6 +28,7 @@ Studies:
 - An open study has a verdict from every theory on every example, and at least one example that theories disagree on.
 - Nobody starts or answers a study that isn't open.
 - No two of a study's theories share an id or a name, and no two of its examples share an id, a label or their code.
+- No example can be added or edited to have the same code as another in its study, as code is compared below. A study that was saved with two such examples keeps both and still works, and so do its copies.
 - A participant's number never changes, and nobody else in that study has it.
 
 Questioning:
@@ -72,7 +73,8 @@ Questioning:
 - A study that an earlier release left open when its owner was disabled stays open, until she's enabled and either closes it or is disabled again.
 - A disabled participant has to be enabled again to withdraw.
 - A study has up to 20 theories and 100 examples, and an example has up to 2,000 characters.
-- Two names or labels count as the same if they differ only in case, or in spaces at either end. For code, case counts, but spaces at the end of a line don't, and a tab counts as four spaces.
+- Two names or labels count as the same if they differ only in case, or in spaces at either end. For code, case counts, but spaces at the end of a line don't, and a tab counts as four spaces. Every Unicode space separator counts as an ordinary space, and U+200B, U+2060 and U+FEFF are ignored. Code is still saved as it was entered.
+- If a saved draft or a copy has two examples that count as the same, an edit to either is refused, even to its label, unless it makes their code differ. Either can be removed, and the rest of the design can be edited.
 - Changing an example's code keeps the verdicts on it.
 - A dialog with unsaved typing asks before Escape or a click outside closes it. Cancel doesn't ask.
 - A name that's too long for the top bar is cut short there.

@@ -16,6 +16,7 @@ That needs Node 22.15 or later, serves http://127.0.0.1:8081, and prints the mai
 - **Nobody can accept a study that they've started,** even if they withdrew, and a former owner can't take part. So a supervisor who may take a study over should try out a copy. A copy is a study of its own, and nothing stops someone who knows its verdicts from the original from taking part in it.
 - **Participants aren't told of a handover,** beyond the name on the study. The new owner reads the answers that were given before it.
 - **Anyone who owns a study can find out whether an address is a researcher's or an admin's,** by offering it.
+- **Some examples that look alike aren't noticed.** A repeat is refused even with no-break or zero-width spaces in it. Other look-alikes are accepted, such as a tab that's drawn two spaces wide, or a letter from another alphabet.
 - **A disabled participant is still counted,** and has to be enabled again to withdraw.
 - **An earlier release left a disabled researcher's studies open,** and upgrading doesn't close them. To close them, enable her and disable her again.
 
@@ -36,6 +37,9 @@ That needs Node 22.15 or later, serves http://127.0.0.1:8081, and prints the mai
 - With every verdict in, a check is the unasked example on which the most theories disagree with those being checked. Of equals it's the earliest.
 - Someone who agrees with every check keeps all the theories that they were checked against, and anyone else keeps none.
 - Once checks have begun, what comes next, and whether anything does, is the same whatever verdicts and reasons were given for them.
+
+**Designing** (src/designing.stet)
+- An example that's added or edited never counts as having the same code as another in its study. Which code counts as the same is only tested.
 
 **Taking part** (src/taking_part.stet)
 - A participant is sent the code of the example that was picked. Their answer is saved against that example, with the verdict and reason that they gave, and as a check just when it was one.
@@ -86,7 +90,7 @@ The compiler also checks that only the functions listed in src/main.stet can loo
 ## What's only tested
 - The other routes give away no secret, and a study's owner can't tell who a participant is. Tests compare every route's replies with one thing changed: a verdict, a name, a description, a label, the number of checks, an answer, whether someone agreed with a check, the theory that someone ends at, who gave which answers, who joined first, or whether the person who is offered a study has started it. Nothing checks timing, so an owner who watches someone start can tell which number they got.
 - An edit to a design saves what was entered, the Answers tab lists what was saved, and the results are in order of size. src/model.tests compares the server with a plain model, on generated studies and calls.
-- An example is refused if it differs from another only in spaces at the ends of its lines, tabs, line endings or how an accent was typed. Letters that merely look alike aren't noticed.
+- Which code counts as the same. An example is refused if it differs from another only in spaces at the ends of its lines, a tab for four spaces, line endings, how an accent was typed, the kind of space, or the invisible U+200B, U+2060 and U+FEFF. A study that was saved with two such examples still works (test/old_look_alikes.py).
 - Accounts and roles. That includes that an admin's disabling is accepted, and that the person can then do nothing, even by a call that's already on its way. test/many_studies.py, which needs Python 3.9, disables someone with 17,000 open studies.
 - That a release can be made with joining off, and then lets in only those who are invited. slow/invitation_only.py checks that on the last commit. It takes minutes, so run it by hand after a change to accounts or to the tests.
 - That a copy carries no offer, that an offer lasts until it's answered, taken back or deleted with its study, and that the owner is shown the address. The plain model covers handing over too, and its calls are raced against each other, a start and a disabling.

@@ -186,6 +186,12 @@ fn check_example_is_unique(edited: Design, text: ExampleText) {
 // Leaves out the differences that don't show on the page. `has_no_repeats` only trims the code,
 // since a stricter invariant could stop the server from starting on a design that's frozen.
 fn as_seen(code: Str) -> Text {
-  composed = unicode.nfc(unicode.trim(code))
+  var plain = ""
+  for char in code.chars {
+    if char is '\u{200b}' | '\u{2060}' | '\u{feff}' { continue }
+    plain.push_char(if unicode.category(char) is :space_separator { ' ' } else { char })
+  }
+
+  composed = unicode.nfc(unicode.trim(plain))
   composed.lines().map(line => line.trim_end().replace("\t", "    ")).join("\n")
 }
