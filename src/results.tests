@@ -1,5 +1,5 @@
 import calls { Edit }
-import test_tabs { BrowserTab, css }
+import test_tabs { BrowserTab, css, role }
 import server/scenarios { TestClient, becomes_true }
 import ../share/checking { answers_of, every_view, with_checks }
 import ../share/design { CheckCount, Name, design_of }
@@ -122,8 +122,11 @@ pub fn bars_of(tab: BrowserTab) -> List<Text> {
 }
 
 fn study_with_twins(owner: TestClient, rows: [Text]) -> Text {
+  named_study(owner, rows, ["Loose", "Middle", "Strict", "Nominal"])
+}
+
+fn named_study(owner: TestClient, rows: [Text], names: List<Name>) -> Text {
   id = opened_study(owner, rows)
-  names: List<Name> = ["Loose", "Middle", "Strict", "Nominal"]
   for i, theory in owner.send(Server.designing.get(id)).theories {
     renaming = Edit.of(TheoryText { name: theory.name }, TheoryText { name: names[i] })
     _ = owner.send(Server.designing.edit_theory(id, theory.id, renaming))
@@ -345,6 +348,48 @@ test "someone with no example left finishes unchecked" with scenarios, test_tabs
     tab = ida.open_tab("/studies/{id}/results")
     expect rows_of(tab) == ["1|Finished|Loose|0 of 0|2"]
     expect tab.texts(css(".held-up .empty")) == ["Nobody has been checked yet."]
+  })
+}
+
+// ## Names that could be misread
+
+fn endings_of(tab: BrowserTab) -> List<Text> {
+  tab.texts(css("table[aria-label=Participants] td:nth-child(3)"))
+}
+
+test "a theory named None can be told from None" with scenarios, test_tabs {
+  play(() => {
+    ida = researcher("ida")
+    id = named_study(ida, ["AA", "RA"], ["None", "Nominal"])
+    set_checks(ida, id, 1)
+    for i, answers in ["AA", "AR", "RA"] { take_part(joined("p{i}"), id, answers) }
+    tab = ida.open_tab("/studies/{id}/results")
+    expect bars_of(tab) == [`"None" 1 33%`, "Nominal 1 33%", "None 1 33%"]
+    expect endings_of(tab) == [`"None"`, `None (checked against "None")`, "Nominal"]
+    expect groups_of(tab)[0] == `"None": 2 checked, 1 agreed with every check`
+    expect rows_of(tab, table: `Checks of "None"`) == ["e1|Allowed|1"]
+
+    tab.click("Design")
+    expect tab.texts(css(".theories h3")) == ["None", "Nominal"]
+    expect tab.texts(css(".verdict-table th")) == ["Example", "None", "Nominal"]
+  })
+}
+
+test "two ties read differently, though their names have an or in them" with scenarios, test_tabs {
+  play(() => {
+    ida = researcher("ida")
+    id = named_study(ida, ["AA", "AA", "RA", "RA"], ["a or b", "c", "a", "b or c"])
+    set_checks(ida, id, 1)
+    for i, answers in ["AA", "RA", "AR"] { take_part(joined("p{i}"), id, answers) }
+    tab = ida.open_tab("/studies/{id}/results")
+    expect endings_of(tab)
+      == [`Tied ("a or b" or c)`, `Tied (a or "b or c")`, `None (checked against "a or b" or c)`]
+    expect bars_of(tab)[4..] == ["Tied 2 67%", "None 1 33%"]
+    expect tab.texts(css(".ties li")) == [`"a or b" or c: 1 person`, `a or "b or c": 1 person`]
+
+    tab.click("Filter by Ended at")
+    tab.click(role(:checkbox, `Tied ("a or b" or c)`))
+    expect rows_of(tab) == [`1|Finished|Tied ("a or b" or c)|1 of 1|2`]
   })
 }
 
