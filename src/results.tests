@@ -393,6 +393,58 @@ test "two ties read differently, though their names have an or in them" with sce
   })
 }
 
+// What a reader makes of some text, with each name in angle brackets. Outside quotes, they take
+// None, Tied and "or" for the tab's own words, in any case.
+fn reading_of(text: Str) -> Text {
+  var parts = List<Text>()
+  for i, piece in text.split('"').list() {
+    if i % 2 == 1 {
+      parts.push("<{piece}>")
+      continue
+    }
+
+    for word in piece.replace("(checked against", "").replace("(", "").replace(")", "").words() {
+      parts.push(if word.lower_ascii() is "none" | "tied" | "or" { word } else { "<{word}>" })
+    }
+  }
+
+  parts.join(" ").replace("> <", " ")
+}
+
+const name_words: List<Text> = [
+  "a", "None", "or", "Tied", "nONE", "OR", "TIED", "Error", "Nonetheless",
+]
+
+type NameWord = Int where 0 <= it < 9
+type DrawnName = List<NameWord> where 1 <= it.size <= 3
+
+test "whatever the theories are called, each name on the Results tab reads as that name" (
+  drawn: [DrawnName; 3],
+) with scenarios, test_tabs {
+  set_time_limit(2m)
+  var names = List<Name>()
+  for words in drawn {
+    var name = words.map(it => copy name_words[it]).join(" ")
+    while names.any(it => it.lower_ascii() == name.lower_ascii()) { name.add(" b") }
+    names.push(name)
+  }
+
+  (twins, third) = ("<{names[0]}> or <{names[1]}>", "<{names[2]}>")
+  play(() => {
+    ida = researcher("ida")
+    id = named_study(ida, ["AA", "AA", "RA"], names)
+    set_checks(ida, id, 1)
+    for i, answers in ["AA", "AR", "RA", "RR"] { take_part(joined("p{i}"), id, answers) }
+    tab = ida.open_tab("/studies/{id}/results")
+    expect endings_of(tab).map(it => reading_of(it))
+      == ["Tied {twins}", "None {twins}", third, "None {third}"]
+    expect tab.texts(css(".bar-name")).map(it => reading_of(it))
+      == [third, "<{names[0]}>", "<{names[1]}>", "Tied", "None"]
+    expect tab.texts(css(".ties li")).map(it => reading_of(it.cut(':').0)) == [twins]
+    expect tab.texts(css(".held-up h3")).map(it => reading_of(it)) == [twins, third]
+  })
+}
+
 // ## Long text
 
 test "a reason keeps its lines, and a long one pushes nothing off the screen"
