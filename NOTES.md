@@ -50,6 +50,7 @@ Questioning:
 - Results are live. So before they start, participants are told that they're shown by number, that the researcher could work out which answers are theirs from when they took part, and that whoever runs the server can see who gave each answer. The owner can't edit this away.
 - After the theories' bars comes Tied, shown only if someone is tied, and then None, always shown. Percentages are of those who have finished, and each tie is listed below with its count.
 - In the list of participants, a tie reads "Tied (Strict or Nominal)", with the names in the design's order.
+- Everywhere on the Results tab, and only there, a theory's name is in straight double quotes if one of its words is None, Tied or "or", in any case. Any white space separates words, including a no-break space, and punctuation doesn't. No name is refused for it.
 - The Results tab says that ending at a theory doesn't mean agreeing with its other verdicts. In a study with checks, it says that one disagreement is enough for None. In one without, it says why None is 0, and mentions the setting.
 - In a study with checks, the list of participants has None as "None (checked against Strict or Nominal)". Its Checks column gives how many a finished person agreed with, as in "1 of 2", or "0 of 0" if no example was left.
 - "How the theories held up", in a study with checks, counts only people who finished and had at least one check. For each theory or tie that they were checked against, it gives how many were checked and how many agreed with every check. Under that is each example in the order asked, with the expected verdict and how many disagreed. Those with the most people checked come first, and equals go in the design's order of their first theory.

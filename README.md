@@ -17,6 +17,7 @@ That needs Node 22.15 or later, serves http://127.0.0.1:8081, and prints the mai
 - **Participants aren't told of a handover,** beyond the name on the study. The new owner reads the answers that were given before it.
 - **Anyone who owns a study can find out whether an address is a researcher's or an admin's,** by offering it.
 - **Some examples that look alike aren't noticed.** A repeat is refused even with no-break or zero-width spaces in it. Other look-alikes are accepted, such as a tab that's drawn two spaces wide, or a letter from another alphabet.
+- **A theory's name with quotes of its own can mislead.** The Results tab puts quotes around a name that has the word None, Tied or "or". So a theory named `"None"`, with its quotes, reads the same there as one named None.
 - **A disabled participant is still counted,** and has to be enabled again to withdraw.
 - **An earlier release left a disabled researcher's studies open,** and upgrading doesn't close them. To close them, enable her and disable her again.
 
@@ -94,7 +95,7 @@ The compiler also checks that only the functions listed in src/main.stet can loo
 - Accounts and roles. That includes that an admin's disabling is accepted, and that the person can then do nothing, even by a call that's already on its way. test/many_studies.py, which needs Python 3.9, disables someone with 17,000 open studies.
 - That a release can be made with joining off, and then lets in only those who are invited. slow/invitation_only.py checks that on the last commit. It takes minutes, so run it by hand after a change to accounts or to the tests.
 - That a copy carries no offer, that an offer lasts until it's answered, taken back or deleted with its study, and that the owner is shown the address. The plain model covers handing over too, and its calls are raced against each other, a start and a disabling.
-- That None stays at 0 without checks, and how a tie or None is worded in the list of participants.
+- That None stays at 0 without checks, how a tie or None is worded in the list of participants, and which names are put in quotes on the Results tab.
 - The Checks column, "How the theories held up", the marks on the Answers tab, and the fewest and most questions on the Design tab.
 - That a study saved before there were checks has none, and keeps its counts (test/old_study.py). test/largest_study.py takes people through the largest study. Both then hand their study over.
 - Everything about the page, including its percentages and its totals for Tied and for each status, and what it tells participants about anonymity. Of its looks, tests check only that the study screens and offers fit their longest text, that an example's long lines wrap and are numbered, and that a verdict in view has its theory's name and its example's label in view too.

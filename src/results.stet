@@ -4,6 +4,7 @@ import server/backend { User }
 import ../share/checking { is_complete, next_pick }
 import ../share/design { Design, Verdict }
 import ../share/questioning { fitting, survivors }
+import ../share/quoting
 import ./access
 import ./holding_up { HeldUp, checks_of, held_up }
 import ./state { Sitting, State }
@@ -66,10 +67,10 @@ pub fn Participant.new(frozen: Design, sitting: Sitting, outcome: Outcome) -> Pa
     number: sitting.number,
     standing,
     ended_at: match outcome {
-      :at_theory(name) => name
-      :tied(names) => "Tied ({names.join(" or ")})"
+      :at_theory(name) => quoting.written(name)
+      :tied(names) => "Tied ({quoting.either_of(names)})"
       :at_none if checks.given.is_empty() => "None"
-      :at_none => "None (checked against {checks.against.join(" or ")})"
+      :at_none => "None (checked against {quoting.either_of(checks.against)})"
       :in_progress | :withdrawn => ""
     },
     checks: if standing is :finished { "{checks.agreed()} of {checks.given.size}" } else { "" },
@@ -239,6 +240,6 @@ spec fn describes(row: Participant, frozen: Design, sitting: Sitting) -> Bool {
     and (row.standing is :finished) == has_finished(frozen, sitting)
     and (row.standing is :withdrawn) == sitting.has_withdrawn
     and if has_finished(frozen, sitting) and names_left(frozen, sitting) is [only] {
-      row.ended_at == only
+      row.ended_at == quoting.written(only)
     }
 }

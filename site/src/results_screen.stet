@@ -1,5 +1,6 @@
 // How many people ended at each theory, tied, or at none.
 import extra/data_table
+import ../../share/quoting
 import ../../src/holding_up { HeldUp }
 import ../../src/results { Participant, Results, Standing }
 import ./study_layout { StudyLayout }
@@ -41,7 +42,7 @@ view Endings(found: Results, has_checks: Bool) {
     </hgroup>
     <ul class="bars">
       for tally in found.theories key tally.name {
-        <Bar name={tally.name} people={tally.people} total={@finished}/>
+        <Bar name={quoting.written(tally.name)} people={tally.people} total={@finished}/>
       }
       if @tied > 0 {
         <Bar class="tied" name="Tied" people={@tied} total={@finished}/>
@@ -78,7 +79,7 @@ view Endings(found: Results, has_checks: Bool) {
 view Names(names: [Text]) {
   for at, name in names key at {
     if at > 0 { " or " }
-    <strong>{name}</strong>
+    <strong>{quoting.written(name)}</strong>
   }
 }
 
@@ -117,7 +118,7 @@ view HeldUpCard(group: HeldUp) {
     <p>
       "{group.checked.with_commas()} checked, {group.agreed.with_commas()} agreed with every check"
     </p>
-    <data_table.Table table={@table} label="Checks of {group.names.join(" or ")}">
+    <data_table.Table table={@table} label="Checks of {quoting.either_of(group.names)}">
       view cell(check, field) {
         match field {
           "expected" => <VerdictBadge verdict={check.expected}/>
