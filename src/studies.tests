@@ -1,9 +1,14 @@
+import tasks
 import test_tabs { css }
+import server/backend { fake_user }
 import server/scenarios { TestClient, becomes_true }
 import ./account { joined }
 import ./designing { cell_at, entered_study, TheoryText }
+import ./handing_over
 import ./main { play }
 import ./people { invited }
+import ./state { Offer, Sitting }
+import ./taking_part
 import ./taking_part { opened_study, take_part }
 
 pub fn researcher(name: Str) -> TestClient { invited(name, :researcher) }
@@ -97,4 +102,62 @@ test "a started study can't be edited or deleted, but its copy can" with scenari
       == ["Numbers (copy)", "0 participants", "Draft", "Numbers", "1 participant", "Closed"]
     expect ida.send(Server.designing.get(id)).theories[0].verdicts.values() == [:allowed, :allowed]
   })
+}
+
+// ## What the Studies screen depends on
+
+type Tie = stranger | owner | former_owner | started | offered
+data Kind { tie: Tie, is_open: Bool, has_participant: Bool }
+type Kinds = List<Kind> where it.size <= 8
+
+// `tie` is how Ann stands to it.
+fn add_kind(edit db: State, id: Str, kind: Kind, introduction: state.Introduction) {
+  owner_id: Text = if kind.tie is :owner { "ann" } else { "ida" }
+  recipient_id: Text = if kind.tie is :offered { "ann" } else { "col" }
+  db.studies.insert(id, Study {
+    owner_id,
+    details: Details { title: "Numbers", introduction },
+    is_open: kind.is_open,
+    offer: Offer { recipient_id, email: "{recipient_id}@example.com" },
+    former_owner_ids: if kind.tie is :former_owner { ["ann"] } else { [] },
+  })
+
+  db.designs.insert(id, Private(owner_id, sample.sample_design()))
+  if kind.has_participant {
+    db.sittings.insert((id, "bo"), Private("bo", Sitting { number: 1 }))
+  }
+
+  if kind.tie is :started {
+    db.sittings.insert((id, "ann"), Private("ann", Sitting { number: 2 }))
+  }
+}
+
+// Each kind of study that isn't on her screen is saved often enough to fill the memory twice over.
+test "a Studies screen has just that person's studies, and needs no memory for the rest" (
+  kinds: Kinds,
+) {
+  var db = State {}, own = List<Text>(), offers = List<Text>(), to_take = List<Text>()
+  for i, kind in kinds {
+    is_to_take = kind.tie is :started or (kind.is_open and kind.tie is :stranger | :offered)
+    if is_to_take { to_take.insert(0, "{i}") }
+    if kind.tie is :owner { own.insert(0, "{i}") }
+    if kind.tie is :offered { offers.insert(0, "{i}") }
+    if is_to_take or kind.tie is :owner | :offered {
+      add_kind(edit db, "{i}", kind, "")
+    } else {
+      for n in 0..20 { add_kind(edit db, "{i}.{n}", kind, "😀".repeat(4_000)) }
+    }
+  }
+
+  ann = fake_user("ann")
+  screen = tasks.isolated(
+    limits: tasks.Limits { memory: 150_000 },
+    () => (
+      mine(ann, db).map(it => copy it.id),
+      handing_over.incoming(ann, db).map(it => copy it.study_id),
+      taking_part.list(ann, db).map(it => copy it.id),
+    ),
+  )
+
+  expect screen == (own, offers, to_take)
 }

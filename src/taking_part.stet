@@ -2,6 +2,7 @@
 import calls { Seen }
 import server/backend { User }
 import server/private_rows { Private }
+import server/store
 import ../share/design { Verdict }
 import ../share/questioning { Answer, Reason }
 import ./access
@@ -28,6 +29,9 @@ export query list(user: User, db: State) -> List<Questionnaire> {
       any item in result { item.id == id }
     }
   }
+
+  // It finds its rows by an index, so other people's drafts take none of its memory or time.
+  claim never uses store.Table.all
 
   access.offered_studies(db, user).map((id, study) => shown(db, user, id, study))
 }
