@@ -13,6 +13,7 @@ Who may see and do what:
 - Nobody takes part in a study that they own or have owned, since they know its verdicts. Nobody who has started a study comes to own it.
 - Nobody can answer or withdraw for someone else.
 - Nothing that a study's owner is sent says who a participant is, even if the owner is an admin. So the list of accounts is in order of address, and doesn't show when anyone joined, and offering a study to a participant looks like offering it to anyone else.
+- Whether someone's list of studies loads, and what it shows, doesn't depend on other people's drafts that aren't offered to them. No study that isn't in their list keeps it from loading, and nothing limits how many studies a researcher has.
 - Only an admin can see the list of accounts, or give out roles.
 
 Disabling an account:
@@ -57,7 +58,7 @@ Questioning:
 - In a study with checks, the Answers tab marks each check "Agrees" or "Disagrees", even if that person is still in progress, and can be filtered to either.
 - Wherever a verdict is in view on the Design tab, so is its theory's name, also once the study is frozen. The verdicts come last on that tab, and scroll under the names and beside the examples, each level with its example's label. On a narrow screen the name is beside each verdict.
 - The Design tab warns that anyone who fits theories that no example separates ends tied.
-- Every open study is listed under "Take part" for everyone who is signed in, apart from its owner and former owners.
+- Every open study is listed under "Take part" for everyone who is signed in, apart from its owner and former owners. So is a closed one, for those who have started it. The newest comes first.
 - An open study can be edited until someone starts, but an edit that would leave it unready is refused.
 - A study's title and introduction can be edited at any time.
 - A closed study can be reopened, and people go on from where they were. Until they finish, they count as in progress.

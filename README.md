@@ -18,6 +18,7 @@ That needs Node 22.15 or later, serves http://127.0.0.1:8081, and prints the mai
 - **Anyone who owns a study can find out whether an address is a researcher's or an admin's,** by offering it.
 - **Some examples that look alike aren't noticed.** A repeat is refused even with no-break or zero-width spaces in it. Other look-alikes are accepted, such as a tab that's drawn two spaces wide, or a letter from another alphabet.
 - **A theory's name with quotes of its own can mislead.** The Results tab puts quotes around a name that has the word None, Tied or "or". So a theory named `"None"`, with its quotes, reads the same there as one named None.
+- **A huge list of studies may not load.** With the longest titles and introductions, a list of 8,000 loads, and one of 9,000 or 10,000 fails with 507, as its Studies screen then does. That goes for a researcher's own studies, and for "Take part", which has every open study. Studies that aren't in someone's list, such as other people's drafts, don't count.
 - **A disabled participant is still counted,** and has to be enabled again to withdraw.
 - **An earlier release left a disabled researcher's studies open,** and upgrading doesn't close them. To close them, enable her and disable her again.
 
@@ -45,7 +46,7 @@ That needs Node 22.15 or later, serves http://127.0.0.1:8081, and prints the mai
 **Taking part** (src/taking_part.stet)
 - A participant is sent the code of the example that was picked. Their answer is saved against that example, with the verdict and reason that they gave, and as a check just when it was one.
 - A question that's due is sent, and an answer is accepted just when it's to that question. Anyone who has never owned it can start an open study, unless its title or introduction has changed since they read it. Anyone who has started can withdraw.
-- Someone's list has just the studies that were never theirs, and that are open or that they've started. They're told that they've withdrawn just when they have.
+- Someone's list has just the studies that were never theirs, and that are open or that they've started. They're told that they've withdrawn just when they have. The compiler checks that making the list never walks a whole table.
 - A start, an answer or a withdrawal changes nothing but that person's part in that study, and a second start changes nothing.
 
 **The counts** (src/results.stet)
@@ -94,6 +95,7 @@ The compiler also checks that only the functions listed in src/main.stet can loo
 - Which code counts as the same. An example is refused if it differs from another only in spaces at the ends of its lines, a tab for four spaces, line endings, how an accent was typed, the kind of space, or the invisible U+200B, U+2060 and U+FEFF. A study that was saved with two such examples still works (test/old_look_alikes.py).
 - Accounts and roles. That includes that an admin's disabling is accepted, and that the person can then do nothing, even by a call that's already on its way. test/many_studies.py, which needs Python 3.9, disables someone with 17,000 open studies.
 - That a release can be made with joining off, and then lets in only those who are invited. slow/invitation_only.py checks that on the last commit. It takes minutes, so run it by hand after a change to accounts or to the tests.
+- That the lists on the Studies screen are newest first, and need no memory for studies that aren't in them. test/many_drafts.py loads them beside 20,000 of the longest drafts.
 - That a copy carries no offer, that an offer lasts until it's answered, taken back or deleted with its study, and that the owner is shown the address. The plain model covers handing over too, and its calls are raced against each other, a start and a disabling.
 - That None stays at 0 without checks, how a tie or None is worded in the list of participants, and which names are put in quotes on the Results tab.
 - The Checks column, "How the theories held up", the marks on the Answers tab, and the fewest and most questions on the Design tab.

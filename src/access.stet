@@ -133,8 +133,22 @@ pub fn offered_studies(db: State, user: User) -> Map<Text, Study> {
     }
   }
 
-  var studies = db.studies.all().reversed().to_map()
-  studies.retain((id, study) => is_offered(db, user, id, study))
+  var ids = db.studies.all_with_key(it => it.status, "open").keys()
+  started = db.sittings.all_with_key(it => it.participant, user.id).keys()
+  ids.append(started.map(key => copy key.0))
+  ids.sort()
+  ids.reverse()
+  var studies = Map<Text, Study>()
+  for done, id in ids {
+    invariant every other: Text {
+      study = db.studies.row(other)
+      is_listed = study is some(found) and is_offered(db, user, other, found)
+      studies.get(other) == if is_listed and ids[..done].has(other) { study } else { none }
+    }
+
+    if db.studies.get(id) is some(study) and is_offered(db, user, id, study) { studies[id] = study }
+  }
+
   studies
 }
 

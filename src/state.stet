@@ -45,17 +45,29 @@ pub fn Study.handed_to(self, new_owner_id: Str) -> Study {
   Study { ..self, owner_id: new_owner_id, offer: none, former_owner_ids }
 }
 
-pub data StudyIndexes { owner: store.Index<Text>, recipient: store.Index<Text> }
+// `status` has only the studies that are open, all under the key "open".
+pub data StudyIndexes {
+  owner: store.Index<Text>,
+  recipient: store.Index<Text>,
+  status: store.Index<Text>,
+}
 
 pub StudyIndexes is store.Indexes<Text, Study> {
   fn add_keys(edit self, _id: Text, study: Study) {
     @owner.add(study.owner_id)
     if study.offer is some(offer) { @recipient.add(offer.recipient_id) }
+    if study.is_open { @status.add("open") }
   }
 }
 
 // One person's go at a study. Its owner knows them only by `number`.
 pub data Sitting { number: Int, answers: List<Answer> = [], has_withdrawn: Bool = false }
+
+pub data SittingIndexes { participant: store.Index<Text> }
+
+pub SittingIndexes is store.Indexes<(Text, Text), Private<Sitting>> {
+  fn add_keys(edit self, key: (Text, Text), _sitting: Private<Sitting>) { @participant.add(key.1) }
+}
 
 pub type State {
   pub names: store.Table<Text, UserName> = store.Table(),  // by user id
@@ -63,7 +75,8 @@ pub type State {
   pub designs: store.Table<Text, Private<Design>> = store.Table(),  // by study id
 
   // By study id, and then participant id.
-  pub sittings: store.Table<(Text, Text), Private<Sitting>> = store.Table(),
+  pub sittings: store.Table<(Text, Text), Private<Sitting>, store.InMemory, SittingIndexes> =
+    store.Table(),
 }
 
 pub State is store.Tables

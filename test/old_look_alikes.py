@@ -19,6 +19,10 @@ def codes(owner, id):
     return [it["code"] for it in owner.call("designing/get", study_id=id)["examples"]]
 
 
+# The study is listed for a newcomer, though it was saved before open studies had an index.
+with server_with_admin("cy@example.com") as cy:
+    assert [it["progress"] for it in cy.call("taking_part/list")] == ["not_started"]
+
 with server_with_admin("ida@example.com") as ida:
     id = ida.call("studies/mine")[0]["id"]
     assert codes(ida, id) == CODES and counts(ida, id) == [("Loose", 1), ("None", 0)]
@@ -42,3 +46,7 @@ with server_with_admin("ida@example.com") as ida:
 
 with server_with_admin("ida@example.com") as ida:
     assert codes(ida, copy) == CODES + ["y = 2"]
+
+    # Once it's closed, it's still listed for someone who started it in the previous release.
+    ida.call("studies/close", id=id)
+    assert [it["id"] for it in Client("ann@example.com").call("taking_part/list")] == [id]
