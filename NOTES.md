@@ -1,8 +1,7 @@
 # Notes
 
 ## Open questions
-- **May someone who has taken part in a study accept it?** The ticket asks only that they're a researcher or an admin, but participants never see the verdicts, and nobody takes part in their own study. So accepting is refused for anyone who has started, even if they've withdrawn. That includes a supervisor who tried the study out. Offering it to them isn't refused, since that would tell the owner who took part.
-- **May a former owner take part?** The ticket doesn't say. She knows the verdicts, so she may not. That covers just the study that she handed over, and not copies of it.
+None.
 
 ## Rules that always hold
 Who may see and do what:
@@ -10,7 +9,7 @@ Who may see and do what:
 - Only a study's owner can change it, or see its theories, verdicts, number of checking questions and results. That shuts out admins, other researchers, former owners and anyone who has only been offered it. There are two exceptions: an admin who disables an account thereby closes its open studies, and the person who is offered a study can accept or decline it.
 - Participants never see the theories' verdicts.
 - Once someone's checks begin, nothing that they're sent depends on whether they agree with them. Nothing marks a question as a check to them.
-- Nobody takes part in a study that they own or have owned, since they know its verdicts. Nobody who has started a study comes to own it.
+- Nobody takes part in a study that they own or have owned, since they know its verdicts. Nobody who has started a study comes to own it, even after withdrawing. A copy is a study of its own, so neither rule carries over to one.
 - Nobody can answer or withdraw for someone else.
 - Nothing that a study's owner is sent says who a participant is, even if the owner is an admin. So the list of accounts is in order of address, and doesn't show when anyone joined, and offering a study to a participant looks like offering it to anyone else.
 - Whether someone's list of studies loads, and what it shows, doesn't depend on other people's drafts that aren't offered to them. No study that isn't in their list keeps it from loading, and nothing limits how many studies a researcher has.
@@ -68,6 +67,7 @@ Questioning:
 - "Hand over", in a study's menu, offers it to one person at a time, whether it's a draft, open or closed. The owner's own address is refused. So is any that isn't an enabled researcher's or admin's, with "No researcher has that address." Case and spaces at either end don't count. No mail is sent.
 - While an offer stands, each of the study's tabs gives the address, with "Take back", and the menu has no "Hand over".
 - Offers are at the top of the Studies screen, the newest study first. Each shows only the study's title and its owner's name, with Accept and Decline.
+- Someone who has started a study can be offered it, since a refusal would tell the owner who took part. It's their Accept that's refused.
 - An offer stands until it's accepted, declined or taken back, or the study is deleted, even if either person is disabled or demoted. The owner isn't told why one was declined, or that an Accept was refused.
 - A researcher who has been invited can be offered a study before they first sign in. If the invitation is withdrawn, the offer stays until it's taken back, and doesn't pass to a later account with that address.
 - A study that's handed over keeps its link, status, design and participants, and "A study by" gives the new owner's name. Copies stay with whoever made them, and a copy carries no offer.
