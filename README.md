@@ -41,12 +41,12 @@ That needs Node 22.15 or later, serves http://127.0.0.1:8081, and prints the mai
 - Once checks have begun, what comes next, and whether anything does, is the same whatever verdicts and reasons were given for them.
 
 **Designing** (src/designing.stet)
-- An example that's added or edited never counts as having the same code as another in its study. Which code counts as the same is only tested.
+- One function saves the edits to a design, and it's never given a new or changed example whose code counts as the same as another's in that study. Which code counts as the same is only tested.
 
 **Taking part** (src/taking_part.stet)
 - A participant is sent the code of the example that was picked. Their answer is saved against that example, with the verdict and reason that they gave, and as a check just when it was one.
 - A question that's due is sent, and an answer is accepted just when it's to that question. Anyone who has never owned it can start an open study, unless its title or introduction has changed since they read it. Anyone who has started can withdraw.
-- Someone's list has just the studies that were never theirs, and that are open or that they've started. They're told that they've withdrawn just when they have. The compiler checks that making the list never walks a whole table.
+- Someone's list has just the studies that were never theirs, and that are open or that they've started. They're told that they've withdrawn just when they have.
 - A start, an answer or a withdrawal changes nothing but that person's part in that study, and a second start changes nothing.
 
 **The counts** (src/results.stet)
