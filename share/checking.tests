@@ -1,27 +1,4 @@
-import ./design { CheckCount, design_of }
-
-pub fn with_checks(rows: [Text], check_count: CheckCount) -> Design {
-  Design { ..design_of(rows), check_count }
-}
-
-// The answers of someone who finishes, and whose view of each example is a letter such as "A".
-pub fn answers_of(design: Design, views: Str) -> List<Answer> {
-  var answers = List<Answer>()
-  while next_pick(design, answers) is some(pick) {
-    at = design.examples.find(pick.example) else panic("it's from the design")
-    verdict: Verdict = if views[at] == 'A' { :allowed } else { :rejected }
-    answers.push(Answer { example_id: pick.example.id, verdict, is_check: pick.is_check })
-  }
-
-  answers
-}
-
-// The 32 ways of judging five examples.
-pub fn every_view() -> List<Text> {
-  List.filled_by(32, number => {
-    List.filled_by(5, bit => if ((number >> bit) & 1) == 1 { "A" } else { "R" }).join("")
-  })
-}
+import ./test_designs { answers_of, with_checks }
 
 // A check has a question mark after it.
 fn asked(design: Design, views: Str) -> Text {

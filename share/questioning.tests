@@ -1,4 +1,4 @@
-import ./design { design_of }
+import ./test_designs { design_of }
 
 fn said(example_id: Str, verdict: Verdict) -> Answer { Answer { example_id, verdict } }
 

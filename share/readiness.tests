@@ -1,5 +1,5 @@
-import ./checking { answers_of, every_view, with_checks }
-import ./design { CheckCount, design_of }
+import ./design { CheckCount }
+import ./test_designs { answers_of, design_of, every_view, with_checks }
 
 expect obstacle(design_of(["A"])) == "It needs at least two theories."
 expect obstacle(design_of(["A..", "RA."])) == "It needs 3 more verdicts."

@@ -3,14 +3,17 @@ import server/access_test { Customer }
 import server/scenarios { Reply, TestClient, anonymous }
 import server/two_worlds
 import ../share/design { Name }
-import ./account { joined, signed_in }
-import ./designing { ExampleText, TheoryText, cell_at, entered_study, set_checks }
-import ./handing_over { offer_to, only_offer }
+import ./designing { ExampleText, TheoryText }
+import ./handing_over
+import ./helpers {
+  cell_at, entered_study, invited, joined, offer_to, only_offer, opened_study, researcher,
+  set_checks, signed_in, take_part,
+}
 import ./main { play }
-import ./people { invited }
+import ./people
 import ./results
-import ./studies { researcher }
-import ./taking_part { opened_study, take_part }
+import ./studies
+import ./taking_part
 
 // This fails if a user can see or change what's another's, or use what's only for admins. It finds
 // each export by itself. What the app is meant to share is listed here.

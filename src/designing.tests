@@ -2,39 +2,15 @@ import test_tabs { BrowserTab, css }
 import server/backend { fake_user }
 import server/saved_state { fake_tx }
 import server/scenarios { TestClient, becomes_true }
-import ../share/design { design_of }
-import ./account { joined, signed_in }
+import ../share/test_designs { design_of }
+import ./helpers {
+  cell_at, check_count_of, entered_study, joined, opened_sample, researcher, set_checks, signed_in,
+  take_part,
+}
 import ./main { play }
 import ./state { Details, Study }
-import ./studies { researcher }
-import ./taking_part { opened_sample, take_part }
-
-// Enters a study as its owner would, and returns its id. `design_of` says what the rows mean.
-pub fn entered_study(owner: TestClient, rows: [Text], title: Str = "Numbers") -> Text {
-  (study_id, wanted) = (owner.send(Server.studies.create(title)), design_of(rows))
-  for theory in wanted.theories {
-    owner.send(Server.designing.add_theory(study_id, TheoryText { name: theory.name }))
-  }
-
-  for example in wanted.examples {
-    text = ExampleText { label: example.label, code: example.code }
-    owner.send(Server.designing.add_example(study_id, text))
-  }
-
-  for i, theory in wanted.theories {
-    for j, example in wanted.examples {
-      verdict = theory.verdicts.get(example.id) else continue
-      owner.send(Server.designing.set_verdict(cell_at(owner, study_id, i, j), verdict))
-    }
-  }
-
-  study_id
-}
-
-pub fn cell_at(owner: TestClient, study_id: Str, theory: Size, example: Size) -> Cell {
-  saved = owner.send(Server.designing.get(study_id))
-  Cell { study_id, theory_id: saved.theories[theory].id, example_id: saved.examples[example].id }
-}
+import ./studies
+import ./taking_part
 
 test "a removed example takes its verdicts with it, and can't be given more" with scenarios {
   play(() => {
@@ -232,14 +208,6 @@ test "a full study takes no more theories or examples" with scenarios {
 }
 
 // ## Checking questions
-
-pub fn check_count_of(owner: TestClient, id: Str) -> CheckCount {
-  owner.send(Server.designing.get(id)).check_count
-}
-
-pub fn set_checks(owner: TestClient, id: Str, count: CheckCount) {
-  _ = owner.send(Server.designing.set_check_count(id, Edit.of(check_count_of(owner, id), count)))
-}
 
 test "a study begins with no checks, and takes a whole number from 0 to 10" with scenarios {
   play(() => {

@@ -1,20 +1,19 @@
 import calls { Edit }
 import test_tabs { css }
 import server/scenarios { TestClient, becomes_true, checkpoint, kill, start, wait }
-import ./account { joined, signed_in }
+import ./designing
+import ./helpers {
+  bars_of, cell_at, entered_study, joined, offer_to, only_offer, opened_sample, researcher, rows_of,
+  signed_in, study_of_long_words, take_part,
+}
 import ./main { play }
-import ./people { invited }
+import ./people
+import ./results
 import ./sample
-import ./studies { researcher }
-import ./taking_part { opened_sample, take_part }
-import ./designing { cell_at, entered_study }
-import ./results { bars_of, rows_of, study_of_long_words }
+import ./studies
+import ./taking_part
 
 with scenarios, test_tabs
-
-pub fn offer_to(name: Str, owner: TestClient, id: Str) {
-  owner.send(Server.handing_over.offer(id, "{name}@example.com"))
-}
 
 fn refusal_of_offer(owner: TestClient, id: Str, email: Str) -> Text? {
   owner.send(Server.handing_over.offer(id, email)) catch e { return e.message }
@@ -23,13 +22,7 @@ fn refusal_of_offer(owner: TestClient, id: Str, email: Str) -> Text? {
 
 fn offered_to(owner: TestClient, id: Str) -> Text? { owner.send(Server.studies.one(id)).offered_to }
 
-pub fn only_offer(recipient: TestClient) -> Seen<Incoming> {
-  offers = recipient.send(Server.handing_over.incoming())
-  expect offers.size == 1
-  Seen.of(offers[0])
-}
-
-pub fn hand_over(id: Str, owner: TestClient, name: Str) {
+fn hand_over(id: Str, owner: TestClient, name: Str) {
   offer_to(name, owner, id)
   recipient = signed_in(name)
   recipient.send(Server.handing_over.accept(only_offer(recipient)))

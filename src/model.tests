@@ -4,13 +4,14 @@ import calls { Edit, Seen }
 import tasks
 import server/scenarios { TestClient, kill, start, wait }
 import ../share/design { CheckCount, Verdict }
-import ./account { joined, signed_in }
-import ./designing { Cell, entered_study }
+import ./account
+import ./designing { Cell }
 import ./handing_over { Incoming }
+import ./helpers { entered_study, joined, researcher, signed_in }
 import ./main { play }
 import ./people
 import ./results
-import ./studies { OwnStudy, researcher }
+import ./studies { OwnStudy }
 import ./taking_part
 
 with scenarios

@@ -2,24 +2,18 @@ import calls { Edit, Seen }
 import tasks
 import test_tabs { BrowserTab, css, open_tab }
 import server/scenarios { TestClient, anonymous, checkpoint, wait }
-import ./account { joined, mailed_code, signed_in }
+import ./account
 import ./designing { TheoryText }
+import ./helpers {
+  invited, joined, mailed_code, opened_sample, opened_study, researcher, signed_in, take_part,
+}
 import ./main { play }
 import ./people
 import ./reset
 import ./results
-import ./roles { Role }
 import ./sample
-import ./studies { researcher }
-import ./taking_part { opened_sample, opened_study, take_part }
-
-// Returns someone whom the admin has invited.
-pub fn invited(name: Str, role: Role = :participant) -> TestClient {
-  (admin, since) = (signed_in("admin"), checkpoint())
-  admin.send(Server.people.invite(name, "{name}@example.com", role))
-  anonymous().send(Server.reset.set_password(mailed_code(name, since), "a-password"))
-  signed_in(name)
-}
+import ./studies
+import ./taking_part
 
 test "an admin invites a researcher, demotes them, and disables them" with scenarios, test_tabs {
   play(() => {

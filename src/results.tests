@@ -1,15 +1,17 @@
 import calls { Edit }
 import test_tabs { BrowserTab, css, role }
 import server/scenarios { TestClient, becomes_true }
-import ../share/checking { answers_of, every_view, with_checks }
-import ../share/design { CheckCount, Name, design_of }
+import ../share/design { CheckCount, Name }
 import ../share/questioning { Answer, Reason }
-import ./account { joined }
-import ./designing { ExampleText, TheoryText, set_checks }
+import ../share/test_designs { answers_of, design_of, every_view, with_checks }
+import ./designing { TheoryText }
+import ./helpers {
+  bars_of, joined, opened_sample, opened_study, researcher, rows_of, set_checks,
+  study_of_long_words, take_part,
+}
 import ./main { play }
 import ./sample
-import ./studies { Details, researcher }
-import ./taking_part { opened_sample, opened_study, take_part }
+import ./taking_part
 
 test "two ties are counted apart, even if their names read the same when joined" {
   var frozen = design_of(["A", "A", "R", "R"])
@@ -62,7 +64,7 @@ test counts_of_every_view {
 
 // e0 is asked first. Allowing it leads to e1, which decides between t0 and t1. Rejecting it leads
 // to e2, which decides between t2 and the twins t3 and t4.
-pub fn study_with_answers(owner: TestClient) -> Text {
+fn study_with_answers(owner: TestClient) -> Text {
   id = opened_study(owner, ["AAA", "ARA", "RRA", "RRR", "RRR"])
   take_part(joined("first"), id, "AR", reason: "=It looks fine")
   for i, answers in ["RR", "AR", "AA", "R", "AR", "RR"] { take_part(joined("p{i}"), id, answers) }
@@ -115,10 +117,6 @@ test "several ties add up to one bar, and each stage has its own count" with sce
     expect tab.texts(css(".bars strong")) == ["1", "0", "0", "0", "0", "4", "0"]
     expect tab.texts(css(".ties li")) == ["t0 or t1: 3 people", "t3 or t4: 1 person"]
   })
-}
-
-pub fn bars_of(tab: BrowserTab) -> List<Text> {
-  tab.texts(css(".bars > li > :not(.bar-track)")).chunks(3).map(bar => bar.join(" "))
 }
 
 fn study_with_twins(owner: TestClient, rows: [Text]) -> Text {
@@ -203,12 +201,6 @@ test "the owner reads each answer and its reason, unless it's withdrawn" with sc
 }
 
 // ## With checks
-
-pub fn rows_of(tab: BrowserTab, table: Str = "Participants") -> List<Text> {
-  selector = "table[aria-label='{table}']"
-  cells = tab.texts(css("{selector} tbody td"))
-  cells.chunks(tab.count(css("{selector} thead th"))).map(row => row.join("|"))
-}
 
 fn groups_of(tab: BrowserTab) -> List<Text> {
   tab.texts(css(".held-up .stack > :is(h3, p)")).chunks(2).map(group => group.join(": "))
@@ -494,26 +486,4 @@ test "every screen fits the longest words that anyone can enter" with scenarios,
 
     expect too_wide == []
   })
-}
-
-// The last two of its three theories are twins.
-pub fn study_of_long_words(owner: TestClient) -> Text {
-  id = opened_study(owner, ["AA", "RA", "RA"])
-  saved = owner.send(Server.designing.get(id))
-  for i, theory in saved.theories {
-    long = TheoryText { name: "{i}{"W".repeat(59)}", description: "W".repeat(300) }
-    renaming = Edit.of(TheoryText { name: theory.name }, long)
-    _ = owner.send(Server.designing.edit_theory(id, theory.id, renaming))
-  }
-
-  for i, example in saved.examples {
-    long = ExampleText { label: "{i}{"W".repeat(59)}", code: "{i}{"W".repeat(1_999)}" }
-    rewriting = Edit.of(ExampleText { label: example.label, code: example.code }, long)
-    _ = owner.send(Server.designing.edit_example(id, example.id, rewriting))
-  }
-
-  details = Details { title: "W".repeat(100), introduction: "W".repeat(4_000) }
-  retitling = Edit.of(owner.send(Server.studies.one(id)).details, details)
-  _ = owner.send(Server.studies.edit_details(id, retitling))
-  id
 }

@@ -1,7 +1,8 @@
 // These tests break each rule and invariant on purpose. The mutations never do, so nothing else
 // would notice if one were weakened or removed. Each names the rule that it expects to be refused
 // by, so that another can't hide its loss.
-import ../share/design { CheckCount, Verdict, design_of }
+import ../share/design { CheckCount, Verdict }
+import ../share/test_designs { design_of }
 
 // Returns the first rule that `user_id` would break by this edit, starting from a State in which
 // Ida has an empty draft, an open study, and two in which Ann has given one answer.

@@ -1,17 +1,13 @@
 import tasks
 import test_tabs { css }
 import server/backend { fake_user }
-import server/scenarios { TestClient, becomes_true }
-import ./account { joined }
-import ./designing { cell_at, entered_study, TheoryText }
+import server/scenarios { becomes_true }
+import ./designing { TheoryText }
 import ./handing_over
+import ./helpers { cell_at, entered_study, joined, opened_study, researcher, take_part }
 import ./main { play }
-import ./people { invited }
 import ./state { Offer, Sitting }
 import ./taking_part
-import ./taking_part { opened_study, take_part }
-
-pub fn researcher(name: Str) -> TestClient { invited(name, :researcher) }
 
 test "a researcher's studies are listed newest first, and only for her" with scenarios, test_tabs {
   play(() => {

@@ -2,39 +2,17 @@ import calls { Edit }
 import tasks
 import test_tabs { BrowserTab, css, open_tab }
 import server/scenarios { TestClient, anonymous, becomes_true, wait }
-import ../share/design { CheckCount }
-import ./account { join_by_form, joined }
-import ./designing { ExampleText, TheoryText, cell_at, entered_study, set_checks }
+import ./designing { ExampleText, TheoryText }
+import ./helpers {
+  cell_at, entered_study, join_by_form, joined, opened_sample, opened_study, researcher, take_part,
+}
 import ./main { play }
 import ./results { GivenAnswer }
 import ./sample
-import ./studies { researcher }
+import ./studies
 
 // e2 is asked first. Allowing it leads to e1, and rejecting it leads to e3.
-pub const four_theories: List<Text> = ["AAAA", "ARAA", "ARRA", "ARRR"]
-
-pub fn opened_study(owner: TestClient, rows: [Text], title: Str = "Numbers") -> Text {
-  id = entered_study(owner, rows, title: title)
-  owner.send(Server.studies.open(id))
-  id
-}
-
-pub fn opened_sample(owner: TestClient, checks: CheckCount = 0) -> Text {
-  id = owner.send(Server.studies.load_sample())
-  if checks > 0 { set_checks(owner, id, checks) }
-  owner.send(Server.studies.open(id))
-  id
-}
-
-// Has someone start a study and give these answers, such as "AR".
-pub fn take_part(person: TestClient, id: Str, answers: Str, reason: Reason = "") {
-  details = person.send(Server.taking_part.one(id)).details
-  person.send(Server.taking_part.start(id, Seen.of(details)))
-  for i, letter in answers.bytes {
-    verdict: Verdict = if letter == 'A' { :allowed } else { :rejected }
-    person.send(Server.taking_part.answer(id, i + 1, verdict, reason))
-  }
-}
+const four_theories: List<Text> = ["AAAA", "ARAA", "ARRA", "ARRR"]
 
 fn progress_of(person: TestClient, id: Str) -> Progress {
   person.send(Server.taking_part.one(id)).progress

@@ -1,11 +1,10 @@
 // What can be seen of the Design tab's verdicts as it's scrolled. These all run in Chromium.
 import test_tabs { BoundingBox, BrowserTab, css }
 import server/scenarios { TestClient, becomes_true }
-import ./account { joined }
-import ./designing { Cell, ExampleText, TheoryText, cell_at }
+import ./designing { Cell, ExampleText, TheoryText }
+import ./helpers { cell_at, joined, researcher, take_part }
 import ./main { play }
-import ./studies { researcher }
-import ./taking_part { take_part }
+import ./studies
 
 with scenarios, test_tabs
 
