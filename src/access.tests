@@ -6,8 +6,8 @@ import ../share/design { Name }
 import ./designing { ExampleText, TheoryText }
 import ./handing_over
 import ./helpers {
-  cell_at, entered_study, invited, joined, offer_to, only_offer, opened_study, researcher,
-  set_checks, signed_in, take_part,
+  cell_at, entered_study, invited, joined, offer_to, only_offer, opened_study, renaming, researcher,
+  rewriting, set_checks, signed_in, take_part,
 }
 import ./main { play }
 import ./people
@@ -153,11 +153,8 @@ test "nobody can tell a theory's name or description, or an example's label" wit
 
 fn reword(owner: TestClient, id: Str, words: Name) -> Reply {
   saved = owner.send(Server.designing.get(id))
-  renaming = Edit.of(TheoryText { name: "t0" }, TheoryText { name: words, description: words })
-  _ = owner.send(Server.designing.edit_theory(id, saved.theories[0].id, renaming))
-  example = ExampleText { label: "e0", code: "code 0" }
-  relabeling = Edit.of(example, ExampleText { ..example, label: words })
-  owner.post_call(Server.designing.edit_example(id, saved.examples[0].id, relabeling))
+  _ = owner.send(renaming(id, saved.theories[0], TheoryText { name: words, description: words }))
+  owner.post_call(rewriting(id, saved.examples[0], ExampleText { label: words, code: "code 0" }))
 }
 
 // The owner is an admin, who also has everyone's name and id. The saved rows are in the order of
@@ -290,11 +287,8 @@ fn set_up_users(name: Str) -> Customer {
 fn edit_a_draft(owner: TestClient, name: Str) {
   id = entered_study(owner, ["ARA", "RRA"], title: name)
   saved = owner.send(Server.designing.get(id))
-  renaming = Edit.of(TheoryText { name: "t0" }, TheoryText { name })
-  _ = owner.send(Server.designing.edit_theory(id, saved.theories[0].id, renaming))
-  example = ExampleText { label: "e0", code: "code 0" }
-  rewriting = Edit.of(example, ExampleText { ..example, code: name })
-  _ = owner.send(Server.designing.edit_example(id, saved.examples[0].id, rewriting))
+  _ = owner.send(renaming(id, saved.theories[0], TheoryText { name }))
+  _ = owner.send(rewriting(id, saved.examples[0], ExampleText { label: "e0", code: name }))
   set_checks(owner, id, 2)
   owner.send(Server.designing.remove_example(id, Seen.of(saved.examples[2])))
   theory = copy owner.send(Server.designing.get(id)).theories[1]

@@ -4,8 +4,8 @@ import server/saved_state { fake_tx }
 import server/scenarios { TestClient, becomes_true }
 import ../share/test_designs { design_of }
 import ./helpers {
-  cell_at, check_count_of, entered_study, joined, opened_sample, researcher, set_checks, signed_in,
-  take_part,
+  cell_at, check_count_of, entered_study, joined, opened_sample, refusal_of, renaming, researcher,
+  rewriting, set_checks, signed_in, take_part,
 }
 import ./main { play }
 import ./state { Details, Study }
@@ -35,18 +35,14 @@ test "a name, a label or some code can't be used twice in a study" with scenario
     same_name = TheoryText { name: " T0" }
     expect ida.send(Server.designing.add_theory(id, same_name)) fails e
       and e.message == "Another theory has that name."
-    renaming = Edit.of(TheoryText { name: "t1" }, same_name)
-    expect ida.send(Server.designing.edit_theory(id, saved.theories[1].id, renaming)) fails e
+    expect ida.send(renaming(id, saved.theories[1], same_name)) fails e
       and e.message == "Another theory has that name."
 
     same_label = ExampleText { label: "E0", code: "new" }
     expect ida.send(Server.designing.add_example(id, same_label)) fails e
       and e.message == "Another example has that label."
-    same_code = Edit.of(
-      ExampleText { label: "e1", code: "code 1" },
-      ExampleText { label: "e1", code: "code 0\n" },
-    )
-    expect ida.send(Server.designing.edit_example(id, saved.examples[1].id, same_code)) fails e
+    same_code = ExampleText { label: "e1", code: "code 0\n" }
+    expect ida.send(rewriting(id, saved.examples[1], same_code)) fails e
       and e.message == "Another example has the same code."
     expect ida.send(Server.designing.get(id)) == saved
   })
@@ -63,31 +59,22 @@ test "an example isn't taken twice because of a space that nobody can see" with 
   })
 }
 
-fn refusal_of_adding(owner: TestClient, id: Str, label: Name, code: Str) -> Text? {
-  adding = Server.designing.add_example(id, ExampleText { label, code })
-  owner.send(adding) catch e { return e.message }
-  none
-}
-
-// Has the owner change the code of the study's last example.
-fn refusal_of_editing(owner: TestClient, id: Str, code: Str) -> Text? {
-  last = owner.send(Server.designing.get(id)).examples.last() else panic("it has an example")
-  was = ExampleText { label: last.label, code: last.code }
-  editing = Server.designing.edit_example(id, last.id, Edit.of(was, ExampleText { ..was, code }))
-  _ = owner.send(editing) catch e { return e.message }
-  none
-}
-
 test "pasted spaces don't make an example new, and are saved as they were entered" with scenarios {
   play(() => {
     ida = researcher("ida")
     id = entered_study(ida, [])
     accepted: List<Text> = ["x = 1\nprint(x)", "x  = 1\nprint(x)", "X = 1\nprint(x)", "y\u{a0}= 2"]
-    for i, code in accepted { expect refusal_of_adding(ida, id, "e{i}", code) is none }
+    for i, code in accepted {
+      ida.send(Server.designing.add_example(id, ExampleText { label: "e{i}", code }))
+    }
+
+    last = copy ida.send(Server.designing.get(id)).examples[3]
     for line in ["x = 1\u{a0}", "x = 1\u{3000}", "x\u{a0}= 1", "x\u{200b} = 1", "x = 1 \u{2060}"] {
       code = "{line}\nprint(x)"
-      expect refusal_of_adding(ida, id, "New", code) == "Another example has the same code."
-      expect refusal_of_editing(ida, id, code) == "Another example has the same code."
+      adding = Server.designing.add_example(id, ExampleText { label: "New", code })
+      expect refusal_of(ida, adding) == "Another example has the same code."
+      editing = rewriting(id, last, ExampleText { label: last.label, code })
+      expect refusal_of(ida, editing) == "Another example has the same code."
     }
 
     expect ida.send(Server.designing.get(id)).examples.map(it => Text(it.code)) == accepted
@@ -181,13 +168,9 @@ test "a theory isn't edited or removed from a screen that's out of date" with sc
     ida = researcher("ida")
     id = entered_study(ida, ["A"])
     seen = copy ida.send(Server.designing.get(id)).theories[0]
-    first = TheoryText { name: "t0" }
-    _ = ida.send(Server.designing.edit_theory(id, seen.id, Edit.of(first, TheoryText {
-      name: "Strict",
-    })))
+    _ = ida.send(renaming(id, seen, TheoryText { name: "Strict" }))
 
-    late_edit = Edit.of(first, TheoryText { name: "Loose" })
-    expect ida.send(Server.designing.edit_theory(id, seen.id, late_edit)) fails e
+    expect ida.send(renaming(id, seen, TheoryText { name: "Loose" })) fails e
       and e.code == "changed_elsewhere"
     expect ida.send(Server.designing.remove_theory(id, Seen.of(seen))) fails e
       and e.code == "changed_elsewhere"

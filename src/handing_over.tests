@@ -3,8 +3,8 @@ import test_tabs { css }
 import server/scenarios { TestClient, becomes_true, checkpoint, kill, start, wait }
 import ./designing
 import ./helpers {
-  bars_of, cell_at, entered_study, joined, offer_to, only_offer, opened_sample, researcher, rows_of,
-  signed_in, study_of_long_words, take_part,
+  bars_of, cell_at, entered_study, joined, offer_to, only_offer, opened_sample, refusal_of,
+  researcher, rows_of, signed_in, study_of_long_words, take_part,
 }
 import ./main { play }
 import ./people
@@ -14,11 +14,6 @@ import ./studies
 import ./taking_part
 
 with scenarios, test_tabs
-
-fn refusal_of_offer(owner: TestClient, id: Str, email: Str) -> Text? {
-  owner.send(Server.handing_over.offer(id, email)) catch e { return e.message }
-  none
-}
 
 fn offered_to(owner: TestClient, id: Str) -> Text? { owner.send(Server.studies.one(id)).offered_to }
 
@@ -80,17 +75,18 @@ test "a study is offered only to another researcher or an admin, and to one at a
     admin.send(Server.people.set_disabled("gone@example.com", true))
     id = ida.send(Server.studies.load_sample())
     for email in ["nobody@example.com", "ann@example.com", "gone@example.com", "col", ""] {
-      expect refusal_of_offer(ida, id, email) == "No researcher has that address."
+      expect refusal_of(ida, Server.handing_over.offer(id, email))
+        == "No researcher has that address."
     }
 
     for email in ["ida@example.com", " IDA@example.com"] {
-      expect refusal_of_offer(ida, id, email) == "That's your own address."
+      expect refusal_of(ida, Server.handing_over.offer(id, email)) == "That's your own address."
     }
 
     expect offered_to(ida, id) is none
-    expect refusal_of_offer(ida, id, " Admin@Example.com ") is none
+    expect refusal_of(ida, Server.handing_over.offer(id, " Admin@Example.com ")) is none
     for email in ["col@example.com", "admin@example.com"] {
-      expect refusal_of_offer(ida, id, email)
+      expect refusal_of(ida, Server.handing_over.offer(id, email))
         == "This study is already offered to admin@example.com. Take that back first."
     }
 
@@ -189,11 +185,11 @@ test "an offer doesn't pass to a later account with the same address" {
 
 // ## Accepting
 
-data Fieldwork { id: Text, ida: TestClient, col: TestClient, paused: TestClient }
+data OfferedSample { id: Text, ida: TestClient, col: TestClient, paused: TestClient }
 
 // Ida has offered Col the sample, with two checks. One person has finished, one is halfway, and one
 // has withdrawn.
-fn offered_fieldwork() -> Fieldwork {
+fn offered_sample() -> OfferedSample {
   (ida, paused, leaver) = (researcher("ida"), joined("p2"), joined("p3"))
   id = opened_sample(ida, checks: 2)
   take_part(joined("p1"), id, "RRRR")
@@ -202,12 +198,12 @@ fn offered_fieldwork() -> Fieldwork {
   leaver.send(Server.taking_part.withdraw(id))
   col = researcher("col")
   offer_to("col", ida, id)
-  Fieldwork { id, ida, col, paused }
+  OfferedSample { id, ida, col, paused }
 }
 
 test "a study is its owner's until it's accepted, and then the colleague's just as it was" {
   play(() => {
-    Fieldwork { id, ida, col, .. } = offered_fieldwork()
+    OfferedSample { id, ida, col, .. } = offered_sample()
     tab = col.open_tab("/")
     expect tab.texts(css(".offer :is(h3, p)")) == ["What counts as a type error?", "From ida"]
     expect is_refused_the_tabs(col, id) and offered_to(ida, id) == "col@example.com"
@@ -231,7 +227,7 @@ test "a study is its owner's until it's accepted, and then the colleague's just 
 
 test "participants go on at the same link, under the new owner's name" {
   play(() => {
-    Fieldwork { id, col, paused, .. } = offered_fieldwork()
+    OfferedSample { id, col, paused, .. } = offered_sample()
     col.send(Server.handing_over.accept(only_offer(col)))
     tab = paused.open_tab("/take/{id}")
     expect tab.is_visible("A study by col") and tab.is_visible("Question 3")
@@ -250,7 +246,7 @@ test "participants go on at the same link, under the new owner's name" {
 
 test "the former owner can't see or change the study, even from a tab that she left open" {
   play(() => {
-    Fieldwork { id, ida, col, .. } = offered_fieldwork()
+    OfferedSample { id, ida, col, .. } = offered_sample()
     (tab, study) = (ida.open_tab("/studies/{id}/results"), ida.send(Server.studies.one(id)))
     expect rows_of(tab).size == 3
     col.send(Server.handing_over.accept(only_offer(col)))
@@ -273,7 +269,7 @@ test "the former owner can't see or change the study, even from a tab that she l
 
 test "disabling the former owner leaves the study open, and disabling the new one closes it" {
   play(() => {
-    Fieldwork { id, col, paused, .. } = offered_fieldwork()
+    OfferedSample { id, col, paused, .. } = offered_sample()
     col.send(Server.handing_over.accept(only_offer(col)))
     signed_in("admin").send(Server.people.set_disabled("ida@example.com", true))
     expect col.send(Server.studies.one(id)).status is :open
@@ -284,7 +280,7 @@ test "disabling the former owner leaves the study open, and disabling the new on
 
 test "an admin can't make, take back or answer someone else's offer" {
   play(() => {
-    (Fieldwork { id, ida, col, .. }, admin) = (offered_fieldwork(), signed_in("admin"))
+    (OfferedSample { id, ida, col, .. }, admin) = (offered_sample(), signed_in("admin"))
     replies = [
       admin.post_call(Server.handing_over.offer(opened_sample(ida), "col@example.com")),
       admin.post_call(Server.handing_over.take_back(id, Seen.of("col@example.com"))),
@@ -299,7 +295,7 @@ test "an admin can't make, take back or answer someone else's offer" {
 
 test "Accept is refused on a screen that still shows an offer that was taken back" {
   play(() => {
-    Fieldwork { id, ida, col, .. } = offered_fieldwork()
+    OfferedSample { id, ida, col, .. } = offered_sample()
     tab = col.open_tab("/")
     tab.set_network(:offline)
     ida.send(Server.handing_over.take_back(id, Seen.of("col@example.com")))

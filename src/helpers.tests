@@ -2,13 +2,13 @@
 //
 // `Server.FILE.NAME(…)` makes the call that the page would. A client's `send` sends it and returns
 // the result, or fails as it would on the page. `post_call` returns the whole reply.
-import calls { Edit, Seen }
+import calls { Edit, ExportCall, Seen }
 import test_tabs { BrowserTab, css }
 import server/scenarios {
   Checkpoint, OutgoingCall, Reply, TestClient, anonymous, as_user, becomes_true, checkpoint,
   last_as_reply,
 }
-import ../share/design { CheckCount, Verdict }
+import ../share/design { CheckCount, Example, Theory, Verdict }
 import ../share/joining { anyone_may_join }
 import ../share/questioning { Reason }
 import ../share/test_designs { design_of }
@@ -20,6 +20,12 @@ import ./reset
 import ./roles { Role }
 import ./studies { Details }
 import ./taking_part
+
+// Sends a call, and returns the message that it's refused with, or none if it's accepted.
+pub fn refusal_of<T: Owned>(person: TestClient, call: ExportCall<T>) -> Text? {
+  _ = person.send(call) catch e { return e.message }
+  none
+}
 
 // ## People
 
@@ -129,14 +135,12 @@ pub fn study_of_long_words(owner: TestClient) -> Text {
   saved = owner.send(Server.designing.get(id))
   for i, theory in saved.theories {
     long = TheoryText { name: "{i}{"W".repeat(59)}", description: "W".repeat(300) }
-    renaming = Edit.of(TheoryText { name: theory.name }, long)
-    _ = owner.send(Server.designing.edit_theory(id, theory.id, renaming))
+    _ = owner.send(renaming(id, theory, long))
   }
 
   for i, example in saved.examples {
     long = ExampleText { label: "{i}{"W".repeat(59)}", code: "{i}{"W".repeat(1_999)}" }
-    rewriting = Edit.of(ExampleText { label: example.label, code: example.code }, long)
-    _ = owner.send(Server.designing.edit_example(id, example.id, rewriting))
+    _ = owner.send(rewriting(id, example, long))
   }
 
   details = Details { title: "W".repeat(100), introduction: "W".repeat(4_000) }
@@ -148,6 +152,18 @@ pub fn study_of_long_words(owner: TestClient) -> Text {
 pub fn cell_at(owner: TestClient, study_id: Str, theory: Size, example: Size) -> Cell {
   saved = owner.send(Server.designing.get(study_id))
   Cell { study_id, theory_id: saved.theories[theory].id, example_id: saved.examples[example].id }
+}
+
+// The call that gives a saved theory this name and description.
+pub fn renaming(study_id: Str, theory: Theory, text: TheoryText) -> ExportCall<TheoryText> {
+  was = TheoryText { name: theory.name, description: theory.description }
+  Server.designing.edit_theory(study_id, theory.id, Edit.of(was, text))
+}
+
+// The call that gives a saved example this label and code.
+pub fn rewriting(study_id: Str, example: Example, text: ExampleText) -> ExportCall<ExampleText> {
+  was = ExampleText { label: example.label, code: example.code }
+  Server.designing.edit_example(study_id, example.id, Edit.of(was, text))
 }
 
 pub fn check_count_of(owner: TestClient, id: Str) -> CheckCount {
@@ -182,12 +198,14 @@ pub fn only_offer(recipient: TestClient) -> Seen<Incoming> {
 
 // ## Reading the page
 
+// Each row of the table that has this label, with a | between its cells.
 pub fn rows_of(tab: BrowserTab, table: Str = "Participants") -> List<Text> {
   selector = "table[aria-label='{table}']"
   cells = tab.texts(css("{selector} tbody td"))
   cells.chunks(tab.count(css("{selector} thead th"))).map(row => row.join("|"))
 }
 
+// Each bar on the Results tab, as in "Strict 1 50%".
 pub fn bars_of(tab: BrowserTab) -> List<Text> {
   tab.texts(css(".bars > li > :not(.bar-track)")).chunks(3).map(bar => bar.join(" "))
 }

@@ -1,11 +1,12 @@
 import calls { Edit, Seen }
 import tasks
-import test_tabs { BrowserTab, css, open_tab }
+import test_tabs { css, open_tab }
 import server/scenarios { TestClient, anonymous, checkpoint, wait }
 import ./account
 import ./designing { TheoryText }
 import ./helpers {
-  invited, joined, mailed_code, opened_sample, opened_study, researcher, signed_in, take_part,
+  invited, joined, mailed_code, opened_sample, opened_study, researcher, rows_of, signed_in,
+  take_part,
 }
 import ./main { play }
 import ./people
@@ -105,21 +106,21 @@ fn set_disabled_by_admin(name: Str, is_disabled: Bool) {
   signed_in("admin").send(Server.people.set_disabled("{name}@example.com", is_disabled))
 }
 
-data Fieldwork { sample_id: Text, unstarted_id: Text, participants: List<TestClient> }
+data OpenStudies { sample_id: Text, unstarted_id: Text, participants: List<TestClient> }
 
 // Ida has two open studies. In the sample, p1 has finished at Strict, and p2 and p3 have each
 // allowed the first example. Nobody has started the other.
-fn fieldwork() -> Fieldwork {
+fn open_studies() -> OpenStudies {
   ida = researcher("ida")
   (sample_id, unstarted_id) = (opened_sample(ida), opened_study(ida, ["A", "R"]))
   participants = ["p1", "p2", "p3"].map(name => joined(name))
   for i, answers in ["RR", "A", "A"] { take_part(participants[i], sample_id, answers) }
-  Fieldwork { sample_id, unstarted_id, participants }
+  OpenStudies { sample_id, unstarted_id, participants }
 }
 
 test "a disabled researcher's studies take no starts or answers" with scenarios, test_tabs {
   play(() => {
-    (work, newcomer) = (fieldwork(), joined("newcomer"))
+    (work, newcomer) = (open_studies(), joined("newcomer"))
     rivals_id = opened_study(researcher("rival"), ["A", "R"])
     starts = [copy work.sample_id, copy work.unstarted_id].map(id => {
       Server.taking_part.start(id, Seen.of(newcomer.send(Server.taking_part.one(id)).details))
@@ -148,14 +149,10 @@ test "a disabled researcher's studies take no starts or answers" with scenarios,
   })
 }
 
-fn rows_of(tab: BrowserTab) -> List<Text> {
-  tab.texts(css("tbody td")).chunks(4).map(row => row.join("|"))
-}
-
 test "enabling a researcher reopens nothing, and she can go on from where she was"
     with scenarios, test_tabs {
   play(() => {
-    (work, office) = (fieldwork(), signed_in("admin").open_tab("/people"))
+    (work, office) = (open_studies(), signed_in("admin").open_tab("/people"))
     expect office.has_text(css("main"), "Disabling someone closes their open studies.")
     for step in ["Change ida@example.com", "Disable"] { office.click(step) }
     work.participants[2].send(Server.taking_part.withdraw(work.sample_id))
@@ -179,7 +176,7 @@ test "enabling a researcher reopens nothing, and she can go on from where she wa
 
 test "disabling a participant changes nothing in the study" with scenarios {
   play(() => {
-    (id, ida) = (fieldwork().sample_id, signed_in("ida"))
+    (id, ida) = (open_studies().sample_id, signed_in("ida"))
     (found, given) = (ida.send(Server.results.get(id)), ida.send(Server.results.answers(id)))
     expect found.theories[0] == results.Tally { name: "Strict", people: 1 }
     for is_disabled in [true, false] {

@@ -1,4 +1,3 @@
-import calls { Edit }
 import test_tabs { BrowserTab, css, role }
 import server/scenarios { TestClient, becomes_true }
 import ../share/design { CheckCount, Name }
@@ -6,7 +5,7 @@ import ../share/questioning { Answer, Reason }
 import ../share/test_designs { answers_of, design_of, every_view, with_checks }
 import ./designing { TheoryText }
 import ./helpers {
-  bars_of, joined, opened_sample, opened_study, researcher, rows_of, set_checks,
+  bars_of, joined, opened_sample, opened_study, renaming, researcher, rows_of, set_checks,
   study_of_long_words, take_part,
 }
 import ./main { play }
@@ -89,7 +88,7 @@ test "each person who has finished is counted at one theory or as tied" with sce
     expect tab.texts(css(".bars .muted")) == ["50%", "17%", "0%", "0%", "0%", "33%", "0%"]
     expect tab.attribute(css(".tied .bar-fill"), "style") is some(style) and style.contains("33%")
     expect tab.texts(css(".ties li")) == ["t3 or t4: 2 people"]
-    expect tab.texts(css("tbody td")).chunks(4).map(row => row.join("|")) == [
+    expect rows_of(tab) == [
       "1|Finished|t1|2",
       "2|Finished|Tied (t3 or t4)|2",
       "3|Finished|t1|2",
@@ -126,8 +125,7 @@ fn study_with_twins(owner: TestClient, rows: [Text]) -> Text {
 fn named_study(owner: TestClient, rows: [Text], names: List<Name>) -> Text {
   id = opened_study(owner, rows)
   for i, theory in owner.send(Server.designing.get(id)).theories {
-    renaming = Edit.of(TheoryText { name: theory.name }, TheoryText { name: names[i] })
-    _ = owner.send(Server.designing.edit_theory(id, theory.id, renaming))
+    _ = owner.send(renaming(id, theory, TheoryText { name: names[i] }))
   }
 
   id
@@ -146,7 +144,7 @@ test "people whom two theories fit are tied, and aren't at None" with scenarios,
     expect bars_of(tab)
       == ["Loose 1 25%", "Middle 1 25%", "Strict 0 0%", "Nominal 0 0%", "Tied 2 50%", "None 0 0%"]
     expect tab.texts(css(".ties li")) == ["Strict or Nominal: 2 people"]
-    expect tab.texts(css("tbody td")).chunks(4).map(row => row.join("|")) == [
+    expect rows_of(tab) == [
       "1|Finished|Tied (Strict or Nominal)|1",
       "2|Finished|Middle|2",
       "3|Finished|Loose|2",
@@ -189,13 +187,13 @@ test "the owner reads each answer and its reason, unless it's withdrawn" with sc
   play(() => {
     ida = researcher("ida")
     tab = ida.open_tab("/studies/{study_with_answers(ida)}/answers")
-    rows = tab.texts(css("tbody td")).chunks(4).map(row => row.join("|"))
+    rows = rows_of(tab, table: "Answers given")
     expect rows.size == 13 and not tab.has_text(css("body"), "Forget this")
     expect rows[0] == "1|e0|Allowed|=It looks fine" and rows[3] == "2|e2|Rejected|"
 
     // Sorting loses no row, though one person has several.
     tab.click(css("th button", text: "Example"))
-    sorted = tab.texts(css("tbody td")).chunks(4).map(row => row.join("|"))
+    sorted = rows_of(tab, table: "Answers given")
     expect sorted == rows.sorted_by(row => copy row.split('|').list()[1])
   })
 }

@@ -4,6 +4,14 @@
 import ../share/design { CheckCount, Verdict }
 import ../share/test_designs { design_of }
 
+// Makes an edit, and returns the name of the first rule that it breaks.
+fn first_broken(before: State, take tx: saved_state.Tx, make_edit: fn(edit State)) -> Text? {
+  var after = copy before
+  make_edit(edit after)
+  saved_state.run_rules(before, after, edit tx)
+  tx.broken_rule.map(error => Text(error.text()))
+}
+
 // Returns the first rule that `user_id` would break by this edit, starting from a State in which
 // Ida has an empty draft, an open study, and two in which Ann has given one answer.
 fn broken_rule(user_id: Str, role: Int = 0, make_edit: fn(edit State)) -> Text? {
@@ -19,10 +27,7 @@ fn broken_rule(user_id: Str, role: Int = 0, make_edit: fn(edit State)) -> Text? 
     before.sittings.insert((id, "gone"), Private("gone", Sitting { ..withdrawn, number: 2 }))
   }
 
-  var after = copy before, tx = saved_state.fake_tx(user_id, Moment.epoch(), role)
-  make_edit(edit after)
-  saved_state.run_rules(before, after, edit tx)
-  tx.broken_rule.map(error => Text(error.text()))
+  first_broken(before, saved_state.fake_tx(user_id, Moment.epoch(), role), make_edit)
 }
 
 test "only an admin can set someone else's name" {
@@ -83,10 +88,7 @@ fn broken_by_bo(role: Role, is_ida_disabled: Bool, make_edit: fn(edit State)) ->
     before.designs.insert(id, Private(ida, design_of(["A", "R"])))
   }
 
-  var after = copy before
-  make_edit(edit after)
-  saved_state.run_rules(before, after, edit tx)
-  tx.broken_rule.map(error => Text(error.text()))
+  first_broken(before, tx, make_edit)
 }
 
 fn set_open(edit db: State, id: Str, is_open: Bool) {
@@ -177,10 +179,7 @@ fn broken_after_offer(
   before.designs.insert("s", Private("ida", design_of(["A", "R"])))
   before.sittings.insert(("s", participant_id), Private(participant_id, having_said([])))
 
-  var after = copy before, tx = saved_state.fake_tx(user_id, Moment.epoch(), role.rank())
-  make_edit(edit after)
-  saved_state.run_rules(before, after, edit tx)
-  tx.broken_rule.map(error => Text(error.text()))
+  first_broken(before, saved_state.fake_tx(user_id, Moment.epoch(), role.rank()), make_edit)
 }
 
 fn set_offer(edit db: State, offer: Offer?) {

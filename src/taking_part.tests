@@ -1,10 +1,11 @@
-import calls { Edit }
+import calls { Edit, ExportCall }
 import tasks
 import test_tabs { BrowserTab, css, open_tab }
 import server/scenarios { TestClient, anonymous, becomes_true, wait }
 import ./designing { ExampleText, TheoryText }
 import ./helpers {
-  cell_at, entered_study, join_by_form, joined, opened_sample, opened_study, researcher, take_part,
+  cell_at, entered_study, join_by_form, joined, opened_sample, opened_study, refusal_of, renaming,
+  researcher, rewriting, take_part,
 }
 import ./main { play }
 import ./results { GivenAnswer }
@@ -18,23 +19,22 @@ fn progress_of(person: TestClient, id: Str) -> Progress {
   person.send(Server.taking_part.one(id)).progress
 }
 
-fn refusal_of_answer(person: TestClient, id: Str, number: Int) -> Text? {
-  person.send(Server.taking_part.answer(id, number, :allowed, "")) catch e { return e.message }
-  none
+fn allowing(id: Str, number: Int) -> ExportCall<()> {
+  Server.taking_part.answer(id, number, :allowed, "")
 }
 
 test "only the question that's being asked can be answered" with scenarios {
   play(() => {
     (id, ann) = (opened_study(researcher("ida"), four_theories), joined("ann"))
-    expect refusal_of_answer(ann, id, 1) == "You haven't started that study."
+    expect refusal_of(ann, allowing(id, 1)) == "You haven't started that study."
     take_part(ann, id, "R")
     take_part(ann, id, "")
     expect progress_of(ann, id) == :asked(Question { number: 2, code: "code 3" })
-    expect refusal_of_answer(ann, id, 1)
+    expect refusal_of(ann, allowing(id, 1))
       == "You've already answered that question, and your first answer stands."
-    expect refusal_of_answer(ann, id, 3) == "You haven't been asked that yet."
-    expect refusal_of_answer(ann, id, 2) is none
-    expect refusal_of_answer(ann, id, 3) == "You've finished this study."
+    expect refusal_of(ann, allowing(id, 3)) == "You haven't been asked that yet."
+    expect refusal_of(ann, allowing(id, 2)) is none
+    expect refusal_of(ann, allowing(id, 3)) == "You've finished this study."
   })
 }
 
@@ -61,7 +61,7 @@ test "a start freezes the whole design, even after a withdrawal and a close" wit
     if each(false, true) {
       ann.send(Server.taking_part.withdraw(id))
       take_part(ann, id, "")
-      expect refusal_of_answer(ann, id, 1) == "You've withdrawn from this study."
+      expect refusal_of(ann, allowing(id, 1)) == "You've withdrawn from this study."
       ida.send(Server.studies.close(id))
     }
 
@@ -69,14 +69,10 @@ test "a start freezes the whole design, even after a withdrawal and a close" wit
     replies = [
       ida.post_call(Server.designing.set_verdict(cell_at(ida, id, 0, 0), :rejected)),
       ida.post_call(Server.designing.add_theory(id, theory)),
-      ida.post_call(
-        Server.designing.edit_theory(id, saved.theories[0].id, Edit.of(theory, theory))
-      ),
+      ida.post_call(renaming(id, saved.theories[0], theory)),
       ida.post_call(Server.designing.remove_theory(id, Seen.of(saved.theories[0]))),
       ida.post_call(Server.designing.add_example(id, example)),
-      ida.post_call(
-        Server.designing.edit_example(id, saved.examples[0].id, Edit.of(example, example))
-      ),
+      ida.post_call(rewriting(id, saved.examples[0], example)),
       ida.post_call(Server.designing.remove_example(id, Seen.of(saved.examples[0]))),
     ]
     expect replies.all(reply => reply.contains("are frozen"))
@@ -142,15 +138,15 @@ test "a check waits through a close and a restart" with scenarios {
     id = opened_sample(ida, checks: 2)
     take_part(ann, id, "RRR")
     ida.send(Server.studies.close(id))
-    expect refusal_of_answer(ann, id, 4) == "This study has closed, so your answer wasn't saved."
+    expect refusal_of(ann, allowing(id, 4)) == "This study has closed, so your answer wasn't saved."
     expect progress_of(ann, id) == :paused
     scenarios.kill()
     scenarios.start([])
     ida.send(Server.studies.open(id))
     expect progress_of(ann, id)
       == :asked(Question { number: 4, code: sample.sample_design().examples[2].code })
-    expect refusal_of_answer(ann, id, 4) is none
-    expect refusal_of_answer(ann, id, 5) == "You've finished this study."
+    expect refusal_of(ann, allowing(id, 4)) is none
+    expect refusal_of(ann, allowing(id, 5)) == "You've finished this study."
   })
 }
 
@@ -278,13 +274,18 @@ test "the choice and the reason on the screen are what's saved" with scenarios, 
   })
 }
 
+// Opens a study whose only example is this code.
+fn study_of_code(code: Str) -> Text {
+  ida = researcher("ida")
+  id = opened_study(ida, ["A", "R"])
+  example = copy ida.send(Server.designing.get(id)).examples[0]
+  _ = ida.send(rewriting(id, example, ExampleText { label: example.label, code }))
+  id
+}
+
 test "an example is shown line for line, and as plain text" with scenarios, test_tabs {
   play(() => {
-    ida = researcher("ida")
-    id = opened_study(ida, ["A", "R"])
-    example = ExampleText { label: "e0", code: "code 0" }
-    rewriting = Edit.of(example, ExampleText { ..example, code: "if a <b> c:\n    x = \"&amp;\"" })
-    _ = ida.send(Server.designing.edit_example(id, cell_at(ida, id, 0, 0).example_id, rewriting))
+    id = study_of_code("if a <b> c:\n    x = \"&amp;\"")
     tab = joined("ann").open_tab("/take/{id}")
     tab.click("Start")
     expect tab.is_visible("if a <b> c:") and tab.is_visible("x = \"&amp;\"")
@@ -313,12 +314,7 @@ test "a participant can withdraw at each stage, once they've confirmed" with sce
 test "on a phone, a line that wraps can be told from two lines" with scenarios, test_tabs {
   set_time_limit(3m)
   play(() => {
-    ida = researcher("ida")
-    id = opened_study(ida, ["A", "R"])
-    example = ExampleText { label: "e0", code: "code 0" }
-    code = "if false:\n    count = 3  # and never this: print(\"ten\" - count)"
-    rewriting = Edit.of(example, ExampleText { ..example, code })
-    _ = ida.send(Server.designing.edit_example(id, cell_at(ida, id, 0, 0).example_id, rewriting))
+    id = study_of_code("if false:\n    count = 3  # and never this: print(\"ten\" - count)")
     tab = joined("ann").open_tab("/take/{id}")
     tab.resize(390, 800)
     tab.click("Start")
@@ -337,8 +333,8 @@ test "whatever the introduction says, people read how anonymous they are before 
     ida = researcher("ida")
     id = opened_sample(ida)
     details = ida.send(Server.studies.one(id)).details
-    rewriting = Edit.of(details, Details { ..details, introduction: "Hello" })
-    _ = ida.send(Server.studies.edit_details(id, rewriting))
+    change = Edit.of(details, Details { ..details, introduction: "Hello" })
+    _ = ida.send(Server.studies.edit_details(id, change))
     tab = joined("ann").open_tab("/take/{id}")
     tab.resize(390, 800)
 
