@@ -44,11 +44,10 @@ def run_a_study(ida):
     Client().call("reset/set_password", code=code, password=PASSWORD)
 
     ann = Client("Ann@example.com")
-    details = ann.call("taking_part/one", study_id=id)["details"]
-    ann.call("taking_part/start", study_id=id, seen=details)
+    ann.start(id)
     for number in [1, 2]:
         ann.call("taking_part/answer", study_id=id, number=number, verdict="rejected", reason="")
-    assert ida.call("results/get", study_id=id)["theories"][0] == {"name": "Strict", "people": 1}
+    assert ida.counts(id)[0] == ("Strict", 1)
 
 
 with tempfile.TemporaryDirectory() as folder:

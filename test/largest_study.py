@@ -31,8 +31,7 @@ with server_with_admin("ida@example.com") as ida:
 # every other person rejects that too.
 for i in range(PEOPLE):
     with server_with_admin(f"p{i}@example.com") as person:
-        details = person.call("taking_part/one", study_id=id)["details"]
-        person.call("taking_part/start", study_id=id, seen=details)
+        person.start(id)
         for number in range(1, 30):
             asked = {"number": number, "code": longest(number - 1, 2_000)}
             assert person.call("taking_part/one", study_id=id)["progress"] == {"asked": asked}

@@ -7,11 +7,6 @@ from serving import Client, server_with_admin
 DRAFT_COUNT, WRITERS = 20_000, 8
 
 
-def start(person, id):
-    details = person.call("taking_part/one", study_id=id)["details"]
-    person.call("taking_part/start", study_id=id, seen=details)
-
-
 def copy_often(writer):
     for _ in range(DRAFT_COUNT // WRITERS):
         writer.call("studies/duplicate", id=draft)
@@ -32,7 +27,7 @@ with server_with_admin("ida@example.com") as ida:
     sample, closed, draft = (ida.call("studies/load_sample") for _ in range(3))
     for id in [sample, closed]:
         ida.call("studies/open", id=id)
-    start(Client("ann@example.com"), closed)
+    Client("ann@example.com").start(closed)
     ida.call("studies/close", id=closed)
 
     was = ida.call("studies/one", id=draft)["details"]
@@ -44,7 +39,7 @@ with server_with_admin("ida@example.com") as ida:
     ann, col = Client("ann@example.com"), Client("col@example.com")
     assert studies_screen(ann) == [(closed, "paused"), (sample, "not_started")]
     assert studies_screen(col) == [(sample, "not_started")]
-    start(ann, sample)
+    ann.start(sample)
     for number in [1, 2]:
         ann.call("taking_part/answer", study_id=sample, number=number, verdict="rejected", reason="")
 

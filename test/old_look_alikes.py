@@ -11,10 +11,6 @@ with tarfile.open(pathlib.Path(__file__).with_name("look_alikes.tar.gz")) as sav
     saved.extractall()
 
 
-def counts(owner, id):
-    return [(it["name"], it["people"]) for it in owner.call("results/get", study_id=id)["theories"]]
-
-
 def codes(owner, id):
     return [it["code"] for it in owner.call("designing/get", study_id=id)["examples"]]
 
@@ -25,13 +21,13 @@ with server_with_admin("cy@example.com") as cy:
 
 with server_with_admin("ida@example.com") as ida:
     id = ida.call("studies/mine")[0]["id"]
-    assert codes(ida, id) == CODES and counts(ida, id) == [("Loose", 1), ("None", 0)]
+    assert codes(ida, id) == CODES and ida.counts(id) == [("Loose", 1), ("None", 0)]
 
     bo = Client("bo@example.com")
     asked = {"number": 2, "code": CODES[1]}
     assert bo.call("taking_part/one", study_id=id)["progress"] == {"asked": asked}
     bo.call("taking_part/answer", study_id=id, number=2, verdict="allowed", reason="")
-    assert counts(ida, id) == [("Loose", 2), ("None", 0)]
+    assert ida.counts(id) == [("Loose", 2), ("None", 0)]
 
     # A copy keeps both. It can be opened, and takes a different example, but not a third the same.
     copy = ida.call("studies/duplicate", id=id)

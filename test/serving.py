@@ -53,3 +53,13 @@ class Client:
             raise Refused(f"{export} got {reply.status}: {body}")
         self.cookie = reply.getheader("set-cookie", self.cookie).split(";")[0]
         return json.loads(body) if body else None
+
+    # Reads a study's introduction, and starts it.
+    def start(self, study_id):
+        details = self.call("taking_part/one", study_id=study_id)["details"]
+        self.call("taking_part/start", study_id=study_id, seen=details)
+
+    # Each theory's name and how many people ended at it, with the most first.
+    def counts(self, study_id):
+        theories = self.call("results/get", study_id=study_id)["theories"]
+        return [(it["name"], it["people"]) for it in theories]
