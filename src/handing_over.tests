@@ -387,6 +387,26 @@ test "no former owner can take part, however many hands the study has passed thr
   })
 }
 
+test "a copy is a study of its own, for who may accept it and who may take part" {
+  play(() => {
+    (ida, col) = (researcher("ida"), researcher("col"))
+    id = opened_sample(ida)
+    take_part(col, id, "R")
+    copy_id = ida.send(Server.studies.duplicate(id))
+    hand_over(copy_id, ida, "col")
+    expect col.send(Server.designing.get(copy_id)) == ida.send(Server.designing.get(id))
+    expect is_refused_the_tabs(col, id)
+
+    col.send(Server.studies.open(copy_id))
+    expect refusal_of(ida, Server.taking_part.one(copy_id))
+      == "You can't take part in a study that was yours, since you know its verdicts."
+    second_copy_id = col.send(Server.studies.duplicate(copy_id))
+    col.send(Server.studies.open(second_copy_id))
+    take_part(ida, second_copy_id, "")
+    expect col.send(Server.studies.one(second_copy_id)).participant_count == 1
+  })
+}
+
 // ## On a phone
 
 test "the dialog and both sides of an offer fit a long title, name and address" {

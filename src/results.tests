@@ -383,6 +383,27 @@ test "two ties read differently, though their names have an or in them" with sce
   })
 }
 
+test "a tie of three is quoted on the Results tab, and not on the Design tab"
+    with scenarios, test_tabs {
+  play(() => {
+    ida = researcher("ida")
+    id = named_study(ida, ["A", "A", "A", "R"], ["Loose", "Tied up", "Wide", "Strict"])
+    tab = ida.open_tab("/studies/{id}")
+    expect tab.texts(css(".alert.warning"))
+      == ["No example separates Loose and Tied up and Wide, so anyone who fits them ends tied."]
+
+    for i in 0..8 {
+      take_part(joined("p{i}"), id, if i < 7 { "A" } else { "R" })
+    }
+
+    tab.click("Results")
+    expect endings_of(tab) == List.filled(7, Text(`Tied (Loose or "Tied up" or Wide)`)) + ["Strict"]
+    expect bars_of(tab)
+      == ["Strict 1 13%", "Loose 0 0%", `"Tied up" 0 0%`, "Wide 0 0%", "Tied 7 88%", "None 0 0%"]
+    expect tab.texts(css(".ties li")) == [`Loose or "Tied up" or Wide: 7 people`]
+  })
+}
+
 // What a reader makes of some text, with each name in angle brackets. Outside quotes, they take
 // None, Tied and "or" for the tab's own words, in any case.
 fn reading_of(text: Str) -> Text {

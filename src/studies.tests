@@ -4,8 +4,12 @@ import server/backend { fake_user }
 import server/scenarios { becomes_true }
 import ./designing { TheoryText }
 import ./handing_over
-import ./helpers { cell_at, entered_study, joined, opened_study, researcher, take_part }
+import ./helpers {
+  cell_at, entered_study, joined, opened_study, refusal_of, researcher, rows_of, set_checks,
+  signed_in, take_part,
+}
 import ./main { play }
+import ./people
 import ./state { Offer, Sitting }
 import ./taking_part
 
@@ -97,6 +101,38 @@ test "a started study can't be edited or deleted, but its copy can" with scenari
     expect tab.texts(css(".study-tile > *"))
       == ["Numbers (copy)", "0 participants", "Draft", "Numbers", "1 participant", "Closed"]
     expect ida.send(Server.designing.get(id)).theories[0].verdicts.values() == [:allowed, :allowed]
+  })
+}
+
+test "a copy's title says that it's a copy, if there's room" with scenarios {
+  play(() => {
+    ida = researcher("ida")
+    for (size, ending) in [(93, " (copy)"), (94, "")] {
+      title = "😀".repeat(size)
+      copy_id = ida.send(Server.studies.duplicate(ida.send(Server.studies.create(title))))
+      expect ida.send(Server.studies.one(copy_id)).details.title == title + ending
+    }
+  })
+}
+
+test "someone who is no longer a researcher can run her study, but not copy it"
+    with scenarios, test_tabs {
+  play(() => {
+    ida = researcher("ida")
+    id = ida.send(Server.studies.load_sample())
+    signed_in("admin").send(Server.people.set_role("ida@example.com", :participant))
+    tab = ida.open_tab("/studies/{id}")
+    tab.click("More")
+    expect tab.texts(css("[role=menuitem]"))
+      == ["Edit title and introduction", "Hand over", "Delete study"]
+    tab.press("escape")
+    expect refusal_of(ida, Server.studies.duplicate(id)) == "Only a researcher can create a study."
+
+    set_checks(ida, id, 2)
+    tab.click("Open to participants")
+    take_part(joined("ann"), id, "RRRR")
+    tab.click("Results")
+    expect rows_of(tab) == ["1|Finished|Strict|2 of 2|4"]
   })
 }
 

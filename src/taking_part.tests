@@ -5,7 +5,7 @@ import server/scenarios { TestClient, anonymous, becomes_true, wait }
 import ./designing { ExampleText, TheoryText }
 import ./helpers {
   cell_at, entered_study, join_by_form, joined, opened_sample, opened_study, refusal_of, renaming,
-  researcher, rewriting, take_part,
+  researcher, rewriting, set_checks, take_part,
 }
 import ./main { play }
 import ./results { GivenAnswer }
@@ -49,6 +49,24 @@ test "nobody starts a draft or their own study, or starts without signing in" wi
     expect ida.send(Server.taking_part.list()).is_empty()
     expect ida.send(starting) fails e and e.kind is :forbidden
     expect anonymous().send(starting) fails e and e.kind is :signed_out
+  })
+}
+
+test "a start is refused if the introduction has changed since it was read" with scenarios {
+  play(() => {
+    (ida, ann) = (researcher("ida"), joined("ann"))
+    id = opened_sample(ida)
+    was = ann.send(Server.taking_part.one(id)).details
+    change = Edit.of(was, Details { ..was, introduction: "Be quick." })
+    _ = ida.send(Server.studies.edit_details(id, change))
+    expect refusal_of(ann, Server.taking_part.start(id, Seen.of(was)))
+      == "That didn't go through, because this has changed since you saw it. Please check it and try again."
+    expect ida.send(Server.studies.one(id)).participant_count == 0
+    set_checks(ida, id, 1)
+
+    expect ann.send(Server.taking_part.one(id)).details.introduction == "Be quick."
+    take_part(ann, id, "")
+    expect ida.send(Server.results.get(id)).participants.map(it => it.number) == [1]
   })
 }
 
@@ -129,6 +147,33 @@ test "an answer is saved once, even if the server crashes or its disk fails" wit
     _ = simulate(() => same_call.post_call(answering))
     same_call.send(answering)
     expect progress_of(ann, id) == :asked(Question { number: 2, code: "code 3" })
+  })
+}
+
+test "an example that's removed and added again needs new verdicts, and counts as the newest"
+    with scenarios {
+  play(() => {
+    (ida, ann) = (researcher("ida"), joined("ann"))
+    id = ida.send(Server.studies.load_sample())
+    saved = ida.send(Server.designing.get(id))
+    (widening, reassigning) = (saved.examples[0], saved.examples[1])
+    ida.send(Server.designing.remove_example(id, Seen.of(widening)))
+    again = ExampleText { label: "Integer plus decimal", code: widening.code }
+    ida.send(Server.designing.add_example(id, again))
+    expect refusal_of(ida, Server.studies.open(id))
+      == "This study can't open yet. It needs 6 more verdicts."
+    for i, theory in saved.theories {
+      verdict = theory.verdicts.get(widening.id) else panic("the sample has every verdict")
+      ida.send(Server.designing.set_verdict(cell_at(ida, id, i, 4), verdict))
+    }
+
+    ida.send(Server.studies.open(id))
+    take_part(ann, id, "")
+    expect progress_of(ann, id) == :asked(Question { number: 1, code: reassigning.code })
+    take_part(ann, id, "R")
+    expect progress_of(ann, id) == :asked(Question { number: 2, code: widening.code })
+    ann.send(allowing(id, 2))
+    expect ida.send(Server.results.get(id)).participants[0].ended_at == "Numbers widen"
   })
 }
 

@@ -15,6 +15,19 @@ def codes(owner, id):
     return [it["code"] for it in owner.call("designing/get", study_id=id)["examples"]]
 
 
+# Changes an example's label or code. Returns false if that's refused as a repeat.
+def edit(owner, id, position, **changes):
+    example = owner.call("designing/get", study_id=id)["examples"][position]
+    was = {"label": example["label"], "code": example["code"]}
+    try:
+        change = {"was": was, "now": was | changes}
+        owner.call("designing/edit_example", study_id=id, id=example["id"], change=change)
+        return True
+    except Refused as refusal:
+        assert "Another example has the same code." in str(refusal)
+        return False
+
+
 # The study is listed for a newcomer, though it was saved before open studies had an index.
 with server_with_admin("cy@example.com") as cy:
     assert [it["progress"] for it in cy.call("taking_part/list")] == ["not_started"]
@@ -42,6 +55,16 @@ with server_with_admin("ida@example.com") as ida:
 
 with server_with_admin("ida@example.com") as ida:
     assert codes(ida, copy) == CODES + ["y = 2"]
+
+    # In a copy, neither can even be relabeled until their code differs.
+    original = ida.call("designing/get", study_id=id)
+    mended = ida.call("studies/duplicate", id=id)
+    assert not edit(ida, mended, 0, label="New") and not edit(ida, mended, 1, label="New")
+    assert edit(ida, mended, 1, code="y = 2") and edit(ida, mended, 0, label="New")
+    first, second = original["examples"]
+    examples = [first | {"label": "New"}, second | {"code": "y = 2"}]
+    assert ida.call("designing/get", study_id=mended) == original | {"examples": examples}
+    assert ida.call("designing/get", study_id=id) == original
 
     # Once it's closed, it's still listed for someone who started it in the previous release.
     ida.call("studies/close", id=id)
