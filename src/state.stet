@@ -3,7 +3,7 @@
 import system
 import server/members
 import server/private_rows { Private }
-import server/saved_state
+import server/saved_state { Tx }
 import server/store
 import ../share/checking { Pick }
 import ../share/design { Design, Example }
@@ -103,125 +103,72 @@ pub State is saved_state.Stored {
 
   // This runs after every change, whichever mutation, job or sign-up made it. If a rule is broken,
   // nothing is saved. Each `proved require` has `stet prove` show that no mutation breaks its rule.
-  fn rules(before: State, after: State, edit tx: saved_state.Tx) {
-    State { names, studies, designs, sittings } = after
+  // This only lists the rules, and each is a function under "The rules".
+  fn rules(before: State, after: State, edit tx: Tx) {
+    // A new table won't compile until it's listed here, so that it isn't left without rules.
+    State { names: _, studies: _, designs: _, sittings: _ } = after
 
-    only_own_name = names.all_changes(before.names, (member_id, _, _) => member_id == tx.user_id)
     tx.guard_rule(
       "only an admin can set someone else's name",
-      only_own_name or tx.role >= Role.admin.rank(),
+      only_admins_name_others(before, after, tx),
     )
 
-    by_researchers = studies.all_new_values(
-      before.studies,
-      study => study.owner_id,
-      id => id == tx.user_id and tx.role >= Role.researcher.rank(),
+    kept_by_researchers = tx.keeps_rule(
+      "only a researcher creates or accepts a study, and in their own name",
+      only_researchers_become_owners(before, after, tx),
     )
-    kept_by_researchers =
-      tx.keeps_rule("only a researcher creates a study, and in their own name", by_researchers)
     proved require kept_by_researchers
 
-    // The exceptions are that an admin closes the studies of someone who is disabled, and that
-    // whoever is offered a study answers the offer.
-    studies_by_owner = studies.all_changes(before.studies, (_, old_study, new_study) => {
-      study = old_study else return true
-      study.owner_id == tx.user_id
-        or (tx.role >= Role.admin.rank()
-          and tx.members.get(study.owner_id)?.disabled == true
-          and new_study == Study { ..study, is_open: false })
-        or (study.offer?.recipient_id == tx.user_id
-          and (new_study == Study { ..study, offer: none }
-            or new_study == study.handed_to(tx.user_id)))
-    })
-
-    designs_by_owner = designs.all_changes(before.designs, (id, old_design, new_design) => {
-      stored = old_design else return true
-      stored.owner == tx.user_id
-        or (before.studies.get(id)?.offer?.recipient_id == tx.user_id
-          and only_changes_hands(old_design, new_design))
-    })
-
-    by_owner = studies_by_owner
-      and designs_by_owner
-      and designs.all_new_values(before.designs, stored => stored.owner, id => id == tx.user_id)
-    kept_by_owner = tx.keeps_rule("only its owner changes a study", by_owner)
+    kept_by_owner =
+      tx.keeps_rule("only its owner changes a study", only_owners_change_studies(before, after, tx))
     proved require kept_by_owner
 
-    // This follows from the two rules above, and is here in case either is ever loosened.
-    when_accepted = studies.all_changes(before.studies, (_, old_study, new_study) => {
-      earlier = old_study else return true
-      later = new_study else return true
-      later.owner_id == earlier.owner_id
-        or (earlier.offer?.recipient_id == tx.user_id and later.owner_id == tx.user_id)
-    })
-
-    kept_when_accepted =
-      tx.keeps_rule("a study changes hands only when its offer is accepted", when_accepted)
+    kept_when_accepted = tx.keeps_rule(
+      "a study changes hands only when its offer is accepted",
+      only_accepting_changes_owners(before, after, tx),
+    )
     proved require kept_when_accepted
 
-    not_to_participant = studies.all_changes(before.studies, (id, old_study, new_study) => {
-      later = new_study else return true
-      old_study?.owner_id == later.owner_id or not sittings.has((id, later.owner_id))
-    })
-
-    kept_not_to_participant =
-      tx.keeps_rule("nobody comes to own a study that they've started", not_to_participant)
+    kept_not_to_participant = tx.keeps_rule(
+      "nobody comes to own a study that they've started",
+      no_participant_becomes_owner(before, after),
+    )
     proved require kept_not_to_participant
 
-    remembers_owners = studies.all_changes(before.studies, (_, old_study, new_study) => {
-      earlier = old_study else return true
-      later = new_study else return true
-      later.was_ever_owned_by(earlier.owner_id)
-        and later.former_owner_ids.starts_with(earlier.former_owner_ids)
-    })
-
     kept_remembers_owners =
-      tx.keeps_rule("a study never forgets who has owned it", remembers_owners)
+      tx.keeps_rule("a study never forgets who has owned it", owners_are_remembered(before, after))
     proved require kept_remembers_owners
 
-    designs_are_frozen = designs.all_changes(before.designs, (id, old_design, new_design) => {
-      not after.is_started(id) or only_changes_hands(old_design, new_design)
-    })
-
-    is_frozen = designs_are_frozen
-      and sittings.all_changes(before.sittings, (_, _, sitting) => sitting is not none)
-    kept_frozen = tx.keeps_rule("a design never changes once anyone has started", is_frozen)
+    kept_frozen = tx.keeps_rule(
+      "a design never changes once anyone has started",
+      started_designs_are_frozen(before, after),
+    )
     proved require kept_frozen
 
-    stays = studies.all_changes(before.studies, (id, _, study) => {
-      study is not none or not after.is_started(id)
-    })
-
-    kept_stays = tx.keeps_rule("a study is never deleted once anyone has started", stays)
+    kept_stays = tx.keeps_rule(
+      "a study is never deleted once anyone has started",
+      started_studies_stay(before, after),
+    )
     proved require kept_stays
 
-    by_participant = sittings.all_changes(before.sittings, (key, _, sitting) => {
-      key.1 == tx.user_id and sitting?.owner == tx.user_id
-    })
-
-    kept_by_participant = tx.keeps_rule("nobody takes part for someone else", by_participant)
+    kept_by_participant = tx.keeps_rule(
+      "nobody takes part for someone else",
+      only_own_sittings_change(before, after, tx),
+    )
     proved require kept_by_participant
-
-    in_order = sittings.all_changes(before.sittings, (key, old_sitting, new_sitting) => {
-      later = unwrap(new_sitting else return true)
-      earlier = unwrap(old_sitting else return before.is_fair_start(key.0, key.1, later))
-      later.is_withdrawal() or before.is_fair_answer(key.0, earlier, later)
-    })
 
     kept_in_order = tx.keeps_rule(
       "a sitting only starts, gains the answer that was asked for, or is withdrawn",
-      in_order,
+      sittings_go_in_order(before, after),
     )
     proved require kept_in_order
 
-    numbered = sittings.all_changes(before.sittings, (key, old_sitting, new_sitting) => {
-      number = unwrap(new_sitting else return true).number
-      earlier = unwrap(old_sitting else return number == before.sittings.count_under(key.0) + 1)
-      number == earlier.number
-    })
-
-    kept_numbered = tx.keeps_rule("a participant gets the next number, and keeps it", numbered)
+    kept_numbered = tx.keeps_rule(
+      "a participant gets the next number, and keeps it",
+      numbers_are_given_in_turn(before, after),
+    )
     proved require kept_numbered
+
     if not tx.skips_proof {
       proved require if before.numbers_differ() { after.numbers_differ() }
       proved require if before.owners_stay_out() { after.owners_stay_out() }
@@ -259,6 +206,116 @@ pub State is saved_state.Stored {
     proved require kept_ready
   }
 }
+
+// ## The rules
+// Each says whether a change from `before` to `after` is allowed. `tx` says who made it.
+
+fn only_admins_name_others(before: State, after: State, tx: Tx) -> Bool {
+  after.names.all_changes(before.names, (member_id, _, _) => member_id == tx.user_id)
+    or tx.role >= Role.admin.rank()
+}
+
+// A study gets an owner when it's created, and again whenever it's accepted.
+fn only_researchers_become_owners(before: State, after: State, tx: Tx) -> Bool {
+  after.studies.all_new_values(
+    before.studies,
+    study => study.owner_id,
+    id => id == tx.user_id and tx.role >= Role.researcher.rank(),
+  )
+}
+
+// The exceptions are that an admin closes the studies of someone who is disabled, and that whoever
+// is offered a study answers the offer.
+fn only_owners_change_studies(before: State, after: State, tx: Tx) -> Bool {
+  studies_by_owner = after.studies.all_changes(before.studies, (_, old_study, new_study) => {
+    study = old_study else return true
+    study.owner_id == tx.user_id
+      or (tx.role >= Role.admin.rank()
+        and tx.members.get(study.owner_id)?.disabled == true
+        and new_study == Study { ..study, is_open: false })
+      or (study.offer?.recipient_id == tx.user_id
+        and (new_study == Study { ..study, offer: none }
+          or new_study == study.handed_to(tx.user_id)))
+  })
+
+  designs_by_owner = after.designs.all_changes(before.designs, (id, old_design, new_design) => {
+    stored = old_design else return true
+    stored.owner == tx.user_id
+      or (before.studies.get(id)?.offer?.recipient_id == tx.user_id
+        and only_changes_hands(old_design, new_design))
+  })
+
+  studies_by_owner
+    and designs_by_owner
+    and after.designs.all_new_values(before.designs, stored => stored.owner, id => id == tx.user_id)
+}
+
+// A change that breaks this also breaks one of the two rules above. It's stated apart because the
+// second of those has exceptions, and a new one mustn't let a study be taken unnoticed.
+fn only_accepting_changes_owners(before: State, after: State, tx: Tx) -> Bool {
+  after.studies.all_changes(before.studies, (_, old_study, new_study) => {
+    earlier = old_study else return true
+    later = new_study else return true
+    later.owner_id == earlier.owner_id
+      or (earlier.offer?.recipient_id == tx.user_id and later.owner_id == tx.user_id)
+  })
+}
+
+fn no_participant_becomes_owner(before: State, after: State) -> Bool {
+  after.studies.all_changes(before.studies, (id, old_study, new_study) => {
+    later = new_study else return true
+    old_study?.owner_id == later.owner_id or not after.sittings.has((id, later.owner_id))
+  })
+}
+
+fn owners_are_remembered(before: State, after: State) -> Bool {
+  after.studies.all_changes(before.studies, (_, old_study, new_study) => {
+    earlier = old_study else return true
+    later = new_study else return true
+    later.was_ever_owned_by(earlier.owner_id)
+      and later.former_owner_ids.starts_with(earlier.former_owner_ids)
+  })
+}
+
+// No sitting may be removed either, since that could make a study look as if nobody had started.
+fn started_designs_are_frozen(before: State, after: State) -> Bool {
+  designs_stay = after.designs.all_changes(before.designs, (id, old_design, new_design) => {
+    not after.is_started(id) or only_changes_hands(old_design, new_design)
+  })
+
+  designs_stay
+    and after.sittings.all_changes(before.sittings, (_, _, sitting) => sitting is not none)
+}
+
+fn started_studies_stay(before: State, after: State) -> Bool {
+  after.studies.all_changes(before.studies, (id, _, study) => {
+    study is not none or not after.is_started(id)
+  })
+}
+
+fn only_own_sittings_change(before: State, after: State, tx: Tx) -> Bool {
+  after.sittings.all_changes(before.sittings, (key, _, sitting) => {
+    key.1 == tx.user_id and sitting?.owner == tx.user_id
+  })
+}
+
+fn sittings_go_in_order(before: State, after: State) -> Bool {
+  after.sittings.all_changes(before.sittings, (key, old_sitting, new_sitting) => {
+    later = unwrap(new_sitting else return true)
+    earlier = unwrap(old_sitting else return before.is_fair_start(key.0, key.1, later))
+    later.is_withdrawal() or before.is_fair_answer(key.0, earlier, later)
+  })
+}
+
+fn numbers_are_given_in_turn(before: State, after: State) -> Bool {
+  after.sittings.all_changes(before.sittings, (key, old_sitting, new_sitting) => {
+    number = unwrap(new_sitting else return true).number
+    earlier = unwrap(old_sitting else return number == before.sittings.count_under(key.0) + 1)
+    number == earlier.number
+  })
+}
+
+// ## What the rules and the invariants call
 
 fn only_changes_hands(old_design: Private<Design>?, new_design: Private<Design>?) -> Bool {
   earlier = old_design else return false

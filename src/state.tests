@@ -1,6 +1,7 @@
 // These tests break each rule and invariant on purpose. The mutations never do, so nothing else
 // would notice if one were weakened or removed. Each names the rule that it expects to be refused
-// by, so that another can't hide its loss.
+// by, so that another can't hide its loss. One rule can't be broken without an earlier one, so its
+// test calls it by itself.
 import ../share/design { CheckCount, Verdict }
 import ../share/test_designs { design_of }
 
@@ -59,7 +60,7 @@ fn saving_design(study_id: Str, saved: Design) -> Text? {
 
 test "only a researcher creates a study, and in their own name" {
   (rule, rank) =
-    ("only a researcher creates a study, and in their own name", Role.researcher.rank())
+    ("only a researcher creates or accepts a study, and in their own name", Role.researcher.rank())
   expect broken_rule("ida", rank, db => add_study(edit db, "ida")) is none
   expect broken_rule("ida", db => add_study(edit db, "ida")) == rule
   expect broken_rule("bo", rank, db => add_study(edit db, "ida")) == rule
@@ -160,14 +161,8 @@ test "a study is never deleted once anyone has started" {
 
 const offer_to_bo = Offer { recipient_id: "bo", email: "bo@example.com" }
 
-// Returns the rule that `user_id` would break by this edit, starting from a State in which Ida has
-// offered Bo a study that was once Eve's, and that someone has started.
-fn broken_after_offer(
-  user_id: Str,
-  role: Role,
-  participant_id: Str = "ann",
-  make_edit: fn(edit State),
-) -> Text? {
+// Ida has offered Bo a study that was once Eve's, and that someone has started.
+fn state_with_offer(participant_id: Str) -> State {
   var before = State {}
   before.studies.insert("s", Study {
     ..study_of("ida"),
@@ -178,8 +173,18 @@ fn broken_after_offer(
 
   before.designs.insert("s", Private("ida", design_of(["A", "R"])))
   before.sittings.insert(("s", participant_id), Private(participant_id, having_said([])))
+  before
+}
 
-  first_broken(before, saved_state.fake_tx(user_id, Moment.epoch(), role.rank()), make_edit)
+// Returns the rule that `user_id` would break by this edit of that State.
+fn broken_after_offer(
+  user_id: Str,
+  role: Role,
+  participant_id: Str = "ann",
+  make_edit: fn(edit State),
+) -> Text? {
+  tx = saved_state.fake_tx(user_id, Moment.epoch(), role.rank())
+  first_broken(state_with_offer(participant_id), tx, make_edit)
 }
 
 fn set_offer(edit db: State, offer: Offer?) {
@@ -204,12 +209,26 @@ fn hand_over(edit db: State, new_owner_id: Str, handed: Design = design_of(["A",
 }
 
 test "a study goes only to the researcher who was offered it, by their own act" {
-  by_researchers = "only a researcher creates a study, and in their own name"
+  by_researchers = "only a researcher creates or accepts a study, and in their own name"
   expect broken_after_offer("bo", each(:researcher, :admin), db => hand_over(edit db, "bo")) is none
   expect broken_after_offer("bo", :participant, db => hand_over(edit db, "bo")) == by_researchers
   expect broken_after_offer("ida", :admin, db => hand_over(edit db, "bo")) == by_researchers
   expect broken_after_offer("cy", :admin, db => hand_over(edit db, "cy"))
     == "only its owner changes a study"
+}
+
+fn may_change_hands(user_id: Str, new_owner_id: Str) -> Bool {
+  before = state_with_offer("ann")
+  var after = copy before
+  hand_over(edit after, new_owner_id)
+  tx = saved_state.fake_tx(user_id, Moment.epoch(), Role.admin.rank())
+  only_accepting_changes_owners(before, after, tx)
+}
+
+test "a study changes hands only when its offer is accepted" {
+  expect may_change_hands("bo", "bo")
+  expect not may_change_hands(each("ida", "cy"), "bo")
+  expect not may_change_hands(each("ida", "bo", "cy"), "cy")
 }
 
 test "a study changes hands whole, and as it was" {
