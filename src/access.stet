@@ -119,40 +119,45 @@ pub fn design_to_accept(db: State, user: User, study_id: Str) -> Private<Design>
 
 // ## Participants
 
-fn is_offered(db: State, user: User, id: Str, study: Study) -> Bool {
+// Someone who has started a study can still see it once it's closed, and so can withdraw.
+fn may_take(db: State, user: User, id: Str, study: Study) -> Bool {
   not study.was_ever_owned_by(user.id) and (study.is_open or db.sittings.has((id, user.id)))
 }
 
 // The studies that the user may start or has started, by id and newest first.
-pub fn offered_studies(db: State, user: User) -> Map<Text, Study> {
+pub fn studies_to_take(db: State, user: User) -> Map<Text, Study> {
   claim if succeeds {
     every id: Text {
       study = db.studies.row(id)
-      is_listed = study is some(found) and is_offered(db, user, id, found)
+      is_listed = study is some(found) and may_take(db, user, id, found)
       result.get(id) == if is_listed { study } else { none }
     }
   }
 
+  // Each of the two kinds has an index, so no other study is read. One that's open and started is
+  // in both, and the Map keeps it once.
   var ids = db.studies.all_with_key(it => it.status, "open").keys()
   started = db.sittings.all_with_key(it => it.participant, user.id).keys()
   ids.append(started.map(key => copy key.0))
+
+  // An id from `tx.new_id` sorts after earlier ones, and a Map keeps the order it's filled in.
   ids.sort()
   ids.reverse()
   var studies = Map<Text, Study>()
   for done, id in ids {
     invariant every other: Text {
       study = db.studies.row(other)
-      is_listed = study is some(found) and is_offered(db, user, other, found)
+      is_listed = study is some(found) and may_take(db, user, other, found)
       studies.get(other) == if is_listed and ids[..done].has(other) { study } else { none }
     }
 
-    if db.studies.get(id) is some(study) and is_offered(db, user, id, study) { studies[id] = study }
+    if db.studies.get(id) is some(study) and may_take(db, user, id, study) { studies[id] = study }
   }
 
   studies
 }
 
-pub fn offered_study(db: State, user: User, id: Str) -> Study {
+pub fn study_to_take(db: State, user: User, id: Str) -> Study {
   study = db.studies.get(id) else fail no_such_study()
   if study.owner_id == user.id {
     fail calls.forbidden("You can't take part in your own study, since you know its verdicts.")
@@ -164,7 +169,7 @@ pub fn offered_study(db: State, user: User, id: Str) -> Study {
     )
   }
 
-  if not is_offered(db, user, id, study) { fail no_such_study() }
+  if not may_take(db, user, id, study) { fail no_such_study() }
   study
 }
 

@@ -194,7 +194,7 @@ fn Model.apply(edit self, call: Call) -> Bool {
 // A line for each thing that the owner or a participant is shown, sorted.
 fn Model.shown(self) -> List<Text> {
   if @is_deleted { return [] }
-  var lines = List<Text>(), ended = Map<Text, Int>(), offers = Map<Person, Text>()
+  var lines = List<Text>(), ended = Map<Text, Int>(), progresses = Map<Person, Text>()
   lines.push("{@owner.user_name()} owns it, and offers it to {@offered_to?.email() else "nobody"}")
   lines.push("{@checks} checks")
   ended["none"] = 0
@@ -226,7 +226,7 @@ fn Model.shown(self) -> List<Text> {
       progress = "question {taker.said.size + 1}: code {example}"
     }
 
-    offers[taker.person] = progress
+    progresses[taker.person] = progress
     lines.push("{i + 1} gave {taker.said.size}: {standing}")
     for at, (example, allows) in taker.said {
       agrees = checked.all(it => @verdicts[it][example] == allows)
@@ -251,7 +251,7 @@ fn Model.shown(self) -> List<Text> {
 
   for person in Person.all {
     if @disabled.has(:participant(person)) or @ever_owners.has(:participant(person)) { continue }
-    if offers.get(person) is some(progress) {
+    if progresses.get(person) is some(progress) {
       lines.push("{person.name}: {progress}, by {@owner.user_name()}")
     } else if @is_open {
       lines.push("{person.name}: not started, by {@owner.user_name()}")
@@ -381,8 +381,8 @@ fn Real.shown(self) -> List<Text> {
   var lines = List<Text>()
   for person in Person.all {
     if is_signed_out(@people[Int(person)]) { continue }
-    for offered in @people[Int(person)].send(Server.taking_part.list()) {
-      progress: Text = match offered.progress {
+    for listed in @people[Int(person)].send(Server.taking_part.list()) {
+      progress: Text = match listed.progress {
         :not_started => "not started"
         :asked(question) => "question {question.number}: {question.code}"
         :paused => "paused"
@@ -390,7 +390,7 @@ fn Real.shown(self) -> List<Text> {
         :withdrawn => "withdrawn"
       }
 
-      lines.push("{person.name}: {progress}, by {offered.researcher}")
+      lines.push("{person.name}: {progress}, by {listed.researcher}")
     }
   }
 

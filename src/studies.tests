@@ -26,7 +26,7 @@ test "a researcher's studies are listed newest first, and only for her" with sce
   })
 }
 
-test "a participant isn't offered a new study, and is refused one" with scenarios, test_tabs {
+test "a participant has no form for a new study, and is refused one" with scenarios, test_tabs {
   play(() => {
     ann = joined("ann")
     expect not ann.open_tab("/").is_visible("Create study")
@@ -68,9 +68,9 @@ test "the sample can be retitled, opened, shared and deleted" with scenarios, te
     tab.type("Introduction", "Be quick.")
     for step in ["Save", "Open to participants", "Copy link"] { tab.click(step) }
 
-    offered = ann.send(Server.taking_part.list())
-    expect offered.map(it => it.details) == [Details { title: "Pilot", introduction: "Be quick." }]
-    expect tab.copied() is some(link) and link.ends_with("/take/{offered[0].id}")
+    listed = ann.send(Server.taking_part.list())
+    expect listed.map(it => it.details) == [Details { title: "Pilot", introduction: "Be quick." }]
+    expect tab.copied() is some(link) and link.ends_with("/take/{listed[0].id}")
 
     for step in ["More", "Delete study", "Cancel"] { tab.click(step) }
     expect ann.send(Server.taking_part.list()).size == 1

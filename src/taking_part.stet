@@ -33,7 +33,7 @@ export query list(user: User, db: State) -> List<Questionnaire> {
   // It finds its rows by an index, so other people's drafts take none of its memory or time.
   claim never uses store.Table.all
 
-  access.offered_studies(db, user).map((id, study) => shown(db, user, id, study))
+  access.studies_to_take(db, user).map((id, study) => shown(db, user, id, study))
 }
 
 export query one(user: User, db: State, study_id: Text) -> Questionnaire {
@@ -53,15 +53,15 @@ export query one(user: User, db: State, study_id: Text) -> Questionnaire {
   // Nobody is told that they've finished while there's something to ask them.
   claim if succeeds and result.progress is :finished { db.example_for(study_id, user.id) is none }
 
-  // They're offered a start until they take it, and told of a withdrawal just when there's been
-  // one.
+  // They're shown the introduction until they start, and told of a withdrawal just when there's
+  // been one.
   spec has_started = db.sittings.row((study_id, user.id))?.owner == user.id
   claim if succeeds { (result.progress is :not_started) == (not has_started) }
   claim if succeeds and has_started {
     (result.progress is :withdrawn) == (db.sitting_of(study_id, user.id)?.has_withdrawn == true)
   }
 
-  shown(db, user, study_id, access.offered_study(db, user, study_id))
+  shown(db, user, study_id, access.study_to_take(db, user, study_id))
 }
 
 fn shown(db: State, user: User, id: Str, study: Study) -> Questionnaire {
@@ -91,7 +91,7 @@ export mutation start(user: User, edit db: State, study_id: Text, seen: Seen<Det
   claim if (old db).sittings.row((study_id, user.id)) is not none { identical(db, old db) }
   claim changes_only_sitting(old db, db, user, study_id)
 
-  study = access.offered_study(db, user, study_id)
+  study = access.study_to_take(db, user, study_id)
   if db.sittings.has((study_id, user.id)) { return }
   seen.check_unchanged(study.details)
   sitting = Sitting { number: db.sittings.count_under(study_id) + 1 }
@@ -125,7 +125,7 @@ export mutation answer(
   claim changes_only_sitting(old db, db, user, study_id)
   claim if succeeds { db.sittings.row((study_id, user.id))?.owner == user.id }
 
-  study = access.offered_study(db, user, study_id)
+  study = access.study_to_take(db, user, study_id)
   var sitting = started_sitting(db, user, study_id)
   if sitting.has_withdrawn { fail calls.invalid("You've withdrawn from this study.") }
   if not study.is_open {

@@ -220,7 +220,7 @@ test "a newcomer follows a link, and is asked what their answers lead to"
     judge(tab, "Reject it")
     expect tab.is_visible("That's all. Thank you!")
     tab.click("Back to the studies")
-    expect tab.texts(css(".offered-studies .badge")) == ["Finished"]
+    expect tab.texts(css(".studies-to-take .badge")) == ["Finished"]
   })
 }
 
@@ -345,13 +345,13 @@ test "a participant can withdraw at each stage, once they've confirmed" with sce
     take_part(ann, id, answers)
     if badge == "Closed" { ida.send(Server.studies.close(id)) }
     tab = ann.open_tab("/")
-    expect tab.texts(css(".offered-studies .badge")) == [badge]
+    expect tab.texts(css(".studies-to-take .badge")) == [badge]
 
     for step in ["Numbers", "Withdraw from this study", "Cancel"] { tab.click(step) }
     expect ida.send(Server.results.answers(id)).size == answers.size
     for step in ["Withdraw from this study", "Withdraw", "Back to the studies"] { tab.click(step) }
     expect ida.send(Server.results.answers(id)).is_empty()
-    expect tab.texts(css(".offered-studies .badge")) == ["Withdrawn"]
+    expect tab.texts(css(".studies-to-take .badge")) == ["Withdrawn"]
   })
 }
 

@@ -11,7 +11,7 @@ view Home() at "/" in Shell {
   live may_create = await Server.studies.may_create()
   live incoming = await Server.handing_over.incoming()
   live own = await Server.studies.mine()
-  live offered = await Server.taking_part.list()
+  live to_take = await Server.taking_part.list()
 
   <h1>"Studies"</h1>
   if not @incoming.is_empty() { <IncomingOffers offers={@incoming}/> }
@@ -39,14 +39,14 @@ view Home() at "/" in Shell {
       </ul>
     </section>
   }
-  <section class="offered-studies">
+  <section class="studies-to-take">
     <hgroup>
       <h2>"Take part"</h2>
       <p>"Judge a few short programs. There are no right answers."</p>
     </hgroup>
-    if @offered.is_empty() { <p class="empty">"No study is open to you right now."</p> }
+    if @to_take.is_empty() { <p class="empty">"No study is open to you right now."</p> }
     <ul class="tiles">
-      for study in @offered { <OfferedStudyTile study={study}/> }
+      for study in @to_take { <StudyToTakeTile study={study}/> }
     </ul>
   </section>
 }
@@ -79,7 +79,7 @@ view OwnStudyTile(study: OwnStudy) {
   </li>
 }
 
-view OfferedStudyTile(study: Questionnaire) {
+view StudyToTakeTile(study: Questionnaire) {
   <li class="card study-tile">
     <h3><a href="/take/{study.id}">{study.details.title}</a></h3>
     <p class="muted">"By {study.researcher}"</p>
