@@ -1,48 +1,16 @@
 // Where a study's participants have ended, for its owner.
 import fields
 import server/backend { User }
-import ../share/checking { is_complete, next_pick }
-import ../share/design { Design, Verdict }
-import ../share/questioning { fitting, survivors }
+import ../share/design { Design, Theory, Verdict }
+import ../share/questioning { Answer }
 import ../share/quoting
 import ./access
-import ./holding_up { HeldUp, checks_of, held_up }
-import ./state { Sitting, State }
-
-pub type Standing = finished | in_progress | withdrawn
-
-// Theories are given by name. Only a check can take someone to none, since either answer to any
-// other question leaves some theory standing.
-pub type Outcome = at_theory(Text) | tied(List<Text>) | at_none | in_progress | withdrawn
-
-pub fn outcome_of(frozen: Design, sitting: Sitting) -> Outcome {
-  // Nobody is counted at a theory that they contradicted, or while another theory fits them too.
-  claim if result is :at_theory(name) {
-    survivors(frozen, sitting.answers) is [only] and only.name == name
-  }
-
-  // Nobody who has finished is left out, or is tied unless several theories fit them.
-  claim (result is :withdrawn) == sitting.has_withdrawn
-  claim (result is :at_theory(_) | :tied(_) | :at_none) == has_finished(frozen, sitting)
-  claim if result is :at_theory(name) { names_left(frozen, sitting) == [name] }
-  claim if result is :tied(names) { names_left(frozen, sitting) == names and names.size > 1 }
-
-  // Nobody whom a theory fits is at none.
-  claim if result is :at_none {
-    every theory in frozen.theories {
-      any answer in sitting.answers { theory.verdicts.get(answer.example_id) != answer.verdict }
-    }
-  }
-
-  if sitting.has_withdrawn { return :withdrawn }
-  if next_pick(frozen, sitting.answers) is not none { return :in_progress }
-  left = survivors(frozen, sitting.answers)
-  match left {
-    [] => :at_none
-    [theory] => :at_theory(theory.name)
-    else => :tied(left.map(it => it.name))
-  }
+import ./holding_up { HeldUp, held_up }
+import ./outcomes {
+  Check, Checks, Outcome, Standing, checks_of, has_finished, names_left, outcome_of,
+  theories_checked,
 }
+import ./state { Sitting, State }
 
 // `checks` is how many they agreed with, as in "1 of 2". It's blank unless they've finished.
 pub data Participant {
@@ -55,14 +23,8 @@ pub data Participant {
 
 pub Participant is fields.Fields
 
-pub fn Participant.new(frozen: Design, sitting: Sitting, outcome: Outcome) -> Participant {
-  standing: Standing = match outcome {
-    :at_theory(_) | :tied(_) | :at_none => :finished
-    :in_progress => :in_progress
-    :withdrawn => :withdrawn
-  }
-
-  checks = checks_of(frozen, sitting)
+pub fn Participant.new(sitting: Sitting, outcome: Outcome, checks: Checks) -> Participant {
+  standing = outcome.standing()
   Participant {
     number: sitting.number,
     standing,
@@ -113,6 +75,7 @@ fn summarize(frozen: Design, sittings: [Sitting]) -> Results {
 
   var at_theory: Map<Text, Int> = Map.of(frozen.theories, theory => (theory.name, 0))
   var at_tie = Map<List<Text>, Int>(), at_none = 0, participants = List<Participant>()
+  var checked_people = List<Checks>()
   for done, sitting in sittings {
     invariant every theory in frozen.theories { at_theory.has(theory.name) }
     invariant every name: Text {
@@ -132,17 +95,21 @@ fn summarize(frozen: Design, sittings: [Sitting]) -> Results {
     invariant every i, row in participants { describes(row, frozen, sittings[i]) }
 
     outcome = outcome_of(frozen, sitting)
-    participants.push(Participant(frozen, sitting, outcome))
+    checks = checks_of(frozen, sitting)
+    participants.push(Participant(sitting, outcome, checks))
     if outcome is :at_theory(name) { at_theory.get_or_insert(name, 0) += 1 }
     if outcome is :tied(names) { at_tie.get_or_insert(names, 0) += 1 }
     if outcome is :at_none { at_none += 1 }
+    if outcome.standing() is :finished and not checks.given.is_empty() {
+      checked_people.push(checks)
+    }
   }
 
   Results {
     theories: at_theory.map((name, people) => Tally { name, people }).sorted_by(it => -it.people),
     ties: at_tie.map((names, people) => Tie { names, people }).sorted_by(it => -it.people),
     at_none,
-    held_up: held_up(frozen, sittings),
+    held_up: held_up(frozen, checked_people),
     participants,
   }
 }
@@ -164,21 +131,24 @@ export query answers(user: User, db: State, study_id: Text) -> List<GivenAnswer>
   frozen = access.own_design(db, user, study_id)
   var given = List<GivenAnswer>()
   for sitting in access.sittings_in(db, user, study_id) {
-    checks = checks_of(frozen, sitting).given
+    checked = theories_checked(frozen, sitting)
     for answer in sitting.answers {
-      example = frozen.label_of(answer.example_id)
-      check = checks.first_where(it => it.example == example)
       given.push(GivenAnswer {
         participant: sitting.number,
-        example,
+        example: frozen.label_of(answer.example_id),
         verdict: answer.verdict,
-        check: check.map(it => if it.is_agreed { Agreement.agrees } else { :disagrees }),
+        check: agreement_of(checked, answer),
         reason: answer.reason,
       })
     }
   }
 
   given
+}
+
+fn agreement_of(checked: [Theory], answer: Answer) -> Agreement? {
+  if not answer.is_check { return none }
+  if Check(checked, answer).is_agreed { :agrees } else { :disagrees }
 }
 
 // ## What the claims mean
@@ -215,14 +185,6 @@ spec fn is_summary(shown: Results, frozen: Design, sittings: [Sitting]) -> Bool 
     and none_is_right
     and adds_up
     and lists_everyone
-}
-
-spec fn has_finished(frozen: Design, sitting: Sitting) -> Bool {
-  not sitting.has_withdrawn and is_complete(frozen, sitting.answers)
-}
-
-spec fn names_left(frozen: Design, sitting: Sitting) -> [Text] {
-  fitting(frozen, sitting.answers).map(it => it.name)
 }
 
 spec fn has_ended_tied(frozen: Design, sitting: Sitting) -> Bool {

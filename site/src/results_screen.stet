@@ -2,7 +2,8 @@
 import extra/data_table
 import ../../share/quoting
 import ../../src/holding_up { HeldUp }
-import ../../src/results { Participant, Results, Standing }
+import ../../src/outcomes { Standing }
+import ../../src/results { Participant, Results }
 import ./study_layout { StudyLayout }
 import ./verdicts { VerdictBadge }
 
