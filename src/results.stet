@@ -1,15 +1,12 @@
-// Where a study's participants have ended, for its owner.
+// The Results tab, which shows a study's owner where its participants have ended.
 import fields
 import server/backend { User }
-import ../share/design { Design, Theory, Verdict }
-import ../share/questioning { Answer }
-import ../share/quoting
+import ../share/design { Design }
+import ../share/wording
 import ./access
+import ./given_answers { GivenAnswer }
 import ./holding_up { HeldUp, held_up }
-import ./outcomes {
-  Check, Checks, Outcome, Standing, checks_of, has_finished, names_left, outcome_of,
-  theories_checked,
-}
+import ./outcomes { Checks, Outcome, Standing, checks_of, has_finished, names_left, outcome_of }
 import ./state { Sitting, State }
 
 // `checks` is how many they agreed with, as in "1 of 2". It's blank unless they've finished.
@@ -29,10 +26,9 @@ pub fn Participant.new(sitting: Sitting, outcome: Outcome, checks: Checks) -> Pa
     number: sitting.number,
     standing,
     ended_at: match outcome {
-      :at_theory(name) => quoting.written(name)
-      :tied(names) => "Tied ({quoting.either_of(names)})"
-      :at_none if checks.given.is_empty() => "None"
-      :at_none => "None (checked against {quoting.either_of(checks.against)})"
+      :at_theory(name) => wording.written(name)
+      :tied(names) => wording.tied(names)
+      :at_none => wording.at_none(checks.against)
       :in_progress | :withdrawn => ""
     },
     checks: if standing is :finished { "{checks.agreed()} of {checks.given.size}" } else { "" },
@@ -68,6 +64,11 @@ export query get(user: User, db: State, study_id: Text) -> Results {
   }
 
   summarize(access.own_design(db, user, study_id), access.sittings_in(db, user, study_id))
+}
+
+// This one is for the Answers tab. It stays in this file because a route is named after its file.
+export query answers(user: User, db: State, study_id: Text) -> List<GivenAnswer> {
+  given_answers.list(access.own_design(db, user, study_id), access.sittings_in(db, user, study_id))
 }
 
 fn summarize(frozen: Design, sittings: [Sitting]) -> Results {
@@ -112,43 +113,6 @@ fn summarize(frozen: Design, sittings: [Sitting]) -> Results {
     held_up: held_up(frozen, checked_people),
     participants,
   }
-}
-
-pub type Agreement = agrees | disagrees
-
-// `check` is none unless the question was a check.
-pub data GivenAnswer {
-  participant: Int,
-  example: Text,
-  verdict: Verdict,
-  check: Agreement? = none,
-  reason: Text,
-}
-
-pub GivenAnswer is fields.Fields
-
-export query answers(user: User, db: State, study_id: Text) -> List<GivenAnswer> {
-  frozen = access.own_design(db, user, study_id)
-  var given = List<GivenAnswer>()
-  for sitting in access.sittings_in(db, user, study_id) {
-    checked = theories_checked(frozen, sitting)
-    for answer in sitting.answers {
-      given.push(GivenAnswer {
-        participant: sitting.number,
-        example: frozen.label_of(answer.example_id),
-        verdict: answer.verdict,
-        check: agreement_of(checked, answer),
-        reason: answer.reason,
-      })
-    }
-  }
-
-  given
-}
-
-fn agreement_of(checked: [Theory], answer: Answer) -> Agreement? {
-  if not answer.is_check { return none }
-  if Check(checked, answer).is_agreed { :agrees } else { :disagrees }
 }
 
 // ## What the claims mean
@@ -202,6 +166,6 @@ spec fn describes(row: Participant, frozen: Design, sitting: Sitting) -> Bool {
     and (row.standing is :finished) == has_finished(frozen, sitting)
     and (row.standing is :withdrawn) == sitting.has_withdrawn
     and if has_finished(frozen, sitting) and names_left(frozen, sitting) is [only] {
-      row.ended_at == quoting.written(only)
+      row.ended_at == wording.written(only)
     }
 }

@@ -1,6 +1,6 @@
 import test_tabs { BrowserTab, css, role }
 import server/scenarios { TestClient, becomes_true }
-import ../share/design { CheckCount, Name }
+import ../share/design { CheckCount, Name, Verdict }
 import ../share/questioning { Answer, Reason }
 import ../share/test_designs { answers_of, design_of, every_view, with_checks }
 import ./designing { TheoryText }

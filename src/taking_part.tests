@@ -3,12 +3,13 @@ import tasks
 import test_tabs { BrowserTab, css, open_tab }
 import server/scenarios { TestClient, anonymous, becomes_true, wait }
 import ./designing { ExampleText, TheoryText }
+import ./given_answers { GivenAnswer }
 import ./helpers {
   cell_at, entered_study, join_by_form, joined, opened_sample, opened_study, refusal_of, renaming,
   researcher, rewriting, set_checks, take_part,
 }
 import ./main { play }
-import ./results { GivenAnswer }
+import ./results
 import ./sample
 import ./studies
 

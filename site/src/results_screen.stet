@@ -1,6 +1,6 @@
 // How many people ended at each theory, tied, or at none.
 import extra/data_table
-import ../../share/quoting
+import ../../share/wording
 import ../../src/holding_up { HeldUp }
 import ../../src/outcomes { Standing }
 import ../../src/results { Participant, Results }
@@ -43,7 +43,7 @@ view Endings(found: Results, has_checks: Bool) {
     </hgroup>
     <ul class="bars">
       for tally in found.theories key tally.name {
-        <Bar name={quoting.written(tally.name)} people={tally.people} total={@finished}/>
+        <Bar name={wording.written(tally.name)} people={tally.people} total={@finished}/>
       }
       if @tied > 0 {
         <Bar class="tied" name="Tied" people={@tied} total={@finished}/>
@@ -79,8 +79,8 @@ view Endings(found: Results, has_checks: Bool) {
 
 view Names(names: [Text]) {
   for at, name in names key at {
-    if at > 0 { " or " }
-    <strong>{quoting.written(name)}</strong>
+    if at > 0 { {wording.between_names} }
+    <strong>{wording.written(name)}</strong>
   }
 }
 
@@ -119,7 +119,7 @@ view HeldUpCard(group: HeldUp) {
     <p>
       "{group.checked.with_commas()} checked, {group.agreed.with_commas()} agreed with every check"
     </p>
-    <data_table.Table table={@table} label="Checks of {quoting.either_of(group.names)}">
+    <data_table.Table table={@table} label="Checks of {wording.either_of(group.names)}">
       view cell(check, field) {
         match field {
           "expected" => <VerdictBadge verdict={check.expected}/>
