@@ -49,8 +49,26 @@ pub fn Design.label_of(self, example_id: Str) -> Text {
   example.label
 }
 
-// Verdicts and answers are kept by id, and the counts by name. To a participant, the same code
-// under a second label would be a repeated example.
+// ## Repeats
+// To a participant, the same code under a second label would be a repeated example. There are two
+// tests of that. `code_key` is the rule, which every new or edited example has to pass.
+// `has_no_repeats` is weaker, and every saved design has to pass it.
+
+// Two examples have the same code if this is the same. It leaves out what doesn't show on the page.
+pub fn code_key(code: Str) -> Text {
+  var plain = ""
+  for char in code.chars {
+    if char is '\u{200b}' | '\u{2060}' | '\u{feff}' { continue }
+    plain.push_char(if unicode.category(char) is :space_separator { ' ' } else { char })
+  }
+
+  composed = unicode.nfc(unicode.trim(plain))
+  composed.lines().map(line => line.trim_end().replace("\t", "    ")).join("\n")
+}
+
+// Verdicts and answers are kept by id, and the counts by name. This only trims the code, and
+// mustn't use `code_key`. Earlier releases saved examples that have the same key, and the server
+// doesn't start if a saved design fails this, even one that's frozen and so can't be mended.
 pub fn Design.has_no_repeats(self) -> Bool {
   claim result == @is_distinct()
 

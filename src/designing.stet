@@ -4,7 +4,8 @@ import unicode
 import server/backend { Tx, User }
 import server/private_rows { Private }
 import ../share/design {
-  CheckCount, Code, Description, Design, Example, Name, Theory, Verdict, max_examples, max_theories,
+  CheckCount, Code, Description, Design, Example, Name, Theory, Verdict, code_key, max_examples,
+  max_theories,
 }
 import ../share/readiness
 import ./access
@@ -47,7 +48,7 @@ fn save(edit db: State, user: User, study_id: Str, take edited: Design) {
   // Every edit is saved here, so none can add an example, or change one, to look like another.
   proved require db.design_of(study_id) is some(earlier) and every example in edited.examples {
     earlier.examples.has(example)
-      or edited.examples.count(it => as_seen(it.code) == as_seen(example.code)) <= 1
+      or edited.examples.count(it => code_key(it.code) == code_key(example.code)) <= 1
   }
 
   claim if succeeds { db.is_ready_if_open(study_id) }
@@ -176,22 +177,8 @@ fn check_example_is_unique(edited: Design, text: ExampleText) {
     fail calls.invalid("Another example has that label.")
   }
 
-  // To a participant, the same code under a second label would be a repeated example.
-  seen_code = as_seen(text.code)
-  if edited.examples.count(it => as_seen(it.code) == seen_code) > 1 {
+  key = code_key(text.code)
+  if edited.examples.count(it => code_key(it.code) == key) > 1 {
     fail calls.invalid("Another example has the same code.")
   }
-}
-
-// Leaves out the differences that don't show on the page. `has_no_repeats` only trims the code,
-// since a stricter invariant could stop the server from starting on a design that's frozen.
-fn as_seen(code: Str) -> Text {
-  var plain = ""
-  for char in code.chars {
-    if char is '\u{200b}' | '\u{2060}' | '\u{feff}' { continue }
-    plain.push_char(if unicode.category(char) is :space_separator { ' ' } else { char })
-  }
-
-  composed = unicode.nfc(unicode.trim(plain))
-  composed.lines().map(line => line.trim_end().replace("\t", "    ")).join("\n")
 }

@@ -42,8 +42,8 @@ pub type Standing = finished | in_progress | withdrawn
 
 pub table Outcome.standing(self) -> Standing {
   :at_theory(_) or :tied(_) or :at_none => :finished
-  :in_progress => :in_progress
-  :withdrawn => :withdrawn
+  :in_progress                          => :in_progress
+  :withdrawn                            => :withdrawn
 }
 
 // ## Checks
