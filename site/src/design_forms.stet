@@ -1,11 +1,10 @@
 // The dialogs that edit a design, and the buttons that lead to them.
 import editing { Draft }
-import form_state
 import icons { Icon }
 import extra/code_view
-import widgets/dialog
 import ../../share/design { CheckCount, Example, Theory }
 import ../../src/designing { ExampleText, TheoryText }
+import ./editor_dialog { EditorDialog, SubmitOrCancel }
 import ./layout { Field }
 
 pub view EditButtons(name: Str, on.edit, on.remove) {
@@ -15,33 +14,6 @@ pub view EditButtons(name: Str, on.edit, on.remove) {
   <button class="ghost icon small" aria-label="Remove {name}" on.click={on.remove()}>
     <Icon name={icons.trash_2}/>
   </button>
-}
-
-// Goes around a form whose id is "editor". Escape or a click outside may be a slip, so it asks
-// before that loses anything.
-pub view EditorDialog(label: Str, children: view(), on.close) {
-  action dismiss() {
-    skip if running
-
-    if not form_state.is_dirty("editor")
-        or await dialog.confirm(
-          "Discard what you've typed?",
-          accept: "Discard",
-          decline: "Keep editing",
-          is_destructive: true,
-        ) {
-      await on.close()
-    }
-  }
-
-  <dialog.Dialog class="editor" aria-label={label} on.close={dismiss()}>children()</dialog.Dialog>
-}
-
-pub view SaveOrCancel(on.close) {
-  <footer>
-    <button type="button" on.click={on.close()}>"Cancel"</button>
-    <button class="primary">"Save"</button>
-  </footer>
 }
 
 // With no `theory`, this adds one.
@@ -68,7 +40,7 @@ pub view TheoryDialog(study_id: Text, theory: Theory? = none, on.close) {
       <div>
         <label>"What it says" <textarea rows="3" value={edit @draft.description}></textarea></label>
       </div>
-      <SaveOrCancel on.close={on.close()}/>
+      <SubmitOrCancel on.close={on.close()}/>
     </form>
   </EditorDialog>
 }
@@ -102,7 +74,7 @@ pub view ExampleDialog(study_id: Text, example: Example? = none, on.close) {
         <small class="muted">"Tab indents. To leave the field, press Escape and then Tab."</small>
       </div>
       <p class="muted">"Participants see the code exactly as you type it, and never the label."</p>
-      <SaveOrCancel on.close={on.close()}/>
+      <SubmitOrCancel on.close={on.close()}/>
     </form>
   </EditorDialog>
 }
@@ -132,7 +104,7 @@ pub view CheckCountDialog(study_id: Text, count: CheckCount, on.close) {
       <p class="muted">
         "From 0 to 10. People get fewer if the examples run out, and aren't told which questions are checks."
       </p>
-      <SaveOrCancel on.close={on.close()}/>
+      <SubmitOrCancel on.close={on.close()}/>
     </form>
   </EditorDialog>
 }

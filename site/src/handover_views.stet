@@ -1,7 +1,7 @@
 // What each side sees while a study is being handed over.
 import calls
 import ../../src/handing_over { Incoming }
-import ./design_forms { EditorDialog }
+import ./editor_dialog { EditorDialog, SubmitOrCancel }
 import ./layout { Field }
 
 pub view HandOverDialog(study_id: Text, on.close) {
@@ -21,10 +21,7 @@ pub view HandOverDialog(study_id: Text, on.close) {
         "It's yours until they accept. Then it's theirs, with its results and answers, and you can't see its tabs, change it or take part in it."
       </p>
       <p class="muted">"No mail is sent, so tell them to look at their Studies screen."</p>
-      <footer>
-        <button type="button" on.click={on.close()}>"Cancel"</button>
-        <button class="primary">"Offer study"</button>
-      </footer>
+      <SubmitOrCancel label="Offer study" on.close={on.close()}/>
     </form>
   </EditorDialog>
 }

@@ -8,7 +8,7 @@ import widgets/dialog
 import widgets/menus
 import widgets/toasts
 import ../../src/studies { OwnStudy }
-import ./design_forms { EditorDialog, SaveOrCancel }
+import ./editor_dialog { EditorDialog, SubmitOrCancel }
 import ./handover_views { HandOverDialog }
 import ./layout { Field }
 
@@ -101,7 +101,7 @@ view DetailsDialog(study: OwnStudy, on.close) {
           "Introduction" <textarea rows="6" value={edit @draft.introduction}></textarea>
         </label>
       </div>
-      <SaveOrCancel on.close={on.close()}/>
+      <SubmitOrCancel on.close={on.close()}/>
     </form>
   </EditorDialog>
 }
