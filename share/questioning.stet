@@ -12,7 +12,7 @@ pub fn survivors(design: Design, answers: [Answer]) -> List<Theory> {
     if matches_all(theory, answers) { result.has(theory) }
   }
 
-  // None is listed twice, which would give it two votes in a split.
+  // No theory is listed twice, which would give it two votes in a split.
   claim identical(result, fitting(design, answers))
 
   design.theories.filter(theory => answers.all(it => theory.says(it.example_id, it.verdict)))

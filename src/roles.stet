@@ -3,7 +3,7 @@
 
 pub type Role = participant | researcher | admin
 
-// The gap is for roles that you add later, since a saved rank can't change its meaning.
+// Accounts are saved with these numbers, so they can't change. The gap means nothing.
 pub table Role.rank(self) -> Int {
   :participant => 0
   :researcher  => 1
