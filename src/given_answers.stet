@@ -18,17 +18,18 @@ pub data GivenAnswer {
 
 pub GivenAnswer is fields.Fields
 
-pub fn list(frozen: Design, sittings: [Sitting]) -> List<GivenAnswer> {
+// This takes the sittings, so that each reason is moved into its row and not copied.
+pub fn list(frozen: Design, take sittings: List<Sitting>) -> List<GivenAnswer> {
   var given = List<GivenAnswer>()
-  for sitting in sittings {
+  for sitting in take sittings {
     checked = theories_checked(frozen, sitting)
-    for answer in sitting.answers {
+    for answer in take sitting.answers {
       given.push(GivenAnswer {
         participant: sitting.number,
         example: frozen.label_of(answer.example_id),
         verdict: answer.verdict,
         check: agreement_of(checked, answer),
-        reason: answer.reason,
+        reason: take answer.reason,
       })
     }
   }
